@@ -1,0 +1,21 @@
+# Notes
+
+## Open questions about the spec
+- **How are shards reached?** The spec doesn't say. They're taken to be HTTP services that answer
+  with JSON pages and a cursor.
+- **Does "each deadline" mean one for each search, or several?** Both work. A batch has a list of one
+  or more deadlines, which are counted from the start of each search.
+- **Does a shard order its own equal scores by document number?** The spec promises only falling
+  scores, so that isn't assumed. A score that equals a shard's bound is therefore not yet certain.
+- **What if two copies of a document disagree?** The best copy that fits the list is shown. So if the
+  best copy's website is full, a copy on another website may take a place, with its own score.
+
+## Rules that must always hold
+1. A position that's marked certain is the one I'd get by reading every shard to its end.
+2. The same results give the same ranking, however they arrive. Higher scores come first, and equal
+   scores go by document number.
+3. No document is listed twice, no website has more than its share, and no result is left out that
+   deserved a place.
+4. A shard whose remaining results can't reach the list is asked for nothing more.
+5. Every search gets its ranking at every deadline, however slow or broken a shard is.
+6. A shard that fails is never taken for one that has no more results.
