@@ -74,3 +74,76 @@ fn pick(hits: [Hit], limits: Limits) -> List<Hit> {
 
   list
 }
+
+// Whether two collections have the same results, apart from their order and any repeats.
+pub spec fn has_same_hits(a: [Hit], b: [Hit]) -> Bool {
+  (every hit in a { b.has(hit) }) and every hit in b { a.has(hit) }
+}
+
+// Further results leave the first `count` positions alone, if they all score below those positions.
+pub proof fn lower_scores_keep_prefix(
+  list: [Hit],
+  hits: [Hit],
+  later_list: [Hit],
+  later_hits: [Hit],
+  limits: Limits,
+  count: Int,
+) {
+  require is_ranking(list, hits, limits), is_ranking(later_list, later_hits, limits)
+  require 0 <= count <= list.size
+  require every hit in hits { later_hits.has(hit) }
+  require every hit in later_hits {
+    hits.has(hit) or every i in 0..count { hit.score < list[i].score }
+  }
+
+  claim count <= later_list.size and later_list[..count] == list[..count]
+
+  if count > 0 {
+    at = count - 1
+    lower_scores_keep_prefix(list, hits, later_list, later_hits, limits, at)
+    prove is_next(list[..at], list[at], hits, limits)
+    prove later_list.size > at
+    prove is_next(list[..at], later_list[at], later_hits, limits)
+    prove later_list[at] == list[at]
+  }
+}
+
+pub proof fn arrival_order_is_ignored(a: [Hit], b: [Hit], limits: Limits) {
+  require has_same_hits(a, b)
+  claim rank(a, limits) == rank(b, limits)
+
+  lower_scores_keep_prefix(rank(a, limits), a, rank(b, limits), b, limits, rank(a, limits).size)
+  lower_scores_keep_prefix(rank(b, limits), b, rank(a, limits), a, limits, rank(b, limits).size)
+}
+
+// What a reader would notice if the definition of a ranking were wrong.
+pub proof fn ranking_is_tidy(list: [Hit], hits: [Hit], limits: Limits) {
+  require is_ranking(list, hits, limits)
+  claim list.size <= limits.top
+  claim every j in 0..list.size {
+    every i in 0..j { list[i].doc != list[j].doc }
+  }
+
+  claim every j in 0..list.size {
+    every i in 0..j {
+      list[i].score > list[j].score
+        or (list[i].score == list[j].score and list[i].doc < list[j].doc)
+    }
+  }
+
+  claim every site: Text { list.count(entry => entry.site == site) <= limits.per_site }
+
+  prove every site: Text { list.count(entry => entry.site == site) <= limits.per_site } by {
+    prefix_keeps_share(list, hits, limits, site, list.size)
+  }
+}
+
+proof fn prefix_keeps_share(list: [Hit], hits: [Hit], limits: Limits, site: Text, count: Int) {
+  require is_ranking(list, hits, limits), 0 <= count <= list.size
+  claim list[..count].count(entry => entry.site == site) <= limits.per_site
+
+  if count > 0 {
+    prefix_keeps_share(list, hits, limits, site, count - 1)
+    prove is_next(list[..count - 1], list[count - 1], hits, limits)
+  }
+}
