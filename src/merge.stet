@@ -1,0 +1,170 @@
+// One search's results so far, and what each shard may still hold. It says which positions are
+// certain, and which shards are worth asking.
+import ./ranking { Hit, Limits }
+
+// What's known about the scores of a shard's unread results.
+pub type Bound = unknown | at_most(Int) | exhausted
+
+// Whether an unread result might have this score, or a higher one.
+pub fn Bound.reaches(self, score: Int) -> Bool {
+  match self {
+    :unknown => true
+    :at_most(highest) => score <= highest
+    :exhausted => false
+  }
+}
+
+fn Bound.tightened(self, other: Bound) -> Bound {
+  match other {
+    :unknown => self
+    :at_most(highest) => if @reaches(highest) { other } else { self }
+    :exhausted => other
+  }
+}
+
+// `rest` is what the shard says about the results that come after these.
+pub data Page { hits: List<Hit>, rest: Bound }
+
+// A page's scores rise, or are above a bound that its shard gave earlier.
+pub data OutOfOrder {}
+
+// Shards are known by their positions in `bounds`.
+pub type Merge {
+  pub readonly limits: Limits,
+  pub readonly seen: List<Hit>,
+  pub readonly list: List<Hit>,
+  pub readonly bounds: List<Bound>,
+}
+  claim ranking.is_ranking(@list, @seen, @limits)
+
+pub fn Merge.new(shard_count: Size, limits: Limits) -> Merge {
+  claim result.limits == limits and result.seen.is_empty()
+  claim result.bounds.size == shard_count and every bound in result.bounds { bound is :unknown }
+
+  Merge { limits, seen: [], list: [], bounds: List.filled(shard_count, Bound.unknown) }
+}
+
+fn is_in_order(hits: [Hit], bound: Bound) -> Bool {
+  claim result
+    == ((every hit in hits { bound.reaches(hit.score) })
+      and every i in 1..hits.size { hits[i].score <= hits[i - 1].score })
+
+  for i in 1..hits.size {
+    if hits[i].score > hits[i - 1].score { return false }
+  }
+
+  hits.all(hit => bound.reaches(hit.score))
+}
+
+// A shard that breaks its order has shown that its bounds mean nothing, so they're forgotten.
+pub fn Merge.add_page(edit self, shard: Size, page: Page) {
+  require shard < @bounds.size
+  claim fails == not is_in_order(page.hits, old @bounds[shard])
+  claim @seen == if succeeds { old @seen + page.hits } else { old @seen }
+  claim if fails { @bounds[shard] is :unknown }
+
+  // The new bound rules out just the scores that the shard has ruled out.
+  claim if succeeds {
+    every score: Int {
+      @bounds[shard].reaches(score)
+        == ((old @bounds[shard]).reaches(score)
+          and page.rest.reaches(score)
+          and every hit in page.hits { score <= hit.score })
+    }
+  }
+
+  claim @limits == old @limits and @bounds == (old @bounds).with_item_at(shard, @bounds[shard])
+
+  if not is_in_order(page.hits, @bounds[shard]) {
+    @bounds[shard] = :unknown
+    fail OutOfOrder {}
+  }
+
+  if page.hits.last() is some(last) { @bounds[shard] = :at_most(last.score) }
+  @bounds[shard] = @bounds[shard].tightened(page.rest)
+  @seen.extend(page.hits)
+  @list = ranking.rank(@seen, @limits)
+}
+
+// Whether any shard's unread results might have this score. A tie is enough to displace a result,
+// since the unread one may have a lower document number.
+pub fn Merge.is_within_reach(self, score: Int) -> Bool {
+  @bounds.any(bound => bound.reaches(score))
+}
+
+// How many positions, from the top, no unread result could displace.
+pub fn Merge.certain_count(self) -> Size {
+  claim result <= @list.size
+  claim every i in 0..result { not @is_within_reach(@list[i].score) }
+  claim if result < @list.size { @is_within_reach(@list[result].score) }
+
+  @list.find_where(hit => @is_within_reach(hit.score)) else @list.size
+}
+
+// Whether the shard's unread results could reach the list.
+pub fn Merge.needs(self, shard: Size) -> Bool {
+  require shard < @bounds.size
+
+  bound = @bounds[shard]
+  if @list.size < @limits.top { return bound is not :exhausted }
+  bound.reaches(@list[@list.size - 1].score)
+}
+
+// Whether the list is final, in its length as well as its positions.
+pub fn Merge.is_settled(self) -> Bool {
+  for shard in 0..@bounds.size {
+    if @needs(shard) { return false }
+  }
+
+  true
+}
+
+// Whatever the shards still hold, reading all of it would leave the certain positions as they are.
+pub proof fn certain_positions_are_final(merge: Merge, unread: [Hit], final_list: [Hit]) {
+  require every hit in unread { merge.is_within_reach(hit.score) }
+  require ranking.is_ranking(final_list, merge.seen + unread, merge.limits)
+  claim merge.certain_count() <= final_list.size
+  claim final_list[..merge.certain_count()] == merge.list[..merge.certain_count()]
+
+  ranking.lower_scores_keep_prefix(
+    merge.list,
+    merge.seen,
+    final_list,
+    merge.seen + unread,
+    merge.limits,
+    merge.certain_count(),
+  )
+}
+
+// Nothing is lost by leaving a shard alone: results from shards that aren't needed change nothing.
+pub proof fn unneeded_shards_change_nothing(merge: Merge, unread: [Hit], final_list: [Hit]) {
+  require every hit in unread {
+    any shard in 0..merge.bounds.size {
+      not merge.needs(shard) and merge.bounds[shard].reaches(hit.score)
+    }
+  }
+
+  require ranking.is_ranking(final_list, merge.seen + unread, merge.limits)
+  claim final_list == merge.list
+
+  ranking.ranking_is_tidy(merge.list, merge.seen, merge.limits)
+  ranking.ranking_is_tidy(final_list, merge.seen + unread, merge.limits)
+  ranking.lower_scores_keep_prefix(
+    merge.list,
+    merge.seen,
+    final_list,
+    merge.seen + unread,
+    merge.limits,
+    merge.list.size,
+  )
+}
+
+pub proof fn settled_list_is_final(merge: Merge, unread: [Hit], final_list: [Hit]) {
+  require merge.is_settled()
+  require every hit in unread { merge.is_within_reach(hit.score) }
+  require ranking.is_ranking(final_list, merge.seen + unread, merge.limits)
+  claim final_list == merge.list and merge.certain_count() == merge.list.size
+
+  ranking.ranking_is_tidy(merge.list, merge.seen, merge.limits)
+  unneeded_shards_change_nothing(merge, unread, final_list)
+}

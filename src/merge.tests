@@ -1,0 +1,99 @@
+import sim
+import ./model { Sample, Small }
+
+fn hit(doc: Int, site: Str, score: Int) -> Hit { Hit { doc, site, score } }
+fn more(hits: [Hit]) -> Page { Page { hits, rest: :unknown } }
+fn last(hits: [Hit]) -> Page { Page { hits, rest: :exhausted } }
+fn two_shards() -> Merge { Merge.new(2, Limits { top: 2, per_site: 1 }) }
+
+test "nothing is certain until every shard has answered" {
+  var merge = two_shards()
+  merge.add_page(0, last([hit(1, "a", 9), hit(2, "b", 8)]))
+  expect merge.certain_count() == 0 and merge.needs(1)
+
+  merge.add_page(1, last([]))
+  expect merge.certain_count() == 2 and merge.is_settled()
+}
+
+test "a tie with a bound isn't certain, since a lower document number may follow" {
+  var merge = two_shards()
+  merge.add_page(0, last([hit(1, "a", 9)]))
+  merge.add_page(1, more([hit(7, "b", 5)]))
+  expect merge.certain_count() == 1 and merge.needs(1)
+
+  merge.add_page(1, more([hit(3, "c", 5), hit(4, "d", 4)]))
+  expect merge.list.map(entry => entry.doc) == [1, 3]
+  expect merge.certain_count() == 2 and not merge.needs(1)
+}
+
+test "a shard's own bound can settle the list, and a looser one is ignored" {
+  var merge = two_shards()
+  merge.add_page(0, Page { hits: [hit(1, "a", 9), hit(2, "b", 8)], rest: :at_most(7) })
+  merge.add_page(1, Page { hits: [hit(3, "c", 2)], rest: :at_most(100) })
+  expect merge.bounds == [:at_most(7), :at_most(2)] and merge.is_settled()
+}
+
+test "a short list isn't settled, even if all of its positions are certain" {
+  var merge = two_shards()
+  merge.add_page(0, last([hit(1, "a", 9)]))
+  merge.add_page(1, more([hit(2, "a", 3)]))
+  expect merge.list.size == 1 and merge.certain_count() == 1 and not merge.is_settled()
+}
+
+test "a shard that breaks its order is no longer believed" {
+  var merge = two_shards()
+  merge.add_page(0, last([hit(1, "a", 9)]))
+  merge.add_page(1, more([hit(2, "b", 5)]))
+  expect merge.certain_count() == 1
+
+  page = more(each([hit(3, "c", 6)], [hit(3, "c", 2), hit(4, "d", 3)]))
+  expect merge.add_page(1, page) fails OutOfOrder {}
+  expect merge.certain_count() == 0 and merge.seen.size == 2
+}
+
+test "a shard is needed again if a copy on another website shortens the list" {
+  var merge = two_shards()
+  merge.add_page(0, more([hit(1, "a", 8), hit(2, "b", 7), hit(3, "a", 5)]))
+  expect not merge.needs(0)
+
+  merge.add_page(1, last([hit(1, "b", 9)]))
+  expect merge.needs(0)
+}
+
+// Whether one more result, as good as the bound allows, would get into the list.
+fn could_reach_list(merge: Merge, shard: Size) -> Bool {
+  score = match merge.bounds[shard] {
+    :unknown => 100
+    :at_most(highest) => highest
+    :exhausted => return false
+  }
+
+  newcomer = hit(-1, "new.example", score)
+  model.full_ranking(merge.seen + [newcomer], merge.limits).has(newcomer)
+}
+
+test "in any order of pages, what's certain is final, and just the useful shards are needed" (
+  contents: [List<Sample>; 3],
+  top: Small,
+  per_site: Small,
+  page_size: Small,
+) {
+  limits = Limits { top, per_site }
+  var unread = contents.map(samples => model.hits_of(samples).sorted_by(entry => -entry.score))
+  expected = model.full_ranking(unread.flat_map(hits => copy hits), limits)
+
+  var merge = Merge.new(3, limits)
+  while not merge.is_settled() {
+    needed = List.filled_by(3, i => i).filter(i => merge.needs(i))
+    shard = needed[Sim.below(needed.size)]
+    hits = copy unread[shard].first_items(page_size)
+    unread[shard].remove_range(0, hits.size)
+    merge.add_page(shard, if unread[shard].is_empty() { last(hits) } else { more(hits) })
+
+    expect merge.list == model.full_ranking(merge.seen, limits)
+    expect merge.list[..merge.certain_count()] == expected.first_items(merge.certain_count())
+    for i in 0..3 { expect merge.needs(i) == could_reach_list(merge, i) }
+  }
+
+  expect merge.list == expected and merge.certain_count() == expected.size
+}
