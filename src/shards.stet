@@ -1,0 +1,72 @@
+// Asks a shard for a page of results, by HTTP. README.md describes the exchange.
+import json { Json }
+import system
+import web
+import ./merge { Bound, Page }
+import ./ranking { Hit }
+import ./scores
+
+pub type Shard { pub readonly name: Text, api: web.Client }
+
+// The client has no retries and no timeout. The search decides whether a page is still worth
+// another try, and its last deadline ends the wait.
+pub fn Shard.new(name: Str, url: Url) -> Shard {
+  Shard { name, api: web.Client { site: web.site(url), timeout: forever } }
+}
+
+// `next` is the cursor for the following page, or none if this was the last.
+pub data Reply { page: Page, next: Text? }
+
+// Why there's no page. If it's `temporary`, asking again may help, after at least `wait`.
+pub type Fault = temporary(reason: Text, wait: Duration) | permanent(reason: Text)
+
+type Score = F64 where it.is_finite()
+type Site = Text where not it.is_empty(), "can't be empty"
+
+data WireHit is Json { doc: Int, site: Site, score: Score }
+
+// `next` tells a null from a missing field, so that a page in some other format can't pass for a
+// shard's last.
+data WirePage is Json { results: List<WireHit>, next: Text??, bound: Score? }
+
+// Website names are host names, so case and a final dot make no difference.
+fn site_key(site: Str) -> Text { site.trim_suffix(".").lower_ascii() }
+
+fn parse_reply(body: [u8]) -> Reply {
+  wire = json.decode<WirePage>(body) catch e { fail Fault.permanent("bad page: {e}") }
+  next = wire.next else fail Fault.permanent("bad page: it needs \"next\", as a cursor or null")
+  hits = wire.results.map(hit => {
+    Hit { doc: hit.doc, site: site_key(hit.site), score: scores.to_key(hit.score) }
+  })
+
+  rest: Bound = match (next, wire.bound) {
+    (none, _) => :exhausted
+    (some(_), some(bound)) => :at_most(scores.to_key(bound))
+    (some(_), none) => :unknown
+  }
+
+  Reply { page: Page { hits, rest }, next }
+}
+
+// Returns the first page if `cursor` is none.
+pub fn Shard.fetch(self, query: Str, page_size: Int, cursor: Str?) -> Reply {
+  call = web.Request { max_body: system.no_limit }
+  sent = match cursor {
+    some(position) => @api.send("/search?q={query}&limit={page_size}&cursor={position}", call)
+    none => @api.send("/search?q={query}&limit={page_size}", call)
+  }
+
+  reason = if sent is :response(response) { "status {response.status}" } else { sent.describe() }
+  match web.verdict(call, sent) {
+    :done(response) => {
+      reply = parse_reply(response.body)
+      if cursor is not none and reply.next == cursor {
+        fail Fault.permanent("bad page: its cursor doesn't advance")
+      }
+
+      reply
+    }
+    :retry(e) | :busy(e) | :outcome_unknown(e) => fail Fault.temporary(reason, e.wait())
+    :give_up(_, _) => fail Fault.permanent(reason)
+  }
+}

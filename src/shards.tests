@@ -1,0 +1,53 @@
+fn fetch_from(take reply: web.SendResult, cursor: Str? = none) -> Reply {
+  with Http = web.FakeHttp { replies: [reply] } {
+    Shard.new("a", "https://a.example").fetch("q", 10, cursor)
+  }
+}
+
+test "a page's results, cursor and bound are read" {
+  body =
+    `{"results":[{"doc":7,"site":"WWW.A.example.","score":2.5,"title":"x"}],"next":"c","bound":-1}`
+  hits = [Hit { doc: 7, site: "www.a.example", score: scores.to_key(2.5) }]
+  expect fetch_from(web.reply(200, body))
+    == Reply { page: Page { hits, rest: :at_most(scores.to_key(-1.0)) }, next: "c" }
+}
+
+test "only a null cursor ends a shard" {
+  expect parse_reply(`{"results":[],"next":null}`).page.rest == :exhausted
+  expect parse_reply(`{"results":[],"next":""}`).page.rest == :unknown
+  expect parse_reply(`{"results":[],"next_cursor":"c"}`) fails :permanent(_)
+}
+
+test "a page that can't be read is refused" {
+  body = each(
+    "",
+    `{"next":null}`,
+    `{"results":null,"next":null}`,
+    `{"results":[{"doc":1,"site":"a"}],"next":null}`,
+    `{"results":[{"doc":1,"site":"","score":1}],"next":null}`,
+    `{"results":[{"doc":1.5,"site":"a","score":1}],"next":null}`,
+    `{"results":[{"doc":1,"site":"a","score":1e999}],"next":null}`,
+    `{"results":[],"next":"c","bound":1e999}`,
+  )
+  expect parse_reply(body) fails :permanent(_)
+}
+
+test "a cursor that doesn't advance is refused" {
+  expect fetch_from(web.reply(200, `{"results":[],"next":"c"}`), "c") fails Fault.permanent(
+    "bad page: its cursor doesn't advance"
+  )
+}
+
+test "an overloaded shard is worth another try, and one that refuses isn't" {
+  expect fetch_from(web.reply(each(429, 500, 503))) fails :temporary(_, _)
+  expect fetch_from(web.reply(404)) fails Fault.permanent("status 404")
+}
+
+test "the query and the cursor are escaped" {
+  var http = web.FakeHttp { replies: [web.reply(200, `{"results":[],"next":null}`)] }
+  with Http = edit http {
+    _ = Shard.new("a", "https://a.example/v1").fetch("r&d c++", 5, "x=1#")
+  }
+
+  expect http.sent[0].url == "https://a.example/v1/search?q=r%26d%20c%2B%2B&limit=5&cursor=x%3D1%23"
+}
