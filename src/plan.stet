@@ -1,0 +1,51 @@
+// How a batch is run: which shards to ask, what a ranking may hold, and when to write it.
+import json { Json }
+import settings
+import system { Setting }
+import ./ranking { Count, Limits }
+import ./shards { Shard }
+
+data ShardEntry is Json { name: Text, url: Setting }
+
+type ShardEntries = List<ShardEntry> where not it.is_empty(), "needs at least one shard"
+
+// Milliseconds from the start of a search.
+pub type Deadlines = List<Count> where is_rising(it), "needs one or more times, in rising order"
+
+fn is_rising(times: [Count]) -> Bool {
+  not times.is_empty() and every i in 1..times.size { times[i - 1] < times[i] }
+}
+
+// The plan as its file has it.
+pub data PlanFile is Json {
+  shards: ShardEntries,
+  deadlines_ms: Deadlines,
+  top: Count = 10,
+  per_site: Count = 2,
+  page_size: Count = 20,
+}
+
+pub data Plan { shards: List<Shard>, deadlines_ms: Deadlines, limits: Limits, page_size: Count }
+
+pub type InvalidPlan = repeated_name(Text) | bad_url(Text)
+
+pub InvalidPlan is Shown {
+  fn text(self) -> LogLine {
+    match self {
+      :repeated_name(name) => "two shards are named {name}"
+      :bad_url(name) => "shard {name} needs an http or https URL"
+    }
+  }
+}
+
+pub fn Plan.new(file: PlanFile) -> Plan {
+  var names = Set<Text>(), shards = List<Shard>()
+  for entry in file.shards {
+    if not names.add(entry.name) { fail InvalidPlan.repeated_name(entry.name) }
+    url = settings.parse_url(entry.url) else fail InvalidPlan.bad_url(entry.name)
+    shards.push(Shard.new(entry.name, url) catch _ { fail InvalidPlan.bad_url(entry.name) })
+  }
+
+  limits = Limits { top: file.top, per_site: file.per_site }
+  Plan { shards, deadlines_ms: file.deadlines_ms, limits, page_size: file.page_size }
+}

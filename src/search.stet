@@ -1,0 +1,104 @@
+// Runs one search. Each shard has a task that reads its pages, while another watches the deadlines.
+import tasks
+import ./merge { Merge, Page }
+import ./plan { Plan }
+import ./report { OpenShard, Report }
+import ./shards { Fault }
+
+// `error` is why the latest request failed. A shard that's given up on keeps its last bound.
+type Contact { name: Text, error: Text? = none, is_given_up: Bool = false }
+
+type SearchState { merge: Merge, contacts: List<Contact>, changed: tasks.Notify }
+
+// What the tasks of one search share.
+shared port Search = SearchState { wants, is_over, add_page, give_up, report }
+
+fn SearchState.wants(self, shard: Size) -> Bool {
+  @merge.needs(shard) and not @contacts[shard].is_given_up
+}
+
+fn SearchState.is_over(self) -> Bool {
+  for shard in 0..@contacts.size {
+    if @wants(shard) { return false }
+  }
+
+  true
+}
+
+fn SearchState.add_page(edit self, shard: Size, page: Page) {
+  @merge.add_page(shard, page) catch _ {
+    return @give_up(shard, "bad page: its scores are out of order")
+  }
+
+  @changed.wake_all()
+}
+
+fn SearchState.give_up(edit self, shard: Size, reason: Str) {
+  @contacts[shard].error = reason
+  @contacts[shard].is_given_up = true
+  @changed.wake_all()
+}
+
+fn SearchState.report(self, query: Str, deadline_ms: Int) -> Report {
+  var waiting_on = List<OpenShard>()
+  for shard, contact in @contacts {
+    if @merge.needs(shard) {
+      waiting_on.push(OpenShard { shard: contact.name, error: contact.error })
+    }
+  }
+
+  Report.new(query, deadline_ms, @merge, waiting_on)
+}
+
+// Reads a shard's pages for as long as they could matter, until it's canceled. A shard that isn't
+// wanted is still watched, because a copy of a document on another website can shorten the list.
+fn read_shard(plan: Plan, query: Str, shard: Size, changed: tasks.Notify) {
+  claim before shards.Shard.fetch(_, _, _, _) { last Search.wants(shard) returned true }
+
+  var cursor: Text? = none
+  while not tasks.is_canceled() {
+    if not Search.wants(shard) {
+      _ = changed.wait_until(() => Search.wants(shard))
+      continue
+    }
+
+    reply = plan.shards[shard].fetch(query, plan.page_size, cursor) catch fault {
+      if tasks.is_canceled() { return }
+      match fault {
+        :temporary(reason, _) | :permanent(reason) => Search.give_up(shard, reason)
+      }
+
+      continue
+    }
+
+    Search.add_page(shard, reply.page)
+    cursor = reply.next
+  }
+}
+
+// Passes `publish` a report for each deadline. Once there's nothing more to ask, the remaining
+// reports follow at once. Returns whether the ranking was settled by the last deadline.
+pub fn run<E>(plan: Plan, query: Str, publish: fn(Report) fails E) -> Bool {
+  started = Clock.monotonic()
+  changed = tasks.Notify.new()
+  merge = Merge.new(plan.shards.size, plan.limits)
+  contacts = plan.shards.map(shard => Contact { name: shard.name })
+
+  with Search = SearchState { merge, contacts, changed } {
+    tasks.cancel_when(
+      () => {
+        var is_settled = false
+        for deadline_ms in plan.deadlines_ms {
+          time_left = Duration.from_ms(deadline_ms) - (Clock.monotonic() - started)
+          _ = changed.wait_until(time_left, () => Search.is_over())
+          report = Search.report(query, deadline_ms)
+          is_settled = report.settled
+          publish(report)
+        }
+
+        is_settled
+      },
+      () => tasks.each_index(plan.shards.size, shard => read_shard(plan, query, shard, changed)),
+    )
+  }
+}
