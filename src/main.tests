@@ -1,11 +1,12 @@
 // These tests run the real main against fake shards, on a simulated network and clock.
 import json
+import sim
 import ./model { Sample, Small }
 import ./ranking { Hit, Limits }
 import ./report { OpenShard, Report }
 import server/scenarios {
-  CommandResult, FakeResponse, PeerRequest, Peers, peer_address, run_command, set_peer,
-  start_command, wait, write_file,
+  Behavior, checkpoint, set_peer_behavior, CommandResult, FakeResponse, PeerRequest, Peers,
+  peer_address, run_command, set_peer, start_command, wait, write_file,
 }
 
 with scenarios
@@ -121,6 +122,67 @@ test "a shard whose scores rise is reported, and asked for nothing more" {
   })
 }
 
+test "a shard that fails for a while is picked up where it left off" {
+  Peers.contents["shaky"] = scored([90, 80, 70])
+  with_plan(`"page_size":1,"deadlines_ms":[5000,60000]`, () => {
+    set_peer("shaky", :slow(1s))
+    process = start_command("plan queries")
+    wait(500ms)
+    set_peer("shaky", :status(503))
+    wait(6s)
+    set_peer("shaky", :ok)
+
+    expect process.wait_for_exit(5s) == 0
+    [early, late] = reports_in(process.stdout()) else panic("expected two reports")
+    expect early.waiting_on == [OpenShard { shard: "shaky", error: "status 503" }]
+    expect docs(early) == [900] and docs(late) == [900, 800, 700] and times_asked("shaky") == 3
+  })
+}
+
+test "a shard is left alone for as long as it asks" {
+  Peers.contents["busy"] = []
+  with_plan(`"deadlines_ms":[15000]`, () => {
+    set_peer_behavior("busy", Behavior { response: :status(429), headers: [("retry-after", "10")] })
+    since = checkpoint()
+    expect run_command("plan queries").exit_code == 1
+    expect since.outgoing_calls("GET /search").size == 2
+  })
+}
+
+test "a failed request isn't tried again once its shard can't reach the list" {
+  Peers.contents["high"] = scored([90, 80])
+  Peers.contents["low"] = scored([9, 8, 7])
+  Peers.contents["hung"] = []  // This keeps the search going.
+  with_plan(`"top":2,"page_size":2,"deadlines_ms":[30000]`, () => {
+    set_peer("high", :slow(5s))
+    set_peer("low", :slow(1s))
+    set_peer("hung", :stall)
+    start = checkpoint()
+    process = start_command("plan queries")
+    wait(500ms)
+    set_peer("low", :status(503))
+    wait(5s)
+    expect start.outgoing_calls("GET /search").size > 4
+
+    since = checkpoint()
+    expect process.wait_for_exit(1m) == 1 and since.outgoing_calls("GET /search").is_empty()
+    expect reports_in(process.stdout())[0].waiting_on == [OpenShard { shard: "hung", error: none }]
+  })
+}
+
+test "a search doesn't wait for a page that can no longer matter" {
+  Peers.contents["high"] = scored([90, 80])
+  Peers.contents["low"] = scored([9, 8, 7])
+  with_plan(`"top":2,"page_size":2,"deadlines_ms":[60000]`, () => {
+    set_peer("high", :slow(5s))
+    set_peer("low", :slow(1s))
+    process = start_command("plan queries")
+    wait(500ms)
+    set_peer("low", :stall)
+    expect process.wait_for_exit(5s) == 0
+  })
+}
+
 // Gives the fake shards these results, and returns all of them.
 fn fill_shards(contents: [List<Sample>]) -> List<Hit> {
   for i, samples in contents {
@@ -149,6 +211,22 @@ test "matches the model" (contents: [List<Sample>; 3], top: Small, per_site: Sma
       expect run.exit_code == 0 and hits_in(reports_in(run.stdout)[0]) == expected
     },
   )
+}
+
+test "whatever fails, each deadline has a line, and its certain positions are right" {
+  Peers.contents["a"] = scored([90, 70, 50, 30, 10])
+  Peers.contents["b"] = scored([80, 70, 60, 20])
+  expected = scored([90, 80, 70, 60, 50])
+  with_plan(`"top":5,"page_size":1,"deadlines_ms":[20,100,1000,120000]`, () => {
+    for shard in ["a", "b"] { set_peer(shard, :flaky(30)) }
+    run = simulate(only: [], () => run_command("plan queries"))
+    reports = reports_in(run.stdout)
+    expect reports.size == 4 and run.exit_code == if reports[3].settled { 0 } else { 1 }
+    for report in reports {
+      expect hits_in(report)[..report.certain] == expected[..report.certain]
+      expect report.settled == (report.certain == 5)
+    }
+  })
 }
 
 test "blank lines are skipped, and an empty batch writes nothing" {

@@ -1,9 +1,10 @@
 // Runs one search. Each shard has a task that reads its pages, while another watches the deadlines.
+import backoff
 import tasks
 import ./merge { Merge, Page }
 import ./plan { Plan }
 import ./report { OpenShard, Report }
-import ./shards { Fault }
+import ./shards { Fault, Reply, Shard }
 
 // `error` is why the latest request failed. A shard that's given up on keeps its last bound.
 type Contact { name: Text, error: Text? = none, is_given_up: Bool = false }
@@ -11,9 +12,11 @@ type Contact { name: Text, error: Text? = none, is_given_up: Bool = false }
 type SearchState { merge: Merge, contacts: List<Contact>, changed: tasks.Notify }
 
 // What the tasks of one search share.
-shared port Search = SearchState { wants, is_over, add_page, give_up, report }
+shared port Search = SearchState { wants, is_over, add_page, note_error, give_up, report }
 
 fn SearchState.wants(self, shard: Size) -> Bool {
+  claim if result { @merge.needs(shard) }
+
   @merge.needs(shard) and not @contacts[shard].is_given_up
 }
 
@@ -26,12 +29,15 @@ fn SearchState.is_over(self) -> Bool {
 }
 
 fn SearchState.add_page(edit self, shard: Size, page: Page) {
+  @contacts[shard].error = none
   @merge.add_page(shard, page) catch _ {
     return @give_up(shard, "bad page: its scores are out of order")
   }
 
   @changed.wake_all()
 }
+
+fn SearchState.note_error(edit self, shard: Size, reason: Str) { @contacts[shard].error = reason }
 
 fn SearchState.give_up(edit self, shard: Size, reason: Str) {
   @contacts[shard].error = reason
@@ -50,22 +56,31 @@ fn SearchState.report(self, query: Str, deadline_ms: Int) -> Report {
   Report.new(query, deadline_ms, @merge, waiting_on)
 }
 
+// Other tasks may have changed the list since this one woke, so it looks again just before it asks.
+fn fetch_if_wanted(plan: Plan, query: Str, shard: Size, cursor: Str?) -> Reply {
+  claim before Shard.fetch(_, _, _, _) { last Search.wants(shard) returned true }
+
+  if not Search.wants(shard) { fail Fault.canceled }
+  plan.shards[shard].fetch(query, plan.page_size, cursor)
+}
+
 // Reads a shard's pages for as long as they could matter, until it's canceled. A shard that isn't
 // wanted is still watched, because a copy of a document on another website can shorten the list.
 fn read_shard(plan: Plan, query: Str, shard: Size, changed: tasks.Notify) {
-  claim before shards.Shard.fetch(_, _, _, _) { last Search.wants(shard) returned true }
-
-  var cursor: Text? = none
-  while not tasks.is_canceled() {
-    if not Search.wants(shard) {
-      _ = changed.wait_until(() => Search.wants(shard))
-      continue
-    }
-
-    reply = plan.shards[shard].fetch(query, plan.page_size, cursor) catch fault {
-      if tasks.is_canceled() { return }
+  var cursor: Text? = none, retries = backoff.Backoff.new(first_delay: 50ms, max_delay: 2s)
+  while changed.wait_until(() => Search.wants(shard)) and not tasks.is_canceled() {
+    // A request that no longer matters is dropped, since it may not even have been sent yet.
+    reply = tasks.cancel_when(
+      () => fetch_if_wanted(plan, query, shard, cursor),
+      () => { _ = changed.wait_until(() => not Search.wants(shard)) },
+    ) catch fault {
       match fault {
-        :temporary(reason, _) | :permanent(reason) => Search.give_up(shard, reason)
+        :canceled => {}
+        :permanent(reason) => Search.give_up(shard, reason)
+        :temporary(reason, wait) => {
+          Search.note_error(shard, reason)
+          _ = tasks.sleep(max(wait, retries.next_delay()))
+        }
       }
 
       continue
@@ -73,6 +88,7 @@ fn read_shard(plan: Plan, query: Str, shard: Size, changed: tasks.Notify) {
 
     Search.add_page(shard, reply.page)
     cursor = reply.next
+    retries.reset()
   }
 }
 

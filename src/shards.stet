@@ -18,7 +18,7 @@ pub fn Shard.new(name: Str, url: Url) -> Shard {
 pub data Reply { page: Page, next: Text? }
 
 // Why there's no page. If it's `temporary`, asking again may help, after at least `wait`.
-pub type Fault = temporary(reason: Text, wait: Duration) | permanent(reason: Text)
+pub type Fault = temporary(reason: Text, wait: Duration) | permanent(reason: Text) | canceled
 
 type Score = F64 where it.is_finite()
 type Site = Text where not it.is_empty(), "can't be empty"
@@ -55,6 +55,8 @@ pub fn Shard.fetch(self, query: Str, page_size: Int, cursor: Str?) -> Reply {
     some(position) => @api.send("/search?q={query}&limit={page_size}&cursor={position}", call)
     none => @api.send("/search?q={query}&limit={page_size}", call)
   }
+
+  if sent is :canceled(_) { fail Fault.canceled }
 
   reason = if sent is :response(response) { "status {response.status}" } else { sent.describe() }
   match web.verdict(call, sent) {
