@@ -3,11 +3,10 @@
 // Ranks each query's results across the shards that PLAN lists, and writes a line of JSON for each
 // query at each deadline.
 import cli
-import client
 import io
 import settings
+import ./batch
 import ./plan { Plan, PlanFile }
-import ./search
 
 // Collects the best results for a batch of searches from many index shards.
 data Options {
@@ -36,14 +35,6 @@ fn read_queries(file: cli.File?) -> List<Text> {
   queries
 }
 
-// Returns how many searches weren't settled.
-fn run_batch(plan: Plan, queries: [Text]) -> Int {
-  // The reports say which shards failed, so the client needn't log that too.
-  with Http = client.new_pool(quiet: true) {
-    queries.count(query => not search.run(plan, query, report => io.write_stdout(report.line())))
-  }
-}
-
 fn main() -> u8 {
   options = cli.read<Options>("topshards") catch e { return cli.report(e) }
   plan = load_plan() catch e { return io.report(exit_bad_input, "topshards: {e}") }
@@ -51,7 +42,7 @@ fn main() -> u8 {
     return io.report(exit_bad_input, "topshards: {e}")
   }
 
-  unsettled = run_batch(plan, queries) catch e {
+  unsettled = batch.run(plan, queries) catch e {
     return io.report(exit_output_lost, "topshards: output was lost: {e}")
   }
 

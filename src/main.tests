@@ -14,7 +14,7 @@ with scenarios
 // ## The fake shards
 
 // `contents` has each shard's results, in falling score order, and `asked` has a shard's name for
-// each request that it got. A query's results are the same, whatever its words.
+// each request that it got. A query that's a number adds that to each document number.
 shared type FakeShards { contents: Map<Text, List<Hit>> = Map(), asked: List<Text> = [] }
 
 FakeShards is Peers {
@@ -24,8 +24,13 @@ FakeShards is Peers {
     hits = @contents.get(request.peer) else panic("no such shard")
     start = (request.query.get("cursor") else "0").to_int() else panic("bad cursor")
     end = min(hits.size, start + (request.query["limit"].to_int() else panic("bad limit")))
+    shift = request.query["q"].to_int() else 0
     results = hits[start..end].map(hit => {
-      json.object().put("doc", hit.doc).put("site", hit.site).put("score", hit.score).finish()
+      json.object()
+        .put("doc", hit.doc + shift)
+        .put("site", hit.site)
+        .put("score", hit.score)
+        .finish()
     })
 
     next = if end < hits.size { json.quote("{end}") } else { "null" }
@@ -226,6 +231,35 @@ test "whatever fails, each deadline has a line, and its certain positions are ri
       expect hits_in(report)[..report.certain] == expected[..report.certain]
       expect report.settled == (report.certain == 5)
     }
+  })
+}
+
+test "searches run a few at a time, and each has its own clock" {
+  Peers.contents["slow"] = scored([90])
+  with_plan(`"concurrent_searches":2,"deadlines_ms":[3000]`, () => {
+    set_peer("slow", :slow(2s))
+    process = start_command("plan")
+    process.type_text("1\n2\n3\n4\n5\n")
+    process.close_input()
+    wait(500ms)
+    for line_count in [2, 4, 5] {
+      wait(2s)
+      expect process.stdout().lines().size == line_count
+    }
+
+    expect process.exit_code() == 0
+  })
+}
+
+test "searches that run together keep their own results, in any order of tasks" {
+  Peers.contents["a"] = scored([90, 70, 50, 30])
+  Peers.contents["b"] = scored([80, 70, 60, 20])
+  with_plan(`"top":3,"page_size":1,"deadlines_ms":[600000]`, () => {
+    run = simulate(only: [], () => run_command("plan", input: "1\n2\n3\n"))
+    reports = reports_in(run.stdout).sorted_by(report => report.query[..])
+    expect run.exit_code == 0
+    expect reports.map(report => docs(report))
+      == [[901, 801, 701], [902, 802, 702], [903, 803, 703]]
   })
 }
 

@@ -23,9 +23,16 @@ pub data PlanFile is Json {
   top: Count = 10,
   per_site: Count = 2,
   page_size: Count = 20,
+  concurrent_searches: Count = 4,
 }
 
-pub data Plan { shards: List<Shard>, deadlines_ms: Deadlines, limits: Limits, page_size: Count }
+pub data Plan {
+  shards: List<Shard>,
+  deadlines_ms: Deadlines,
+  limits: Limits,
+  page_size: Count,
+  concurrent_searches: Count,
+}
 
 pub type InvalidPlan = repeated_name(Text) | bad_url(Text)
 
@@ -47,5 +54,11 @@ pub fn Plan.new(file: PlanFile) -> Plan {
   }
 
   limits = Limits { top: file.top, per_site: file.per_site }
-  Plan { shards, deadlines_ms: file.deadlines_ms, limits, page_size: file.page_size }
+  Plan {
+    shards,
+    deadlines_ms: file.deadlines_ms,
+    limits,
+    page_size: file.page_size,
+    concurrent_searches: file.concurrent_searches,
+  }
 }

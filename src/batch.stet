@@ -1,0 +1,40 @@
+// Runs a batch of searches, a few at a time, and prints their reports.
+import client
+import io
+import queue
+import tasks
+import ./plan { Plan }
+import ./report { Report }
+import ./search
+
+// Returns how many searches weren't settled.
+pub fn run(plan: Plan, queries: [Text]) -> Int {
+  // The reports say which shards failed, so the client needn't log that too.
+  with Http = client.new_pool(quiet: true) {
+    tasks
+      .map(queries, max_tasks: plan.concurrent_searches, query => search_and_print(plan, query))
+      .count(is_settled => not is_settled)
+  }
+}
+
+// The queue has room for all of a search's reports. So a slow reader delays the start of the next
+// search, but never makes this one miss a deadline.
+fn search_and_print(plan: Plan, query: Str) -> Bool {
+  queue.Queue<Report>.new(plan.deadlines_ms.size).with_handle(reports => {
+    (is_settled, _) = tasks.all(
+      () => {
+        was_settled = search.run(plan, query, report => {
+          if not queue.put(reports, report) { fail NoAnswer {} }
+        })
+
+        queue.close(reports)
+        was_settled
+      },
+      () => {
+        while queue.pop(reports) is :ok(report) { io.write_stdout(report.line()) }
+      },
+    )
+
+    is_settled
+  })
+}
