@@ -1,0 +1,140 @@
+#!/usr/bin/env python3
+"""Runs the built program against real HTTP shards, for size, speed and real time."""
+import collections
+import functools
+import json
+import os
+import random
+import subprocess
+import threading
+import time
+import urllib.parse
+from http.server import BaseHTTPRequestHandler, ThreadingHTTPServer
+
+finished = threading.Event()
+hits_sent = collections.Counter()
+
+
+@functools.cache
+def contents(shard, query):
+    """A query is "SEED SIZE SITES": each shard has SIZE results, spread over SITES websites."""
+    _, size, sites = map(int, query.split())
+    rng = random.Random(f"{shard} {query}")
+    docs = [rng.randrange(size * 20) for _ in range(size)]
+    hits = [
+        {"doc": doc, "site": f"site{doc % sites}", "score": rng.randrange(-size, size) / 7}
+        for doc in docs
+    ]
+    return sorted(hits, key=lambda hit: -hit["score"])
+
+
+class Shard(BaseHTTPRequestHandler):
+    protocol_version = "HTTP/1.1"
+    disable_nagle_algorithm = True
+
+    def do_GET(self):
+        url = urllib.parse.urlsplit(self.path)
+        shard = url.path.split("/")[1]
+        if shard == "hung":
+            finished.wait(120)
+            return
+        args = dict(urllib.parse.parse_qsl(url.query))
+        hits = contents(shard, args["q"])
+        start = int(args.get("cursor", 0))
+        end = start + int(args["limit"])
+        page = {"results": hits[start:end], "next": str(end) if end < len(hits) else None}
+        hits_sent[args["q"]] += len(page["results"])
+        body = json.dumps(page).encode()
+        self.send_response(200)
+        self.send_header("Content-Length", str(len(body)))
+        self.end_headers()
+        self.wfile.write(body)
+
+    def handle(self):
+        try:
+            super().handle()
+        except ConnectionError:
+            pass  # The program drops a request that no longer matters.
+
+    def log_message(self, *_):
+        pass
+
+
+class Server(ThreadingHTTPServer):
+    request_queue_size = 1024
+
+
+def full_ranking(shards, query, top, per_site):
+    hits = [hit for shard in shards for hit in contents(shard, query)]
+    ranking, docs, sites = [], set(), collections.Counter()
+    for hit in sorted(hits, key=lambda hit: (-hit["score"], hit["doc"])):
+        if hit["doc"] not in docs and sites[hit["site"]] < per_site:
+            docs.add(hit["doc"])
+            sites[hit["site"]] += 1
+            ranking.append((hit["doc"], hit["site"], hit["score"]))
+    return ranking[:top]
+
+
+def start(shards, queries, **plan):
+    base = f"http://127.0.0.1:{server.server_port}"
+    plan["shards"] = [{"name": shard, "url": f"{base}/{shard}"} for shard in shards]
+    with open("plan.json", "w") as file:
+        json.dump(plan, file)
+    with open("queries", "w") as file:
+        file.write("\n".join(queries))
+    command = [os.environ["PROGRAM"], "plan.json", "queries"]
+    return subprocess.Popen(command, stdout=subprocess.PIPE, text=True)
+
+
+def check_batch(title, shard_count, queries, top, per_site, page_size):
+    shards = [f"s{i}" for i in range(shard_count)]
+    expected = {query: full_ranking(shards, query, top, per_site) for query in queries}
+    began = time.monotonic()
+    process = start(
+        shards, queries, top=top, per_site=per_site, page_size=page_size, deadlines_ms=[60_000]
+    )
+    reports = [json.loads(line) for line in process.stdout]
+    assert process.wait() == 0
+    assert sorted(report["query"] for report in reports) == sorted(queries)
+    for report in reports:
+        results = [(hit["doc"], hit["site"], hit["score"]) for hit in report["results"]]
+        assert results == expected[report["query"]], report["query"]
+        assert report["settled"] and report["certain"] == len(results)
+    read = sum(hits_sent[query] for query in queries)
+    print(f"{title}: read {read} results in {time.monotonic() - began:.1f} s")
+    return read
+
+
+def check_hung_shard():
+    began = time.monotonic()
+    process = start(["s0", "hung"], ["0 50 50"], deadlines_ms=[500, 1500])
+    for deadline in [0.5, 1.5]:
+        report = json.loads(process.stdout.readline())
+        assert deadline <= time.monotonic() - began < deadline + 5
+        assert report["certain"] == 0 and {"shard": "hung"} in report["waiting_on"]
+    assert process.wait(10) == 1
+
+
+def check_slow_reader():
+    """The reports overfill the pipe. The search must still stop at its last deadline."""
+    query = "0 100000 1"
+    contents("s0", query)
+    deadlines = list(range(1, 1001))
+    process = start(["s0"], [query], page_size=1, deadlines_ms=deadlines)
+    time.sleep(3)
+    sent = sum(hits_sent.values())
+    time.sleep(1)
+    assert sum(hits_sent.values()) == sent
+    assert len(process.stdout.readlines()) == len(deadlines) and process.wait(10) == 1
+
+
+server = Server(("127.0.0.1", 0), Shard)
+threading.Thread(target=server.serve_forever, daemon=True).start()
+
+read = check_batch("many searches", 16, [f"{i} 200 40" for i in range(100)], 10, 2, 10)
+assert read < 16 * 100 * 200 / 4  # Most of each shard is never read.
+check_batch("a long list", 100, ["0 2000 500"], 5000, 20, 50)
+check_batch("one website, so every shard is read to its end", 8, ["0 25000 1"], 10, 2, 100)
+check_hung_shard()
+check_slow_reader()
+finished.set()
