@@ -83,7 +83,10 @@ pub fn Merge.add_page(edit self, shard: Size, page: Page) {
   if page.hits.last() is some(last) { @bounds[shard] = :at_most(last.score) }
   @bounds[shard] = @bounds[shard].tightened(page.rest)
   @seen.extend(page.hits)
-  @list = ranking.rank(@seen, @limits)
+
+  // When one website crowds out the rest, a search reads many pages that change nothing. Ranking
+  // everything again for each of them would take quadratic time.
+  if ranking.rank(@list + page.hits, @limits) != @list { @list = ranking.rank(@seen, @limits) }
 }
 
 // Whether any shard's unread results might have this score. A tie is enough to displace a result,
