@@ -171,3 +171,26 @@ pub proof fn settled_list_is_final(merge: Merge, unread: [Hit], final_list: [Hit
   ranking.ranking_is_tidy(merge.list, merge.seen, merge.limits)
   unneeded_shards_change_nothing(merge, unread, final_list)
 }
+
+// No request is pointless: a shard is needed only if its bound allows a result that would change
+// the list. `newcomer` is the best case, with the highest score allowed, a low document number and
+// a website of its own.
+pub proof fn needed_shard_could_matter(merge: Merge, shard: Size, newcomer: Hit) {
+  require shard < merge.bounds.size, merge.needs(shard)
+  require every entry in merge.list { newcomer.doc < entry.doc and newcomer.site != entry.site }
+  require match merge.bounds[shard] {
+    :unknown => every entry in merge.list { newcomer.score >= entry.score }
+    :at_most(highest) => newcomer.score == highest
+    :exhausted => true
+  }
+
+  claim merge.bounds[shard].reaches(newcomer.score)
+  claim not ranking.is_ranking(merge.list, merge.seen + [newcomer], merge.limits)
+
+  if merge.list.size < merge.limits.top {
+    prove ranking.fits(merge.list, newcomer, merge.limits)
+  } else {
+    ranking.ranking_is_tidy(merge.list, merge.seen, merge.limits)
+    prove ranking.fits(merge.list[..merge.list.size - 1], newcomer, merge.limits)
+  }
+}
