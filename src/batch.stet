@@ -2,15 +2,16 @@
 import client
 import io
 import queue
+import semaphore
 import tasks
 import ./plan { Plan }
 import ./report { Report }
-import ./search
+import ./search { MergeTurn }
 
 // Returns how many searches weren't settled.
 pub fn run(plan: Plan, queries: [Text]) -> Int {
   // The reports say which shards failed, so the client needn't log that too.
-  with Http = client.new_pool(quiet: true) {
+  with Http = client.new_pool(quiet: true), MergeTurn = semaphore.Semaphore.new(1) {
     tasks
       .map(queries, max_tasks: plan.concurrent_searches, query => search_and_print(plan, query))
       .count(is_settled => not is_settled)

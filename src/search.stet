@@ -1,5 +1,6 @@
 // Runs one search. Each shard has a task that reads its pages, while another watches the deadlines.
 import backoff
+import semaphore
 import tasks
 import ./merge { Merge, Page }
 import ./plan { Plan }
@@ -13,6 +14,9 @@ type SearchState { merge: Merge, contacts: List<Contact>, changed: tasks.Notify 
 
 // What the tasks of one search share.
 shared port Search = SearchState { wants, is_over, add_page, note_error, give_up, report }
+
+// The whole batch shares one turn to merge a page.
+pub shared port MergeTurn = semaphore.Semaphore
 
 fn SearchState.wants(self, shard: Size) -> Bool {
   claim if result { @merge.needs(shard) }
@@ -64,6 +68,15 @@ fn fetch_if_wanted(plan: Plan, query: Str, shard: Size, cursor: Str?) -> Reply {
   plan.shards[shard].fetch(query, plan.page_size, cursor)
 }
 
+// Tasks share one core, so if hundreds of pages that arrived together were merged back to back, a
+// deadline would have to wait for all of them. The pause lets it in between any two.
+fn add_in_turn(shard: Size, page: Page) {
+  semaphore.with_permit(MergeTurn, () => {
+    _ = tasks.sleep(0s)
+    Search.add_page(shard, page)
+  })
+}
+
 // Reads a shard's pages for as long as they could matter, until it's canceled. A shard that isn't
 // wanted is still watched, because a copy of a document on another website can shorten the list.
 fn read_shard(plan: Plan, query: Str, shard: Size, changed: tasks.Notify) {
@@ -86,7 +99,7 @@ fn read_shard(plan: Plan, query: Str, shard: Size, changed: tasks.Notify) {
       continue
     }
 
-    Search.add_page(shard, reply.page)
+    add_in_turn(shard, reply.page) catch _ { return }  // It only fails if it's canceled.
     cursor = reply.next
     retries.reset()
   }

@@ -115,6 +115,17 @@ def check_hung_shard():
     assert process.wait(10) == 1
 
 
+def check_deadline_while_busy():
+    """Two hundred pages at a time, each of them slow to merge, mustn't hold up a deadline."""
+    shards, query = [f"s{i}" for i in range(50)], "0 10000 5000"
+    for shard in shards:
+        contents(shard, query)
+    began = time.monotonic()
+    process = start(shards, [query] * 4, top=50_000, per_site=20, page_size=100, deadlines_ms=[2000])
+    assert len(process.stdout.readlines()) == 4
+    assert time.monotonic() - began < 3.5 and process.wait(10) == 1
+
+
 def check_slow_reader():
     """The reports overfill the pipe. The search must still stop at its last deadline."""
     query = "0 100000 1"
@@ -136,5 +147,6 @@ assert read < 16 * 100 * 200 / 4  # Most of each shard is never read.
 check_batch("a long list", 100, ["0 2000 500"], 5000, 20, 50)
 check_batch("one website, so every shard is read to its end", 8, ["0 25000 1"], 10, 2, 100)
 check_hung_shard()
+check_deadline_while_busy()
 check_slow_reader()
 finished.set()
