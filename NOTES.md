@@ -19,3 +19,20 @@
 4. A shard whose remaining results can't reach the list is asked for nothing more.
 5. Every search gets its ranking at every deadline, however slow or broken a shard is.
 6. A shard that fails is never taken for one that has no more results.
+
+## Other rules that a user would notice
+- A lost connection, a 408, a 429 or a 5xx is tried again while the page still matters, after a pause
+  that grows from 50 ms to 2 s, or a longer Retry-After. Only the last deadline times a request out.
+- Any other status, a page that can't be read, or a cursor that doesn't advance ends that shard's part
+  in that search. Its last bound still counts, so the positions above it stay certain.
+- A shard that breaks its order or its bound is dropped from that search with that page, and its
+  bounds are no longer believed. Later lines then mark nothing certain, even if earlier ones did.
+- A request is abandoned as soon as its shard can't reach the list.
+- If a better copy of a listed document turns up on another website, the list can get shorter or
+  weaker. A shard that was left alone is then asked again, if it can now reach the list.
+- Copies of a document with the same score go by website name.
+- Website names are compared and written in lower case (ASCII), without a final dot. Subdomains,
+  including www, count as websites of their own.
+- Scores are compared exactly, as 64-bit floats.
+- Blank lines in the queries are skipped, and spaces around a query are dropped. A repeated query is
+  run again.
