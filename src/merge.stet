@@ -151,7 +151,6 @@ pub proof fn unneeded_shards_change_nothing(merge: Merge, unread: [Hit], final_l
   claim final_list == merge.list
 
   ranking.ranking_is_tidy(merge.list, merge.seen, merge.limits)
-  ranking.ranking_is_tidy(final_list, merge.seen + unread, merge.limits)
   ranking.lower_scores_keep_prefix(
     merge.list,
     merge.seen,
@@ -186,11 +185,4 @@ pub proof fn needed_shard_could_matter(merge: Merge, shard: Size, newcomer: Hit)
 
   claim merge.bounds[shard].reaches(newcomer.score)
   claim not ranking.is_ranking(merge.list, merge.seen + [newcomer], merge.limits)
-
-  if merge.list.size < merge.limits.top {
-    prove ranking.fits(merge.list, newcomer, merge.limits)
-  } else {
-    ranking.ranking_is_tidy(merge.list, merge.seen, merge.limits)
-    prove ranking.fits(merge.list[..merge.list.size - 1], newcomer, merge.limits)
-  }
 }

@@ -102,8 +102,6 @@ pub proof fn lower_scores_keep_prefix(
     at = count - 1
     lower_scores_keep_prefix(list, hits, later_list, later_hits, limits, at)
     prove is_next(list[..at], list[at], hits, limits)
-    prove later_list.size > at
-    prove is_next(list[..at], later_list[at], later_hits, limits)
     prove later_list[at] == list[at]
   }
 }
@@ -142,8 +140,5 @@ proof fn prefix_keeps_share(list: [Hit], hits: [Hit], limits: Limits, site: Text
   require is_ranking(list, hits, limits), 0 <= count <= list.size
   claim list[..count].count(entry => entry.site == site) <= limits.per_site
 
-  if count > 0 {
-    prefix_keeps_share(list, hits, limits, site, count - 1)
-    prove is_next(list[..count - 1], list[count - 1], hits, limits)
-  }
+  if count > 0 { prefix_keeps_share(list, hits, limits, site, count - 1) }
 }
