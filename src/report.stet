@@ -25,6 +25,7 @@ pub fn Report.new(query: Str, deadline_ms: Int, merge: Merge, waiting_on: [OpenS
     position.rank == i + 1
       and position.doc == merge.list[i].doc
       and position.site == merge.list[i].site
+      and identical(position.score, scores.from_key(merge.list[i].score))
       and position.certain == (i < merge.certain_count())
   }
 

@@ -108,6 +108,8 @@ fn read_shard(plan: Plan, query: Str, shard: Size, changed: tasks.Notify) {
 // Passes `publish` a report for each deadline. Once there's nothing more to ask, the remaining
 // reports follow at once. Returns whether the ranking was settled by the last deadline.
 pub fn run<E>(plan: Plan, query: Str, publish: fn(Report) fails E) -> Bool {
+  claim never uses network except [fetch_if_wanted, publish]
+
   started = Clock.monotonic()
   changed = tasks.Notify.new()
   merge = Merge.new(plan.shards.size, plan.limits)
