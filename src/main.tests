@@ -13,29 +13,52 @@ with scenarios
 
 // ## The fake shards
 
-// `contents` has each shard's results, in falling score order, and `asked` has a shard's name for
-// each request that it got. A query that's a number adds that to each document number.
-shared type FakeShards { contents: Map<Text, List<Hit>> = Map(), asked: List<Text> = [] }
+data Request { shard: Text, cursor: Text?, at: Moment }
+
+// `contents` has each shard's results, in falling score order, and `asked` has each request that a
+// shard got. A query that's a number adds that to each document number. A shard that has a script
+// gives those responses in turn, and fails the test if it's asked for more.
+shared type FakeShards {
+  contents: Map<Text, List<Hit>> = Map(),
+  scripts: Map<Text, List<FakeResponse>> = Map(),
+  asked: List<Request> = [],
+}
 
 FakeShards is Peers {
   fn respond(edit self, request: PeerRequest) -> FakeResponse {
     expect request.route == ["GET", "search"]
-    @asked.push(request.peer)
+    @asked.push(Request {
+      shard: request.peer,
+      cursor: request.query.get("cursor"),
+      at: request.at,
+    })
+
+    if edit @scripts.get(request.peer) is some(responses) {
+      expect not responses.is_empty()
+      return responses.remove(0)
+    }
+
     hits = @contents.get(request.peer) else panic("no such shard")
     start = (request.query.get("cursor") else "0").to_int() else panic("bad cursor")
     end = min(hits.size, start + (request.query["limit"].to_int() else panic("bad limit")))
     shift = request.query["q"].to_int() else 0
-    results = hits[start..end].map(hit => {
-      json.object()
-        .put("doc", hit.doc + shift)
-        .put("site", hit.site)
-        .put("score", hit.score)
-        .finish()
-    })
-
-    next = if end < hits.size { json.quote("{end}") } else { "null" }
-    FakeResponse { body: "\{\"results\":[{results.join(",")}],\"next\":{next}\}" }
+    next: Text? = if end < hits.size { "{end}" } else { none }
+    page(hits[start..end].map(hit => Hit { ..hit, doc: hit.doc + shift }), next)
   }
+}
+
+fn page(hits: [Hit], next: Str? = none, delay: Duration = 0s) -> FakeResponse {
+  results = hits.map(hit => {
+    json.object().put("doc", hit.doc).put("site", hit.site).put("score", hit.score).finish()
+  })
+
+  next_text = next.map(cursor => json.quote(cursor)) else "null"
+  body = "\{\"results\":[{results.join(",")}],\"next\":{next_text}\}"
+  FakeResponse { body, delay_ms: delay.ms() }
+}
+
+fn refusal(status: Int, delay: Duration = 0s) -> FakeResponse {
+  FakeResponse { status, delay_ms: delay.ms() }
 }
 
 with Peers = FakeShards {}
@@ -45,7 +68,19 @@ fn scored(scores: [Int]) -> List<Hit> {
   scores.map(score => Hit { doc: score * 10, site: "site{score}", score })
 }
 
-fn times_asked(shard: Str) -> Int { Peers.asked.count(name => name == shard) }
+fn hit(doc: Int, site: Str, score: Int) -> Hit { Hit { doc, site, score } }
+
+fn script(shard: Str, responses: [FakeResponse]) {
+  Peers.contents[shard] = []
+  Peers.scripts[shard] = responses
+}
+
+fn requests_to(shard: Str) -> List<Request> {
+  Peers.asked.filter(request => request.shard == shard)
+}
+
+fn times_asked(shard: Str) -> Int { requests_to(shard).size }
+fn cursors_sent(shard: Str) -> List<Text?> { requests_to(shard).map(request => request.cursor) }
 
 // ## Running the tool
 
@@ -185,6 +220,86 @@ test "a search doesn't wait for a page that can no longer matter" {
     wait(500ms)
     set_peer("low", :stall)
     expect process.wait_for_exit(5s) == 0
+  })
+}
+
+test "a shard that was left alone is asked again if a copy on another website shortens the list" {
+  script("early", [
+    page([hit(1, "a", 8), hit(2, "b", 7), hit(3, "b", 5)], "more"),
+    page([hit(4, "c", 4)]),
+  ])
+  script("late", [page([hit(1, "b", 9)], delay: 2s)])
+  with_plan(`"top":2,"per_site":1,"deadlines_ms":[1000,60000]`, () => {
+    process = start_command("plan queries")
+    wait(1500ms)
+    expect times_asked("early") == 1
+
+    expect process.wait_for_exit(1s) == 0
+    [early, late] = reports_in(process.stdout()) else panic("expected two reports")
+    expect docs(early) == [1, 2] and early.waiting_on == [OpenShard { shard: "late", error: none }]
+    expect docs(late) == [1, 4] and cursors_sent("early") == [none, "more"]
+  })
+}
+
+test "an empty page with a cursor isn't the shard's end" {
+  script("quick", [page(scored([50]))])
+  script("sparse", [page([], "c"), page(scored([90]), delay: 2s)])
+  with_plan(`"deadlines_ms":[1000,60000]`, () => {
+    [early, late] = reports_in(run_command("plan queries").stdout) else panic("expected two")
+    expect early.certain == 0 and early.waiting_on == [OpenShard { shard: "sparse", error: none }]
+    expect docs(late) == [900, 500] and late.settled and cursors_sent("sparse") == [none, "c"]
+  })
+}
+
+table LastStraw | response: FakeResponse                  | certain: Int {
+  refused       | FakeResponse { status: 404 }            | 1
+  unreadable    | FakeResponse { body: `{"results":[]}` } | 1
+  stuck         | page(scored([60]), "c")                 | 1
+  out_of_order  | page(scored([75]))                      | 0
+}
+
+test "giving up on the last open shard ends the search at once, and leaves it unsettled" {
+  straw = each(LastStraw.all)
+  script("good", [page(scored([90, 50]))])
+  script("bad", [page(scored([70]), "c"), FakeResponse { ..straw.response, delay_ms: 1000 }])
+  with_plan(`"deadlines_ms":[60000,90000]`, () => {
+    process = start_command("plan queries")
+    expect process.wait_for_exit(2s) == 1
+    reports = reports_in(process.stdout())
+    expect reports.size == 2
+    for report in reports {
+      expect docs(report) == [900, 700, 500] and report.certain == straw.certain
+      expect not report.settled
+        and report.waiting_on is [OpenShard { shard: "bad", error: some(_) }]
+    }
+  })
+}
+
+test "a shard that has recovered isn't blamed for its earlier failure" {
+  script("shaky", [refusal(503), page(scored([90]), "c", delay: 2s), page(scored([80]), delay: 2s)])
+  with_plan(`"deadlines_ms":[1000,3000,60000]`, () => {
+    expect reports_in(run_command("plan queries").stdout).map(report => report.waiting_on) == [
+      [OpenShard { shard: "shaky", error: "status 503" }],
+      [OpenShard { shard: "shaky", error: none }],
+      [],
+    ]
+  })
+}
+
+test "the pause between retries doubles from 50 ms to 2 s, and starts again after a good page" {
+  outage = List.filled(8, refusal(503))
+  script("shaky", outage + [page(scored([90]), "c")] + outage + [page(scored([80]))])
+  with_plan(`"deadlines_ms":[60000]`, () => {
+    expect run_command("plan queries").exit_code == 0
+    requests = requests_to("shaky")
+    expect cursors_sent("shaky") == List<Text?>.filled(9, none) + List<Text?>.filled(9, "c")
+
+    // Jitter takes up to half off each pause.
+    for first in [0, 9] {
+      for i, longest in [50ms, 100ms, 200ms, 400ms, 800ms, 1600ms, 2s, 2s] {
+        expect longest / 2 <= requests[first + i + 1].at - requests[first + i].at <= longest
+      }
+    }
   })
 }
 

@@ -15,6 +15,7 @@ test "a page's results, cursor and bound are read" {
 test "only a null cursor ends a shard" {
   expect parse_reply(`{"results":[],"next":null}`).page.rest == :exhausted
   expect parse_reply(`{"results":[],"next":""}`).page.rest == :unknown
+  expect parse_reply(`{"results":[],"next":"c"}`).page.rest == :unknown
   expect parse_reply(`{"results":[],"next_cursor":"c"}`) fails :permanent(_)
 }
 
