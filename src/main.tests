@@ -1,7 +1,7 @@
 // These tests run the real main against fake shards, on a simulated network and clock.
 import json
 import sim
-import ./model { Sample, Small }
+import ./model { Sample, SampleShard, ShardPage, Small }
 import ./ranking { Hit, Limits }
 import ./report { OpenShard, Report }
 import server/scenarios {
@@ -47,13 +47,14 @@ FakeShards is Peers {
   }
 }
 
-fn page(hits: [Hit], next: Str? = none, delay: Duration = 0s) -> FakeResponse {
+fn page(hits: [Hit], next: Str? = none, bound: Int? = none, delay: Duration = 0s) -> FakeResponse {
   results = hits.map(hit => {
     json.object().put("doc", hit.doc).put("site", hit.site).put("score", hit.score).finish()
   })
 
   next_text = next.map(cursor => json.quote(cursor)) else "null"
-  body = "\{\"results\":[{results.join(",")}],\"next\":{next_text}\}"
+  bound_text = bound.map(score => ",\"bound\":{score}") else ""
+  body = "\{\"results\":[{results.join(",")}],\"next\":{next_text}{bound_text}\}"
   FakeResponse { body, delay_ms: delay.ms() }
 }
 
@@ -84,15 +85,17 @@ fn cursors_sent(shard: Str) -> List<Text?> { requests_to(shard).map(request => r
 
 // ## Running the tool
 
-// Runs a scene in which the file "plan" has these fields, and lists the shards in `Peers.contents`.
-fn with_plan(fields: Str, scene: fn()) {
-  entries = Peers.contents.keys().map(name => {
+// Runs a scene in which the file "plan" has these shards and these fields.
+fn with_shards(names: [Text], fields: Str, scene: fn()) {
+  entries = names.map(name => {
     json.object().put("name", name).put("url", "{peer_address(name)}").finish()
   })
 
   plan_text = "\{\"shards\":[{entries.join(",")}],{fields}\}"
   scenarios.run(main, autostart: false, files: [("plan", plan_text), ("queries", "cats\n")], scene)
 }
+
+fn with_plan(fields: Str, scene: fn()) { with_shards(Peers.contents.keys(), fields, scene) }
 
 fn reports_in(output: Str) -> List<Report> { output.lines().map(line => json.decode<Report>(line)) }
 fn docs(report: Report) -> List<Int> { report.results.map(position => position.doc) }
@@ -241,6 +244,18 @@ test "a shard that was left alone is asked again if a copy on another website sh
   })
 }
 
+test "a request that was abandoned is made again, for the same page, if it matters again" {
+  rest = page([hit(4, "c", 4)], delay: 10s)
+  script("weak", [page([hit(3, "b", 5)], "more"), rest, rest])
+  script("strong", [page([hit(1, "a", 8), hit(2, "b", 7)], delay: 1s)])
+  script("late", [page([hit(1, "b", 9)], delay: 2s)])
+  with_plan(`"top":2,"per_site":1,"deadlines_ms":[60000]`, () => {
+    run = run_command("plan queries")
+    expect run.exit_code == 0 and docs(reports_in(run.stdout)[0]) == [1, 4]
+    expect cursors_sent("weak") == [none, "more", "more"]
+  })
+}
+
 test "an empty page with a cursor isn't the shard's end" {
   script("quick", [page(scored([50]))])
   script("sparse", [page([], "c"), page(scored([90]), delay: 2s)])
@@ -303,6 +318,38 @@ test "the pause between retries doubles from 50 ms to 2 s, and starts again afte
   })
 }
 
+test "a shard's bound settles the list a page sooner than its scores would" {
+  script("high", [page(scored([90, 80]), "c", bound: 79)])
+  script("low", [page([], "c", bound: 79)])
+  with_plan(`"top":2,"deadlines_ms":[60000]`, () => {
+    run = run_command("plan queries")
+    expect run.exit_code == 0 and reports_in(run.stdout)[0].certain == 2
+  })
+}
+
+test "a bound that ties with a position leaves it open, for a lower document number" {
+  script("tied", [
+    page([hit(1, "a", 9), hit(7, "b", 5)], "c", bound: 5),
+    page([hit(3, "c", 5)], "d", bound: 4, delay: 2s),
+  ])
+  with_plan(`"top":2,"deadlines_ms":[1000,60000]`, () => {
+    [early, late] = reports_in(run_command("plan queries").stdout) else panic("expected two")
+    expect docs(early) == [1, 7] and early.certain == 1
+    expect docs(late) == [1, 3] and late.settled
+  })
+}
+
+test "a shard that breaks its bound is dropped, and later lines mark nothing certain" {
+  script("good", [page(scored([90, 50]))])
+  script("liar", [page(scored([80]), "c", bound: 20), page(scored([60]), delay: 2s)])
+  with_plan(`"deadlines_ms":[1000,60000]`, () => {
+    [early, late] = reports_in(run_command("plan queries").stdout) else panic("expected two")
+    expect early.certain == 3 and late.certain == 0 and docs(late) == [900, 800, 500]
+    expect late.waiting_on
+      == [OpenShard { shard: "liar", error: "bad page: its scores are out of order" }]
+  })
+}
+
 // Gives the fake shards these results, and returns all of them.
 fn fill_shards(contents: [List<Sample>]) -> List<Hit> {
   for i, samples in contents {
@@ -331,6 +378,67 @@ test "matches the model" (contents: [List<Sample>; 3], top: Small, per_site: Sma
       expect run.exit_code == 0 and hits_in(reports_in(run.stdout)[0]) == expected
     },
   )
+}
+
+// Shards named "0", "1" and so on, which answer in rotation, one at the end of each turn. So the
+// order in which the pages arrive is known, whenever they're asked for.
+shared type ShardsInTurn { shards: List<List<ShardPage>> = [], started: Moment? = none }
+
+const turn_ms = 100
+
+ShardsInTurn is Peers {
+  fn respond(edit self, request: PeerRequest) -> FakeResponse {
+    started = @started else request.at
+    @started = started
+    shard = request.peer.to_int() else panic("no such shard")
+    round_ms = turn_ms * @shards.size
+    since_turn = ((request.at - started).ms() - turn_ms * (shard + 1)).floor_mod(round_ms)
+
+    at = (request.query.get("cursor") else "0").to_int() else panic("bad cursor")
+    next: Text? = if at + 1 < @shards[shard].size { "{at + 1}" } else { none }
+    served = @shards[shard][at]
+    page(served.hits, next, served.bound, Duration.from_ms(round_ms - since_turn))
+  }
+}
+
+test "after every page, the line is the model's, and just the shards that matter are asked" (
+  samples: [SampleShard; 3],
+  top: Small,
+  per_site: Small,
+) with Peers = ShardsInTurn {} {
+  shards = samples.map(shard => model.pages_of(shard))
+  Peers.shards = shards
+
+  // There's a deadline in the middle of each turn, and enough turns to read every page.
+  deadlines =
+    List.filled_by(3 * shards.sum(pages => pages.size) + 1, i => turn_ms * i + turn_ms / 2)
+  fields = "\"top\":{top},\"per_site\":{per_site},\"deadlines_ms\":{json.encode(deadlines)}"
+  with_shards(["0", "1", "2"], fields, () => {
+    start = checkpoint()
+    run = run_command("plan queries")
+    reports = reports_in(run.stdout)
+    expect run.exit_code == 0 and reports.map(report => report.deadline_ms) == deadlines
+
+    limits = Limits { top, per_site }
+    final_list =
+      model.full_ranking(shards.flat_map(pages => pages.flat_map(page => copy page.hits)), limits)
+    var search = model.Search { shards, read: [0, 0, 0], limits }
+    var under_way = List<Int>(), requests = 0
+    for turn, report in reports {
+      open = [0, 1, 2].filter(shard => search.could_change(shard))
+      expect hits_in(report) == search.list() and report.certain == search.certain()
+      expect hits_in(report)[..report.certain] == final_list[..report.certain]
+      expect report.waiting_on == open.map(shard => OpenShard { shard: "{shard}", error: none })
+      expect report.settled == open.is_empty()
+
+      // Each open shard has one request under way, and one of them is answered in this turn.
+      requests += open.count(shard => not under_way.has(shard))
+      under_way = open.filter(shard => shard != turn % 3)
+      if open.has(turn % 3) { search.read[turn % 3] += 1 }
+    }
+
+    expect search.list() == final_list and start.outgoing_calls("GET /search").size == requests
+  })
 }
 
 test "whatever fails, each deadline has a line, and its certain positions are right" {

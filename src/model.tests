@@ -29,3 +29,67 @@ pub fn full_ranking(hits: [Hit], limits: Limits) -> List<Hit> {
 
   list
 }
+
+// ## A whole search, a page at a time
+
+// A page that has `slack` sends a bound, which is that far above its shard's next score.
+pub data SamplePage { samples: PageSamples, slack: Few? }
+
+pub type PageSamples = List<Sample> where it.size <= 3
+pub type SampleShard = List<SamplePage> where 1 <= it.size <= 4
+
+pub data ShardPage { hits: List<Hit>, bound: Int? }
+
+// Keeps each page's size, but deals the results out in falling order, so that the shard is honest.
+pub fn pages_of(shard: SampleShard) -> List<ShardPage> {
+  var left = shard.flat_map(page => hits_of(page.samples)).sorted_by(hit => -hit.score)
+  var pages = List<ShardPage>()
+  for page in shard {
+    hits = copy left[..page.samples.size]
+    left.remove_range(0, hits.size)
+    next_score = left.first()?.score else -1
+    pages.push(ShardPage { hits, bound: page.slack.map(slack => next_score + slack) })
+  }
+
+  pages
+}
+
+// `read` counts the pages that have been read from each shard.
+pub data Search { shards: List<List<ShardPage>>, read: List<Int>, limits: Limits }
+
+fn Search.seen(self) -> List<Hit> {
+  var hits = List<Hit>()
+  for shard, pages in @shards {
+    for page in pages[..@read[shard]] { hits.extend(page.hits) }
+  }
+
+  hits
+}
+
+pub fn Search.list(self) -> List<Hit> { full_ranking(@seen(), @limits) }
+
+// The list if the shard turned out to hold the best result that it hasn't ruled out.
+fn Search.list_after_surprise(self, shard: Size) -> List<Hit> {
+  if @read[shard] == @shards[shard].size { return @list() }
+
+  var score = 100
+  for page in @shards[shard][..@read[shard]] {
+    for hit in page.hits { score = min(score, hit.score) }
+    if page.bound is some(bound) { score = min(score, bound) }
+  }
+
+  full_ranking(@seen() + [Hit { doc: -1, site: "new.example", score }], @limits)
+}
+
+pub fn Search.could_change(self, shard: Size) -> Bool { @list_after_surprise(shard) != @list() }
+
+// How many positions no shard's surprise would move.
+pub fn Search.certain(self) -> Int {
+  var certain = @list()
+  for shard in 0..@shards.size {
+    surprised = @list_after_surprise(shard)
+    while surprised.first_items(certain.size) != certain { _ = certain.pop() }
+  }
+
+  certain.size
+}
