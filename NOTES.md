@@ -9,6 +9,9 @@
   scores, so that isn't assumed. A score that equals a shard's bound is therefore not yet certain.
 - **What if two copies of a document disagree?** The best copy that fits the list is shown. So if the
   best copy's website is full, a copy on another website may take a place, with its own score.
+- **How large may a page be?** The spec gives no limit, but without one a shard that sends without end
+  would use up the memory, and break rule 5 for the whole batch. I chose 16 MiB, plus 4 KiB for each
+  result that's asked for. A larger page counts as one that can't be read.
 
 ## Rules that must always hold
 1. A position that's marked certain is the one I'd get by reading every shard to its end.

@@ -1,9 +1,8 @@
 // Asks a shard for a page of results, by HTTP. README.md describes the exchange.
 import json { Json }
-import system
 import web
 import ./merge { Bound, Page }
-import ./ranking { Hit }
+import ./ranking { Count, Hit }
 import ./scores
 
 pub type Shard { pub readonly name: Text, api: web.Client }
@@ -48,9 +47,15 @@ fn parse_reply(body: [u8]) -> Reply {
   Reply { page: Page { hits, rest }, next }
 }
 
+// A shard that sends without end mustn't use up the memory that the whole batch shares. This leaves
+// plenty of room for fields that aren't read, such as titles.
+fn max_page_bytes(page_size: Count) -> Int {
+  Int.of((16 << 20) + i128(page_size) * 4096) else Int.max_value()
+}
+
 // Returns the first page if `cursor` is none.
-pub fn Shard.fetch(self, query: Str, page_size: Int, cursor: Str?) -> Reply {
-  call = web.Request { max_body: system.no_limit }
+pub fn Shard.fetch(self, query: Str, page_size: Count, cursor: Str?) -> Reply {
+  call = web.Request { max_body: max_page_bytes(page_size) }
   sent = match cursor {
     some(position) => @api.send("/search?q={query}&limit={page_size}&cursor={position}", call)
     none => @api.send("/search?q={query}&limit={page_size}", call)
@@ -58,7 +63,12 @@ pub fn Shard.fetch(self, query: Str, page_size: Int, cursor: Str?) -> Reply {
 
   if sent is :canceled(_) { fail Fault.canceled }
 
-  reason = if sent is :response(response) { "status {response.status}" } else { sent.describe() }
+  reason = match sent {
+    :response(response) => "status {response.status}"
+    :too_large(200..=299, _) => "bad page: it's too large"
+    else => sent.describe()
+  }
+
   match web.verdict(call, sent) {
     :done(response) => {
       reply = parse_reply(response.body)

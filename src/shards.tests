@@ -33,6 +33,15 @@ test "a page that can't be read is refused" {
   expect parse_reply(body) fails :permanent(_)
 }
 
+test "a page may have 16 MiB, and 4 KiB more for each result that was asked for" {
+  last_page = `{"results":[],"next":null}`
+  largest = last_page + " ".repeat((16 << 20) + 10 * 4096 - last_page.size)
+  expect fetch_from(web.reply(200, largest)).next is none
+  expect fetch_from(web.reply(200, largest + " ")) fails Fault.permanent("bad page: it's too large")
+}
+
+expect max_page_bytes(Int.max_value()) == Int.max_value()
+
 test "a cursor that doesn't advance is refused" {
   expect fetch_from(web.reply(200, `{"results":[],"next":"c"}`), "c") fails Fault.permanent(
     "bad page: its cursor doesn't advance"

@@ -12,6 +12,7 @@ import urllib.parse
 from http.server import BaseHTTPRequestHandler, ThreadingHTTPServer
 
 finished = threading.Event()
+flood_was_read = threading.Event()
 hits_sent = collections.Counter()
 
 
@@ -38,6 +39,9 @@ class Shard(BaseHTTPRequestHandler):
         if shard == "hung":
             finished.wait(120)
             return
+        if shard == "endless":
+            self.send_flood()
+            return
         args = dict(urllib.parse.parse_qsl(url.query))
         hits = contents(shard, args["q"])
         start = int(args.get("cursor", 0))
@@ -49,6 +53,15 @@ class Shard(BaseHTTPRequestHandler):
         self.send_header("Content-Length", str(len(body)))
         self.end_headers()
         self.wfile.write(body)
+
+    def send_flood(self):
+        self.send_response(200)
+        self.send_header("Transfer-Encoding", "chunked")
+        self.end_headers()
+        self.close_connection = True
+        for _ in range(256):
+            self.wfile.write(b"100000\r\n" + b" " * 0x100000 + b"\r\n")
+        flood_was_read.set()
 
     def handle(self):
         try:
@@ -115,6 +128,15 @@ def check_hung_shard():
     assert process.wait(10) == 1
 
 
+def check_endless_page():
+    """The program has to hang up, or one broken shard could use up its memory."""
+    process = start(["s0", "endless"], ["0 50 50"], deadlines_ms=[20_000])
+    report = json.loads(process.stdout.readline())
+    assert process.wait(10) == 1 and not flood_was_read.is_set()
+    assert report["certain"] == 0 and len(report["results"]) == 10
+    assert report["waiting_on"] == [{"shard": "endless", "error": "bad page: it's too large"}]
+
+
 def check_deadline_while_busy():
     """Two hundred pages at a time, each of them slow to merge, mustn't hold up a deadline."""
     shards, query = [f"s{i}" for i in range(50)], "0 10000 5000"
@@ -147,6 +169,7 @@ assert read < 16 * 100 * 200 / 4  # Most of each shard is never read.
 check_batch("a long list", 100, ["0 2000 500"], 5000, 20, 50)
 check_batch("one website, so every shard is read to its end", 8, ["0 25000 1"], 10, 2, 100)
 check_hung_shard()
+check_endless_page()
 check_deadline_while_busy()
 check_slow_reader()
 finished.set()
