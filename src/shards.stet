@@ -31,8 +31,14 @@ data WirePage is Json { results: List<WireHit>, next: Text??, bound: Score? }
 // Website names are host names, so case and a final dot make no difference.
 fn site_key(site: Str) -> Text { site.trim_suffix(".").lower_ascii() }
 
-fn parse_reply(body: [u8]) -> Reply {
-  wire = json.decode<WirePage>(body) catch e { fail Fault.permanent("bad page: {e}") }
+// If only the connection's closing marked the body's end, broken JSON is the one sign that the
+// connection was lost.
+fn parse_reply(body: [u8], may_be_cut_short: Bool = false) -> Reply {
+  wire = json.decode<WirePage>(body) catch e {
+    if may_be_cut_short and e.cause is :not_json { fail Fault.temporary("the page broke off", 0s) }
+    fail Fault.permanent("bad page: {e}")
+  }
+
   next = wire.next else fail Fault.permanent("bad page: it needs \"next\", as a cursor or null")
   hits = wire.results.map(hit => {
     Hit { doc: hit.doc, site: site_key(hit.site), score: scores.to_key(hit.score) }
@@ -71,7 +77,7 @@ pub fn Shard.fetch(self, query: Str, page_size: Count, cursor: Str?) -> Reply {
 
   match web.verdict(call, sent) {
     :done(response) => {
-      reply = parse_reply(response.body)
+      reply = parse_reply(response.body, response.maybe_truncated)
       if cursor is not none and reply.next == cursor {
         fail Fault.permanent("bad page: its cursor doesn't advance")
       }

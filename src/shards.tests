@@ -33,6 +33,23 @@ test "a page that can't be read is refused" {
   expect parse_reply(body) fails :permanent(_)
 }
 
+// A response that has no length, and ends where its connection does.
+fn until_close(body: [u8]) -> web.SendResult {
+  :response(web.Response { status: 200, body, maybe_truncated: true })
+}
+
+test "a page that breaks off is worth another try, wherever it does" {
+  body =
+    `{"next":null,"results":[{"doc":-17,"site":"é.example","score":-2.5e1}],"bound":null}`.bytes
+  expect fetch_from(until_close(body)).page.hits.size == 1
+  for end in 0..body.size {
+    expect fetch_from(until_close(body[..end])) fails :temporary(_, _)
+    expect parse_reply(body[..end]) fails :permanent(_)
+  }
+
+  expect fetch_from(until_close(`{"results":7,"next":null}`)) fails :permanent(_)
+}
+
 test "a page may have 16 MiB, and 4 KiB more for each result that was asked for" {
   last_page = `{"results":[],"next":null}`
   largest = last_page + " ".repeat((16 << 20) + 10 * 4096 - last_page.size)
