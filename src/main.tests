@@ -266,6 +266,15 @@ test "an empty page with a cursor isn't the shard's end" {
   })
 }
 
+test "a shard whose cursors go round in a circle is given up on" {
+  script("lost", [page(scored([90]), ""), page([], "b"), page([], "")])
+  with_plan(`"deadlines_ms":[60000]`, () => {
+    expect reports_in(run_command("plan queries").stdout)[0].waiting_on
+      == [OpenShard { shard: "lost", error: "bad page: its cursor doesn't advance" }]
+    expect cursors_sent("lost") == [none, "", "b"]
+  })
+}
+
 table LastStraw | response: FakeResponse                  | certain: Int {
   refused       | FakeResponse { status: 404 }            | 1
   unreadable    | FakeResponse { body: `{"results":[]}` } | 1

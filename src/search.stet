@@ -5,7 +5,7 @@ import tasks
 import ./merge { Merge, Page }
 import ./plan { Plan }
 import ./report { OpenShard, Report }
-import ./shards { Fault, Reply, Shard }
+import ./shards { Bookmark, Fault, Reply, Shard }
 
 // `error` is why the latest request failed. A shard that's given up on keeps its last bound.
 type Contact { name: Text, error: Text? = none, is_given_up: Bool = false }
@@ -61,11 +61,11 @@ fn SearchState.report(self, query: Str, deadline_ms: Int) -> Report {
 }
 
 // Other tasks may have changed the list since this one woke, so it looks again just before it asks.
-fn fetch_if_wanted(plan: Plan, query: Str, shard: Size, cursor: Str?) -> Reply {
+fn fetch_if_wanted(plan: Plan, query: Str, shard: Size, bookmark: Bookmark) -> Reply {
   claim before Shard.fetch(_, _, _, _) { last Search.wants(shard) returned true }
 
   if not Search.wants(shard) { fail Fault.canceled }
-  plan.shards[shard].fetch(query, plan.page_size, cursor)
+  plan.shards[shard].fetch(query, plan.page_size, bookmark)
 }
 
 // Tasks share one core, so if hundreds of pages that arrived together were merged back to back, a
@@ -80,11 +80,11 @@ fn add_in_turn(shard: Size, page: Page) {
 // Reads a shard's pages for as long as they could matter, until it's canceled. A shard that isn't
 // wanted is still watched, because a copy of a document on another website can shorten the list.
 fn read_shard(plan: Plan, query: Str, shard: Size, changed: tasks.Notify) {
-  var cursor: Text? = none, retries = backoff.Backoff.new(first_delay: 50ms, max_delay: 2s)
+  var bookmark = Bookmark.start(), retries = backoff.Backoff.new(first_delay: 50ms, max_delay: 2s)
   while changed.wait_until(() => Search.wants(shard)) and not tasks.is_canceled() {
     // A request that no longer matters is dropped, since it may not even have been sent yet.
     reply = tasks.cancel_when(
-      () => fetch_if_wanted(plan, query, shard, cursor),
+      () => fetch_if_wanted(plan, query, shard, bookmark),
       () => { _ = changed.wait_until(() => not Search.wants(shard)) },
     ) catch fault {
       match fault {
@@ -100,7 +100,7 @@ fn read_shard(plan: Plan, query: Str, shard: Size, changed: tasks.Notify) {
     }
 
     add_in_turn(shard, reply.page) catch _ { return }  // It only fails if it's canceled.
-    cursor = reply.next
+    bookmark.move_to(reply.next)
     retries.reset()
   }
 }

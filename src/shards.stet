@@ -16,6 +16,16 @@ pub fn Shard.new(name: Str, url: Url) -> Shard {
 // `next` is the cursor for the following page, or none if this was the last.
 pub data Reply { page: Page, next: Text? }
 
+// How far a search has read in one shard. `cursor` is none for the first page.
+pub type Bookmark { pub readonly cursor: Text?, followed: Set<Text> }
+
+pub fn Bookmark.start() -> Bookmark { Bookmark { cursor: none, followed: Set() } }
+
+pub fn Bookmark.move_to(edit self, next: Text?) {
+  @cursor = next
+  if next is some(cursor) { @followed.add(cursor) }
+}
+
 // Why there's no page. If it's `temporary`, asking again may help, after at least `wait`.
 pub type Fault = temporary(reason: Text, wait: Duration) | permanent(reason: Text) | canceled
 
@@ -59,10 +69,9 @@ fn max_page_bytes(page_size: Count) -> Int {
   Int.of((16 << 20) + i128(page_size) * 4096) else Int.max_value()
 }
 
-// Returns the first page if `cursor` is none.
-pub fn Shard.fetch(self, query: Str, page_size: Count, cursor: Str?) -> Reply {
+pub fn Shard.fetch(self, query: Str, page_size: Count, bookmark: Bookmark) -> Reply {
   call = web.Request { max_body: max_page_bytes(page_size) }
-  sent = match cursor {
+  sent = match bookmark.cursor {
     some(position) => @api.send("/search?q={query}&limit={page_size}&cursor={position}", call)
     none => @api.send("/search?q={query}&limit={page_size}", call)
   }
@@ -78,7 +87,7 @@ pub fn Shard.fetch(self, query: Str, page_size: Count, cursor: Str?) -> Reply {
   match web.verdict(call, sent) {
     :done(response) => {
       reply = parse_reply(response.body, response.maybe_truncated)
-      if cursor is not none and reply.next == cursor {
+      if reply.next is some(next) and bookmark.followed.has(next) {
         fail Fault.permanent("bad page: its cursor doesn't advance")
       }
 

@@ -1,6 +1,12 @@
-fn fetch_from(take reply: web.SendResult, cursor: Str? = none) -> Reply {
+fn bookmark_after(cursors: [Str]) -> Bookmark {
+  var bookmark = Bookmark.start()
+  for cursor in cursors { bookmark.move_to(cursor) }
+  bookmark
+}
+
+fn fetch_from(take reply: web.SendResult, cursors: [Str] = []) -> Reply {
   with Http = web.FakeHttp { replies: [reply] } {
-    Shard.new("a", "https://a.example").fetch("q", 10, cursor)
+    Shard.new("a", "https://a.example").fetch("q", 10, bookmark_after(cursors))
   }
 }
 
@@ -60,7 +66,7 @@ test "a page may have 16 MiB, and 4 KiB more for each result that was asked for"
 expect max_page_bytes(Int.max_value()) == Int.max_value()
 
 test "a cursor that doesn't advance is refused" {
-  expect fetch_from(web.reply(200, `{"results":[],"next":"c"}`), "c") fails Fault.permanent(
+  expect fetch_from(web.reply(200, `{"results":[],"next":"c"}`), ["c"]) fails Fault.permanent(
     "bad page: its cursor doesn't advance"
   )
 }
@@ -73,7 +79,7 @@ test "an overloaded shard is worth another try, and one that refuses isn't" {
 test "the query and the cursor are escaped" {
   var http = web.FakeHttp { replies: [web.reply(200, `{"results":[],"next":null}`)] }
   with Http = edit http {
-    _ = Shard.new("a", "https://a.example/v1").fetch("r&d c++", 5, "x=1#")
+    _ = Shard.new("a", "https://a.example/v1").fetch("r&d c++", 5, bookmark_after(["x=1#"]))
   }
 
   expect http.sent[0].url == "https://a.example/v1/search?q=r%26d%20c%2B%2B&limit=5&cursor=x%3D1%23"
