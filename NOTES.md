@@ -24,11 +24,12 @@
 6. A shard that fails is never taken for one that has no more results.
 
 ## Other rules that a user would notice
-- A lost connection, a 408, a 429 or a 5xx is tried again while the page still matters, after a pause
-  that grows from 50 ms to 2 s, or a longer Retry-After. Only the last deadline times a request out.
+- A lost connection, a 408, 425, 429, 499 or 5xx is tried again while the page still matters, after a
+  pause or a longer Retry-After. The pause doubles from 50 ms to 2 s, less up to half at random, and
+  starts again after a good page. Only the last deadline times a request out.
 - If a response has no length and its JSON is broken, it's taken for a lost connection.
-- Any other status, a page that can't be read, or a cursor that the shard has given before ends its
-  part in that search. Its last bound still counts, so the positions above it stay certain.
+- Any other status outside 2xx, a page that can't be read, or a cursor that the shard has given before
+  ends its part in that search. Its last bound still counts, so the positions above it stay certain.
 - A shard that breaks its order or its bound is dropped from that search with that page, and its
   bounds are no longer believed. Later lines then mark nothing certain, even if earlier ones did.
 - A request is abandoned as soon as its shard can't reach the list.

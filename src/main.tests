@@ -5,8 +5,8 @@ import ./model { Sample, SampleShard, ShardPage, Small }
 import ./ranking { Hit, Limits }
 import ./report { OpenShard, Report }
 import server/scenarios {
-  Behavior, checkpoint, set_peer_behavior, CommandResult, FakeResponse, PeerRequest, Peers,
-  peer_address, run_command, set_peer, start_command, wait, write_file,
+  Behavior, checkpoint, PeerResponse, set_peer_behavior, CommandResult, FakeResponse, PeerRequest,
+  Peers, peer_address, run_command, set_peer, start_command, wait, write_file,
 }
 
 with scenarios
@@ -189,6 +189,41 @@ test "a shard is left alone for as long as it asks" {
     since = checkpoint()
     expect run_command("plan queries").exit_code == 1
     expect since.outgoing_calls("GET /search").size == 2
+  })
+}
+
+test "a short Retry-After doesn't shorten the pause" {
+  Peers.contents["busy"] = []
+  with_plan(`"deadlines_ms":[60000]`, () => {
+    set_peer_behavior("busy", Behavior { response: :status(503), headers: [("retry-after", "1")] })
+    since = checkpoint()
+    expect run_command("plan queries").exit_code == 1
+
+    // The pauses soon average 1.5 s. If they stayed at 1 s, there would be 60 requests.
+    expect since.outgoing_calls("GET /search").size < 50
+  })
+}
+
+test "a lost or refused connection is tried again" {
+  Peers.contents["shaky"] = scored([90])
+  with_plan(`"deadlines_ms":[5000,60000]`, () => {
+    set_peer("shaky", each(PeerResponse.drop, :down))
+    process = start_command("plan queries")
+    wait(6s)
+    set_peer("shaky", :ok)
+
+    expect process.wait_for_exit(3s) == 0
+    [early, late] = reports_in(process.stdout()) else panic("expected two reports")
+    expect early.waiting_on is [OpenShard { shard: "shaky", error: some(_) }] and not early.settled
+    expect docs(late) == [900]
+  })
+}
+
+test "only the last deadline times a request out" {
+  script("slow", [page(scored([90]), delay: 50m)])
+  with_plan(`"deadlines_ms":[1000,3600000]`, () => {
+    process = start_command("plan queries")
+    expect process.wait_for_exit(51m) == 0
   })
 }
 
@@ -495,6 +530,52 @@ test "searches that run together keep their own results, in any order of tasks" 
   })
 }
 
+test "one unsettled search makes the exit code 1, and a repeated query is run again" {
+  script("only", [page(scored([90])), refusal(404), page(scored([80]))])
+  with_plan(`"concurrent_searches":1,"deadlines_ms":[1000]`, () => {
+    run = run_command("plan", input: "cats\ndogs\ncats\n")
+    expect run.exit_code == 1 and run.stderr == "topshards: 1 of 3 rankings aren't settled\n"
+    expect reports_in(run.stdout).map(report => (report.query, docs(report), report.settled))
+      == [("cats", [900], true), ("dogs", [], false), ("cats", [800], true)]
+  })
+}
+
+test "by default, it lists 10 with 2 from a website, asks for 20, and runs 4 searches at once" {
+  Peers.contents["only"] = List.filled_by(30, i => hit(i, "site{i / 3}", 100 - i))
+  with_plan(`"deadlines_ms":[60000]`, () => {
+    set_peer("only", :slow(2s))
+    since = checkpoint()
+    process = start_command("plan", piped_input: "q\n".repeat(5))
+    wait(1s)
+    calls = since.outgoing_calls("GET /search")
+    expect calls.size == 4 and calls.all(call => call.contains("?q=q&limit=20 "))
+
+    expect process.wait_for_exit(1m) == 0
+    expect docs(reports_in(process.stdout())[0]) == [0, 1, 3, 4, 6, 7, 9, 10, 12, 13]
+  })
+}
+
+test "a website's spellings share one limit, and a subdomain has its own" {
+  sites = ["A.example", "a.example.", "www.a.example"]
+  script("only", [page(List.filled_by(3, i => hit(i, sites[i], 9 - i)))])
+  with_plan(`"per_site":1,"deadlines_ms":[1000]`, () => {
+    expect hits_in(reports_in(run_command("plan queries").stdout)[0])
+      == [hit(0, "a.example", 9), hit(2, "www.a.example", 7)]
+  })
+}
+
+test "scores and document numbers keep all of their bits" {
+  body = `{"results":[{"doc":9223372036854775807,"site":"a","score":0.30000000000000004},`
+    + `{"doc":-9007199254740993,"site":"b","score":0.3}],"next":null}`
+  script("only", [FakeResponse { body }])
+  with_plan(`"deadlines_ms":[1000]`, () => {
+    expect run_command("plan queries").stdout.contains(
+      `[{"rank":1,"doc":9223372036854775807,"site":"a","score":0.30000000000000004,"certain":true},`
+        + `{"rank":2,"doc":-9007199254740993,"site":"b","score":0.3,"certain":true}]`
+    )
+  })
+}
+
 test "blank lines are skipped, and an empty batch writes nothing" {
   Peers.contents["only"] = []
   with_plan(`"deadlines_ms":[1000]`, () => {
@@ -511,6 +592,7 @@ table BadPlan   | fields: Str                      | message: Str {
   no_room       | `"shards":[{"name":"a","url":"http://a"}],"deadlines_ms":[1],"top":0` | "at least 1"
   misspelled    | `"shards":[{"name":"a","url":"http://a"}],"deadlines_ms":[1],"persite":1` | "persite"
   bad_url       | `"shards":[{"name":"a","url":"ftp://a"}],"deadlines_ms":[1]` | "http or https URL"
+  same_name     | `"shards":[{"name":"a","url":"http://a"},{"name":"a","url":"http://b"}],"deadlines_ms":[1]` | "two shards are named a"
 }
 
 test "a bad plan is refused" {

@@ -76,6 +76,17 @@ test "an overloaded shard is worth another try, and one that refuses isn't" {
   expect fetch_from(web.reply(404)) fails Fault.permanent("status 404")
 }
 
+test "no status outside 2xx passes for a shard's last page, and just the passing ones are retried" {
+  for status in 300..600 {
+    reply = web.reply(u16(status), `{"results":[],"next":null}`)
+    if status is 408 | 425 | 429 | 499..=599 {
+      expect fetch_from(reply) fails Fault.temporary("status {status}", 0s)
+    } else {
+      expect fetch_from(reply) fails Fault.permanent("status {status}")
+    }
+  }
+}
+
 test "the query and the cursor are escaped" {
   var http = web.FakeHttp { replies: [web.reply(200, `{"results":[],"next":null}`)] }
   with Http = edit http {
