@@ -41,9 +41,34 @@ data WirePage is Json { results: List<WireHit>, next: Text??, bound: Score? }
 // Website names are host names, so case and a final dot make no difference.
 fn site_key(site: Str) -> Text { site.trim_suffix(".").lower_ascii() }
 
+// Whether a page leaves it open that a later result of its shard has this score.
+spec fn leaves_room_for(wire: WirePage, score: F64) -> Bool {
+  wire.next is some(some(_)) and if wire.bound is some(bound) { score <= bound }
+}
+
+// Whether `reply` says what the page does, no more and no less.
+spec fn is_faithful(reply: Reply, wire: WirePage) -> Bool {
+  wire.next == some(reply.next)
+    and (reply.page.rest is :exhausted) == (reply.next is none)
+    and (every score: Score {
+      reply.page.rest.reaches(scores.to_key(score)) == leaves_room_for(wire, score)
+    })
+    and reply.page.hits.size == wire.results.size
+    and every i, hit in reply.page.hits {
+      hit.doc == wire.results[i].doc
+        and hit.site == site_key(wire.results[i].site)
+        and hit.score == scores.to_key(wire.results[i].score)
+    }
+}
+
 // If only the connection's closing marked the body's end, broken JSON is the one sign that the
 // connection was lost.
 fn parse_reply(body: [u8], may_be_cut_short: Bool = false) -> Reply {
+  claim succeeds == (json.decode<WirePage>(body) returns wire and wire.next is not none)
+  claim if succeeds {
+    json.decode<WirePage>(body) returns wire and is_faithful(result, wire)
+  }
+
   wire = json.decode<WirePage>(body) catch e {
     if may_be_cut_short and e.cause is :not_json { fail Fault.temporary("the page broke off", 0s) }
     fail Fault.permanent("bad page: {e}")
@@ -70,6 +95,13 @@ fn max_page_bytes(page_size: Count) -> Int {
 }
 
 pub fn Shard.fetch(self, query: Str, page_size: Count, bookmark: Bookmark) -> Reply {
+  // A failure never passes for a page, and so never for a shard's end.
+  claim if succeeds {
+    last web.Client.send returned :response(response)
+      and 200 <= response.status <= 299
+      and parse_reply(response.body, response.maybe_truncated) == result
+  }
+
   call = web.Request { max_body: max_page_bytes(page_size) }
   sent = match bookmark.cursor {
     some(position) => @api.send("/search?q={query}&limit={page_size}&cursor={position}", call)
@@ -85,7 +117,7 @@ pub fn Shard.fetch(self, query: Str, page_size: Count, bookmark: Bookmark) -> Re
   }
 
   match web.verdict(call, sent) {
-    :done(response) => {
+    :done(response) if response.ok() => {
       reply = parse_reply(response.body, response.maybe_truncated)
       if reply.next is some(next) and bookmark.followed.has(next) {
         fail Fault.permanent("bad page: its cursor doesn't advance")
@@ -94,6 +126,6 @@ pub fn Shard.fetch(self, query: Str, page_size: Count, bookmark: Bookmark) -> Re
       reply
     }
     :retry(e) | :busy(e) | :outcome_unknown(e) => fail Fault.temporary(reason, e.wait())
-    :give_up(_, _) => fail Fault.permanent(reason)
+    :done(_) | :give_up(_, _) => fail Fault.permanent(reason)
   }
 }
