@@ -2,6 +2,8 @@
 // certain, and which shards are worth asking.
 import ./ranking { Hit, Limits }
 
+part merge_soundness
+
 // What's known about the scores of a shard's unread results.
 pub type Bound = unknown | at_most(Int) | exhausted
 

@@ -13,6 +13,7 @@ pub data Limits { top: Count, per_site: Count }
 pub fn outranks(a: Hit, b: Hit) -> Bool {
   claim if a.score > b.score { result }
   claim if a.score == b.score and a.doc < b.doc { result }
+  claim if a.score < b.score or (a.score == b.score and a.doc > b.doc) { not result }
 
   if a.score != b.score { return a.score > b.score }
   if a.doc != b.doc { return a.doc < b.doc }

@@ -1,0 +1,108 @@
+// Rule 1, from a search's first page to its last. The proofs in merge.stet suppose that the bounds
+// cover the unread results. These show that they always do, and judge that without `Bound.reaches`
+// or `Merge.is_within_reach`, so that a slip in those can't hide.
+//
+// `shards` has all that each shard holds, read or not.
+part of merge
+
+spec fn is_under(hit: Hit, bound: Bound) -> Bool {
+  match bound {
+    :unknown => true
+    :at_most(highest) => hit.score <= highest
+    :exhausted => false
+  }
+}
+
+// Nothing was made up, and each result has either been read or is under its shard's bound.
+spec fn accounts_for(merge: Merge, shards: [List<Hit>]) -> Bool {
+  merge.bounds.size == shards.size
+    and (every hit in merge.seen {
+      any held in shards { held.has(hit) }
+    })
+    and every shard in 0..shards.size {
+      every hit in shards[shard] { merge.seen.has(hit) or is_under(hit, merge.bounds[shard]) }
+    }
+}
+
+// The page comes from `held`, and whatever is still unread after it keeps the page's promises.
+spec fn is_honest(page: Page, held: [Hit], seen: [Hit]) -> Bool {
+  (every hit in page.hits { held.has(hit) }) and every hit in held {
+    seen.has(hit)
+      or page.hits.has(hit)
+      or (is_under(hit, page.rest) and every sent in page.hits { hit.score <= sent.score })
+  }
+}
+
+fn after_page(take merge: Merge, shard: Size, page: Page) -> Merge {
+  merge.add_page(shard, page) catch _ {}
+  merge
+}
+
+pub proof fn a_new_merge_accounts_for_everything(shards: [List<Hit>], count: Size, limits: Limits) {
+  require count == shards.size
+  claim accounts_for(Merge.new(count, limits), shards)
+}
+
+// This holds even for a page that's refused.
+pub proof fn each_page_keeps_the_account(
+  merge: Merge,
+  shards: [List<Hit>],
+  shard: Size,
+  page: Page,
+) {
+  require accounts_for(merge, shards), shard < shards.size
+  require is_honest(page, shards[shard], merge.seen)
+  claim if after_page(merge, shard, page) returns later { accounts_for(later, shards) }
+
+  if after_page(merge, shard, page) returns later {
+    prove every hit in shards[shard] {
+      later.seen.has(hit) or later.bounds[shard].reaches(hit.score)
+    }
+  }
+}
+
+// `final_list` is what reading every shard to its end would give.
+pub proof fn what_is_certain_is_true(
+  merge: Merge,
+  shards: [List<Hit>],
+  everything: [Hit],
+  final_list: [Hit],
+) {
+  require accounts_for(merge, shards)
+  require every hit in everything {
+    any held in shards { held.has(hit) }
+  }
+
+  require every held in shards {
+    every hit in held { everything.has(hit) }
+  }
+
+  require ranking.is_ranking(final_list, everything, merge.limits)
+  claim merge.certain_count() <= final_list.size
+  claim final_list[..merge.certain_count()] == merge.list[..merge.certain_count()]
+  claim if merge.is_settled() { final_list == merge.list }
+
+  ranking.ranking_is_tidy(merge.list, merge.seen, merge.limits)
+  ranking.lower_scores_keep_prefix(
+    merge.list,
+    merge.seen,
+    final_list,
+    everything,
+    merge.limits,
+    merge.certain_count(),
+  )
+
+  if merge.is_settled() {
+    prove merge.certain_count() == merge.list.size
+    if merge.list.size < merge.limits.top {
+      prove every shard in 0..shards.size { merge.bounds[shard] is :exhausted }
+      prove every hit in everything { merge.seen.has(hit) }
+      prove every hit in merge.seen { everything.has(hit) }
+      ranking.lower_scores_keep_prefix(
+        final_list, everything, merge.list, merge.seen, merge.limits, final_list.size,
+      )
+    } else {
+      ranking.ranking_is_tidy(final_list, everything, merge.limits)
+    }
+  }
+}
