@@ -19,6 +19,9 @@ pub data Report is Json {
 }
 
 pub fn Report.new(query: Str, deadline_ms: Int, merge: Merge, waiting_on: [OpenShard]) -> Report {
+  claim result.query == query
+    and result.deadline_ms == deadline_ms
+    and result.waiting_on == waiting_on
   claim result.settled == merge.is_settled() and result.certain == merge.certain_count()
   claim result.results.size == merge.list.size
   claim every i, position in result.results {

@@ -11,6 +11,7 @@ import ./shards { Bookmark, Fault, Reply, Shard }
 type Contact { name: Text, error: Text? = none, is_given_up: Bool = false }
 
 type SearchState { merge: Merge, contacts: List<Contact>, changed: tasks.Notify }
+  claim @contacts.size == @merge.bounds.size
 
 // What the tasks of one search share.
 shared port Search = SearchState { wants, is_over, add_page, note_error, give_up, report }
@@ -18,13 +19,24 @@ shared port Search = SearchState { wants, is_over, add_page, note_error, give_up
 // The whole batch shares one turn to merge a page.
 pub shared port MergeTurn = semaphore.Semaphore
 
+// Whether every shard still has its name, and all but `shard` are as they were.
+spec fn changes_only(shard: Size, now: [Contact], earlier: [Contact]) -> Bool {
+  now.size == earlier.size and every i, contact in now {
+    contact.name == earlier[i].name and (i == shard or contact == earlier[i])
+  }
+}
+
 fn SearchState.wants(self, shard: Size) -> Bool {
-  claim if result { @merge.needs(shard) }
+  claim result == (@merge.needs(shard) and not @contacts[shard].is_given_up)
 
   @merge.needs(shard) and not @contacts[shard].is_given_up
 }
 
 fn SearchState.is_over(self) -> Bool {
+  // A search stops early only if it's settled, or has given up on every shard that it still needs.
+  claim result
+    == every shard, contact in @contacts { contact.is_given_up or not @merge.needs(shard) }
+
   for shard in 0..@contacts.size {
     if @wants(shard) { return false }
   }
@@ -33,6 +45,14 @@ fn SearchState.is_over(self) -> Bool {
 }
 
 fn SearchState.add_page(edit self, shard: Size, page: Page) {
+  claim Merge.add_page.calls.size == 1
+  claim before Merge.add_page(_, to, given) { to == shard and given == page }
+
+  // A good page clears its shard's error, and a bad one ends its part.
+  claim (@contacts[shard].error is none) == (Merge.add_page returned _)
+  claim @contacts[shard].is_given_up == (old @contacts[shard].is_given_up or Merge.add_page failed)
+  claim changes_only(shard, @contacts, old @contacts)
+
   @contacts[shard].error = none
   @merge.add_page(shard, page) catch _ {
     return @give_up(shard, "bad page: its scores are out of order")
@@ -41,15 +61,33 @@ fn SearchState.add_page(edit self, shard: Size, page: Page) {
   @changed.wake_all()
 }
 
-fn SearchState.note_error(edit self, shard: Size, reason: Str) { @contacts[shard].error = reason }
+fn SearchState.note_error(edit self, shard: Size, reason: Str) {
+  claim @merge == old @merge and changes_only(shard, @contacts, old @contacts)
+  claim @contacts[shard] == Contact { ..old @contacts[shard], error: reason }
+
+  @contacts[shard].error = reason
+}
 
 fn SearchState.give_up(edit self, shard: Size, reason: Str) {
+  // A shard that fails isn't taken for one that has ended: its bound stays as it was.
+  claim @merge == old @merge and changes_only(shard, @contacts, old @contacts)
+  claim @contacts[shard].error == reason and @contacts[shard].is_given_up
+
   @contacts[shard].error = reason
   @contacts[shard].is_given_up = true
   @changed.wake_all()
 }
 
 fn SearchState.report(self, query: Str, deadline_ms: Int) -> Report {
+  claim result.waiting_on
+    == range_list(0, @contacts.size)
+      .filter(shard => @merge.needs(shard))
+      .map(shard => OpenShard { shard: @contacts[shard].name, error: @contacts[shard].error })
+
+  // A report never leaves its reader in doubt without naming a shard.
+  claim result.settled == result.waiting_on.is_empty()
+  claim identical(result, Report.new(query, deadline_ms, @merge, result.waiting_on))
+
   var waiting_on = List<OpenShard>()
   for shard, contact in @contacts {
     if @merge.needs(shard) {
