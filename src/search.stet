@@ -118,6 +118,29 @@ fn add_in_turn(shard: Size, page: Page) {
 // Reads a shard's pages for as long as they could matter, until it's canceled. A shard that isn't
 // wanted is still watched, because a copy of a document on another website can shorten the list.
 fn read_shard(plan: Plan, query: Str, shard: Size, changed: tasks.Notify) {
+  claim before Shard.fetch(asked, words, size, _) {
+    identical(asked, plan.shards[shard]) and words == query and size == plan.page_size
+  }
+
+  // Only a page that this shard has just sent is merged, and it's credited to this shard.
+  claim before Search.add_page(to, page) {
+    to == shard and last Shard.fetch returned reply and page == reply.page
+  }
+
+  // No page is skipped: the bookmark only moves past a page that was merged, and to its cursor.
+  claim before Bookmark.move_to(_, next) {
+    last Shard.fetch returned reply
+      and next == reply.next
+      and Search.add_page(shard, reply.page) called
+  }
+
+  // A failure is put down to this shard. `add_page` gives up too, and has its own claims about
+  // that.
+  claim before Search.note_error(blamed, _) { blamed == shard }
+  claim before Search.give_up(blamed, _) {
+    blamed == shard and Shard.fetch failed :permanent(_)
+  } except [Search.add_page]
+
   var bookmark = Bookmark.start(), retries = backoff.Backoff.new(first_delay: 50ms, max_delay: 2s)
   while changed.wait_until(() => Search.wants(shard)) and not tasks.is_canceled() {
     // A request that no longer matters is dropped, since it may not even have been sent yet.
@@ -147,6 +170,13 @@ fn read_shard(plan: Plan, query: Str, shard: Size, changed: tasks.Notify) {
 // reports follow at once. Returns whether the ranking was settled by the last deadline.
 pub fn run<E>(plan: Plan, query: Str, publish: fn(Report) fails E) -> Bool {
   claim never uses network except [fetch_if_wanted, publish]
+  claim never uses Merge.add_page except [read_shard, publish]
+
+  claim if succeeds {
+    last SearchState.report returned report and result == report.settled
+  }
+
+  claim if succeeds { SearchState.report.calls.size == plan.deadlines_ms.size }
 
   started = Clock.monotonic()
   changed = tasks.Notify.new()

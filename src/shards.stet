@@ -19,9 +19,15 @@ pub data Reply { page: Page, next: Text? }
 // How far a search has read in one shard. `cursor` is none for the first page.
 pub type Bookmark { pub readonly cursor: Text?, followed: Set<Text> }
 
-pub fn Bookmark.start() -> Bookmark { Bookmark { cursor: none, followed: Set() } }
+pub fn Bookmark.start() -> Bookmark {
+  claim result.cursor is none
+
+  Bookmark { cursor: none, followed: Set() }
+}
 
 pub fn Bookmark.move_to(edit self, next: Text?) {
+  claim @cursor == next
+
   @cursor = next
   if next is some(cursor) { @followed.add(cursor) }
 }
