@@ -47,6 +47,8 @@ class Shard(BaseHTTPRequestHandler):
         start = int(args.get("cursor", 0))
         end = start + int(args["limit"])
         page = {"results": hits[start:end], "next": str(end) if end < len(hits) else None}
+        if shard.startswith("bounded") and end < len(hits):
+            page["bound"] = hits[end]["score"]
         hits_sent[args["q"]] += len(page["results"])
         body = json.dumps(page).encode()
         self.send_response(200)
@@ -99,8 +101,8 @@ def start(shards, queries, **plan):
     return subprocess.Popen(command, stdout=subprocess.PIPE, text=True)
 
 
-def check_batch(title, shard_count, queries, top, per_site, page_size):
-    shards = [f"s{i}" for i in range(shard_count)]
+def check_batch(title, shard_count, queries, top, per_site, page_size, kind="s"):
+    shards = [f"{kind}{i}" for i in range(shard_count)]
     expected = {query: full_ranking(shards, query, top, per_site) for query in queries}
     began = time.monotonic()
     process = start(
@@ -148,6 +150,15 @@ def check_deadline_while_busy():
     assert time.monotonic() - began < 3.5 and process.wait(10) == 1
 
 
+def check_lines_stay_whole():
+    """Each line is larger than the pipe, so several searches are waiting to write at once."""
+    queries = [f"{i} 3000 3000" for i in range(4)]
+    process = start(["s0"], queries, top=3000, page_size=3000, deadlines_ms=[30_000, 60_000])
+    time.sleep(1)
+    assert sorted(json.loads(line)["query"] for line in process.stdout) == sorted(queries * 2)
+    assert process.wait(10) == 0
+
+
 def check_slow_reader():
     """The reports overfill the pipe. The search must still stop at its last deadline."""
     query = "0 100000 1"
@@ -166,10 +177,12 @@ threading.Thread(target=server.serve_forever, daemon=True).start()
 
 read = check_batch("many searches", 16, [f"{i} 200 40" for i in range(100)], 10, 2, 10)
 assert read < 16 * 100 * 200 / 4  # Most of each shard is never read.
+check_batch("shards that send bounds", 16, [f"{i} 100 40" for i in range(30)], 10, 2, 1, "bounded")
 check_batch("a long list", 100, ["0 2000 500"], 5000, 20, 50)
 check_batch("one website, so every shard is read to its end", 8, ["0 25000 1"], 10, 2, 100)
 check_hung_shard()
 check_endless_page()
 check_deadline_while_busy()
+check_lines_stay_whole()
 check_slow_reader()
 finished.set()
