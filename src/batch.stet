@@ -2,7 +2,6 @@
 import client
 import io
 import queue
-import semaphore
 import tasks
 import ./plan { Plan }
 import ./report { Report }
@@ -11,7 +10,7 @@ import ./search { MergeTurn }
 // Returns how many searches weren't settled.
 pub fn run(plan: Plan, queries: [Text]) -> Int {
   // The reports say which shards failed, so the client needn't log that too.
-  with Http = client.new_pool(quiet: true), MergeTurn = semaphore.Semaphore.new(1) {
+  with Http = client.new_pool(quiet: true), MergeTurn = search.new_merge_turn() {
     tasks
       .map(queries, max_tasks: plan.concurrent_searches, query => search_and_print(plan, query))
       .count(is_settled => not is_settled)

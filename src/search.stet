@@ -19,6 +19,8 @@ shared port Search = SearchState { wants, is_over, add_page, note_error, give_up
 // The whole batch shares one turn to merge a page.
 pub shared port MergeTurn = semaphore.Semaphore
 
+pub fn new_merge_turn() -> semaphore.Semaphore { semaphore.Semaphore.new(1) }
+
 // Whether every shard still has its name, and all but `shard` are as they were.
 spec fn changes_only(shard: Size, now: [Contact], earlier: [Contact]) -> Bool {
   now.size == earlier.size and every i, contact in now {

@@ -1,0 +1,30 @@
+import ./ranking { Hit, Limits }
+
+// Merging takes no simulated time, so this counts the merges that a report would have to wait for.
+test "when many pages arrive together, a report can get in between any two" {
+  shard_count = 20
+  merge = Merge.new(shard_count, Limits { top: shard_count, per_site: shard_count })
+  contacts = List.filled_by(shard_count, shard => Contact { name: "{shard}" })
+  state = SearchState { merge, contacts, changed: tasks.Notify.new() }
+  with Search = take state, MergeTurn = new_merge_turn() {
+    (sizes, _) = tasks.all(
+      () => {
+        var seen = List<Int>()
+        while not seen.has(shard_count) {
+          _ = seen.push_unique(Search.report("cats", 1).results.size)
+          _ = tasks.sleep(0s)
+        }
+
+        seen
+      },
+      () => tasks.each_index(shard_count, shard => {
+        add_in_turn(shard, Page {
+          hits: [Hit { doc: shard, site: "a", score: 1 }],
+          rest: :exhausted,
+        })
+      }),
+    )
+
+    expect sizes == List.filled_by(shard_count + 1, size => size)
+  }
+}
