@@ -284,10 +284,14 @@ test "a request that was abandoned is made again, for the same page, if it matte
   script("weak", [page([hit(3, "b", 5)], "more"), rest, rest])
   script("strong", [page([hit(1, "a", 8), hit(2, "b", 7)], delay: 1s)])
   script("late", [page([hit(1, "b", 9)], delay: 2s)])
-  with_plan(`"top":2,"per_site":1,"deadlines_ms":[60000]`, () => {
+  with_plan(`"top":2,"per_site":1,"deadlines_ms":[3000,60000]`, () => {
     run = run_command("plan queries")
-    expect run.exit_code == 0 and docs(reports_in(run.stdout)[0]) == [1, 4]
+    [early, late] = reports_in(run.stdout) else panic("expected two reports")
+    expect run.exit_code == 0 and docs(late) == [1, 4]
     expect cursors_sent("weak") == [none, "more", "more"]
+
+    // It wasn't the shard's fault that its request was abandoned.
+    expect early.waiting_on == [OpenShard { shard: "weak", error: none }]
   })
 }
 
@@ -592,6 +596,8 @@ table BadPlan   | fields: Str                      | message: Str {
   no_room       | `"shards":[{"name":"a","url":"http://a"}],"deadlines_ms":[1],"top":0` | "at least 1"
   misspelled    | `"shards":[{"name":"a","url":"http://a"}],"deadlines_ms":[1],"persite":1` | "persite"
   bad_url       | `"shards":[{"name":"a","url":"ftp://a"}],"deadlines_ms":[1]` | "http or https URL"
+  user_in_url   | `"shards":[{"name":"a","url":"http://me@a"}],"deadlines_ms":[1]` | "http or https URL"
+  fragment      | `"shards":[{"name":"a","url":"http://a#b"}],"deadlines_ms":[1]` | "http or https URL"
   same_name     | `"shards":[{"name":"a","url":"http://a"},{"name":"a","url":"http://b"}],"deadlines_ms":[1]` | "two shards are named a"
 }
 
@@ -600,6 +606,15 @@ test "a bad plan is refused" {
   scenarios.run(main, autostart: false, files: [("plan", "\{{bad.fields}\}")], () => {
     run = run_command("plan", input: "cats\n")
     expect run.exit_code == 2 and run.stdout == "" and run.stderr.contains(bad.message)
+  })
+}
+
+test "bad arguments are refused before any shard is asked" {
+  Peers.contents["only"] = []
+  arguments = each("", "plan queries extra", "plan --top 3")
+  with_plan(`"deadlines_ms":[1000]`, () => {
+    run = run_command(arguments, input: "cats\n")
+    expect run.exit_code == 2 and run.stdout == "" and Peers.asked.is_empty()
   })
 }
 

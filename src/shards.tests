@@ -76,6 +76,17 @@ test "an overloaded shard is worth another try, and one that refuses isn't" {
   expect fetch_from(web.reply(404)) fails Fault.permanent("status 404")
 }
 
+test "a page is read with any 2xx status, but one that has no body isn't a shard's end" {
+  for status in 200..300 {
+    reply = web.reply(u16(status), `{"results":[],"next":"c"}`)
+    if status == 204 {
+      expect fetch_from(reply) fails Fault.permanent("bad page: must be JSON, but is empty")
+    } else {
+      expect fetch_from(reply).next == "c"
+    }
+  }
+}
+
 test "no status outside 2xx passes for a shard's last page, and just the passing ones are retried" {
   for status in 300..600 {
     reply = web.reply(u16(status), `{"results":[],"next":null}`)
