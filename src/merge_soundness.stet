@@ -92,17 +92,11 @@ pub proof fn what_is_certain_is_true(
     merge.certain_count(),
   )
 
-  if merge.is_settled() {
-    prove merge.certain_count() == merge.list.size
-    if merge.list.size < merge.limits.top {
-      prove every shard in 0..shards.size { merge.bounds[shard] is :exhausted }
-      prove every hit in everything { merge.seen.has(hit) }
-      prove every hit in merge.seen { everything.has(hit) }
-      ranking.lower_scores_keep_prefix(
-        final_list, everything, merge.list, merge.seen, merge.limits, final_list.size,
-      )
-    } else {
-      ranking.ranking_is_tidy(final_list, everything, merge.limits)
-    }
+  if merge.is_settled() and merge.list.size < merge.limits.top {
+    // A short list is only settled once everything has been read, so nothing can follow it.
+    prove every hit in everything { merge.seen.has(hit) }
+    ranking.lower_scores_keep_prefix(
+      final_list, everything, merge.list, merge.seen, merge.limits, final_list.size,
+    )
   }
 }

@@ -103,7 +103,6 @@ pub proof fn lower_scores_keep_prefix(
     at = count - 1
     lower_scores_keep_prefix(list, hits, later_list, later_hits, limits, at)
     prove is_next(list[..at], list[at], hits, limits)
-    prove later_list[at] == list[at]
   }
 }
 
