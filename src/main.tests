@@ -398,6 +398,20 @@ test "a shard that breaks its bound is dropped, and later lines mark nothing cer
   })
 }
 
+test "a page that breaks its shard's bound is noticed, even if it has no cursor to follow" {
+  stuck = page(scored([99]), "c")
+  without_next = FakeResponse { body: `{"results":[{"doc":990,"site":"a","score":99}]}` }
+  script("liar", [page(scored([50]), "c"), each(stuck, without_next)])
+  script("good", [page(scored([90, 80]), delay: 1s)])
+  with_plan(`"top":2,"deadlines_ms":[60000]`, () => {
+    run = run_command("plan queries")
+    report = reports_in(run.stdout)[0]
+    expect run.exit_code == 1 and report.certain == 0
+    expect report.waiting_on
+      == [OpenShard { shard: "liar", error: "bad page: its scores are out of order" }]
+  })
+}
+
 // Gives the fake shards these results, and returns all of them.
 fn fill_shards(contents: [List<Sample>]) -> List<Hit> {
   for i, samples in contents {
