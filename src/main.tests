@@ -48,14 +48,18 @@ FakeShards is Peers {
 }
 
 fn page(hits: [Hit], next: Str? = none, bound: Int? = none, delay: Duration = 0s) -> FakeResponse {
+  next_text = next.map(cursor => json.quote(cursor)) else "null"
+  FakeResponse { ..page_ending(hits, ",\"next\":{next_text}", bound), delay_ms: delay.ms() }
+}
+
+// `ending` is the JSON that follows the results.
+fn page_ending(hits: [Hit], ending: Str, bound: Int? = none) -> FakeResponse {
   results = hits.map(hit => {
     json.object().put("doc", hit.doc).put("site", hit.site).put("score", hit.score).finish()
   })
 
-  next_text = next.map(cursor => json.quote(cursor)) else "null"
   bound_text = bound.map(score => ",\"bound\":{score}") else ""
-  body = "\{\"results\":[{results.join(",")}],\"next\":{next_text}{bound_text}\}"
-  FakeResponse { body, delay_ms: delay.ms() }
+  FakeResponse { body: "\{\"results\":[{results.join(",")}]{ending}{bound_text}\}" }
 }
 
 fn refusal(status: Int, delay: Duration = 0s) -> FakeResponse {
@@ -400,7 +404,7 @@ test "a shard that breaks its bound is dropped, and later lines mark nothing cer
 
 test "a page that breaks its shard's bound is noticed, even if it has no cursor to follow" {
   stuck = page(scored([99]), "c")
-  without_next = FakeResponse { body: `{"results":[{"doc":990,"site":"a","score":99}]}` }
+  without_next = page_ending(scored([99]), "")
   script("liar", [page(scored([50]), "c"), each(stuck, without_next)])
   script("good", [page(scored([90, 80]), delay: 1s)])
   with_plan(`"top":2,"deadlines_ms":[60000]`, () => {
@@ -440,6 +444,38 @@ test "matches the model" (contents: [List<Sample>; 3], top: Small, per_site: Sma
       expect run.exit_code == 0 and hits_in(reports_in(run.stdout)[0]) == expected
     },
   )
+}
+
+table Ending | field: Str {
+  cursor_a   | `,"next":"a"`
+  cursor_b   | `,"next":"b"`
+  last       | `,"next":null`
+  missing    | ""
+}
+
+// Its scores, its bound and its cursor pay no heed to the pages before it.
+data WildPage { samples: model.PageSamples, bound: model.Few?, ending: Ending }
+
+test "whatever a shard sends, no result that arrived could displace a certain position" (
+  pages: [WildPage; 3],
+  honest: List<Sample>,
+  top: Small,
+) {
+  wild_hits = pages.map(wild => model.hits_of(wild.samples))
+  responses =
+    List.filled_by(3, i => page_ending(wild_hits[i], pages[i].ending.field, pages[i].bound))
+  script("wild", responses)
+
+  // This one answers last, so every page that the other is asked for arrives.
+  honest_hits = model.hits_of(honest).sorted_by(hit => -hit.score)
+  script("honest", [page(honest_hits, delay: 1s)])
+  with_plan("\"top\":{top},\"deadlines_ms\":[60000]", () => {
+    report = reports_in(run_command("plan queries").stdout)[0]
+    arrived = honest_hits + wild_hits[..times_asked("wild")].flat_map(hits => copy hits)
+    expected = model.full_ranking(arrived, Limits { top, per_site: 2 })
+    expect hits_in(report)[..report.certain] == expected.first_items(report.certain)
+    if report.settled { expect hits_in(report) == expected }
+  })
 }
 
 // Shards named "0", "1" and so on, which answer in rotation, one at the end of each turn. So the
