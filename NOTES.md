@@ -32,6 +32,7 @@
   ends its part in that search. Its last bound still counts, so the positions above it stay certain.
 - A shard that breaks its order or its bound is dropped from that search with that page, and its
   bounds are no longer believed. Later lines then mark nothing certain, even if earlier ones did.
+  That holds too if the page repeats a cursor or has no `next`.
 - A request is abandoned as soon as its shard can't reach the list.
 - If a better copy of a listed document turns up on another website, the list can get shorter or
   weaker. A shard that was left alone is then asked again, if it can now reach the list.

@@ -59,6 +59,20 @@ fn is_in_order(hits: [Hit], bound: Bound) -> Bool {
 }
 
 // A shard that breaks its order has shown that its bounds mean nothing, so they're forgotten.
+pub fn Merge.check_order(edit self, shard: Size, hits: [Hit]) {
+  require shard < @bounds.size
+  claim fails == not is_in_order(hits, old @bounds[shard])
+  claim if succeeds { identical(self, old self) }
+  claim if fails {
+    identical(self, Merge { ..old self, bounds: (old @bounds).with_item_at(shard, :unknown) })
+  }
+
+  if not is_in_order(hits, @bounds[shard]) {
+    @bounds[shard] = :unknown
+    fail OutOfOrder {}
+  }
+}
+
 pub fn Merge.add_page(edit self, shard: Size, page: Page) {
   require shard < @bounds.size
   claim fails == not is_in_order(page.hits, old @bounds[shard])
@@ -77,11 +91,7 @@ pub fn Merge.add_page(edit self, shard: Size, page: Page) {
 
   claim @limits == old @limits and @bounds == (old @bounds).with_item_at(shard, @bounds[shard])
 
-  if not is_in_order(page.hits, @bounds[shard]) {
-    @bounds[shard] = :unknown
-    fail OutOfOrder {}
-  }
-
+  @check_order(shard, page.hits)
   if page.hits.last() is some(last) { @bounds[shard] = :at_most(last.score) }
   @bounds[shard] = @bounds[shard].tightened(page.rest)
   @seen.extend(page.hits)

@@ -4,6 +4,7 @@ import semaphore
 import tasks
 import ./merge { Merge, Page }
 import ./plan { Plan }
+import ./ranking { Hit }
 import ./report { OpenShard, Report }
 import ./shards { Bookmark, Fault, Reply, Shard }
 
@@ -14,7 +15,15 @@ type SearchState { merge: Merge, contacts: List<Contact>, changed: tasks.Notify 
   claim @contacts.size == @merge.bounds.size
 
 // What the tasks of one search share.
-shared port Search = SearchState { wants, is_over, add_page, note_error, give_up, report }
+shared port Search = SearchState {
+  wants,
+  is_over,
+  add_page,
+  refuse_page,
+  note_error,
+  give_up,
+  report,
+}
 
 // The whole batch shares one turn to merge a page.
 pub shared port MergeTurn = semaphore.Semaphore
@@ -46,6 +55,8 @@ fn SearchState.is_over(self) -> Bool {
   true
 }
 
+const out_of_order = "bad page: its scores are out of order"
+
 fn SearchState.add_page(edit self, shard: Size, page: Page) {
   claim Merge.add_page.calls.size == 1
   claim before Merge.add_page(_, to, given) { to == shard and given == page }
@@ -56,11 +67,18 @@ fn SearchState.add_page(edit self, shard: Size, page: Page) {
   claim changes_only(shard, @contacts, old @contacts)
 
   @contacts[shard].error = none
-  @merge.add_page(shard, page) catch _ {
-    return @give_up(shard, "bad page: its scores are out of order")
-  }
-
+  @merge.add_page(shard, page) catch _ { return @give_up(shard, out_of_order) }
   @changed.wake_all()
+}
+
+// The page isn't merged, but if it breaks its shard's bound, that's no longer believed.
+fn SearchState.refuse_page(edit self, shard: Size, hits: [Hit], reason: Str) {
+  claim Merge.check_order.calls.size == 1
+  claim before Merge.check_order(_, of, given) { of == shard and given == hits }
+  claim @contacts[shard].is_given_up and changes_only(shard, @contacts, old @contacts)
+
+  @merge.check_order(shard, hits) catch _ { return @give_up(shard, out_of_order) }
+  @give_up(shard, reason)
 }
 
 fn SearchState.note_error(edit self, shard: Size, reason: Str) {
@@ -136,12 +154,16 @@ fn read_shard(plan: Plan, query: Str, shard: Size, changed: tasks.Notify) {
       and Search.add_page(shard, reply.page) called
   }
 
-  // A failure is put down to this shard. `add_page` gives up too, and has its own claims about
-  // that.
+  // A page that leads nowhere is still checked against this shard's bound.
+  claim after Shard.fetch failed :dead_end(_, hits) { Search.refuse_page(shard, hits, _) called }
+
+  // A failure is put down to this shard. `add_page` and `refuse_page` give up too, and have their
+  // own claims about that.
+  claim before Search.refuse_page(blamed, _, _) { blamed == shard }
   claim before Search.note_error(blamed, _) { blamed == shard }
   claim before Search.give_up(blamed, _) {
     blamed == shard and Shard.fetch failed :permanent(_)
-  } except [Search.add_page]
+  } except [Search.add_page, Search.refuse_page]
 
   var bookmark = Bookmark.start(), retries = backoff.Backoff.new(first_delay: 50ms, max_delay: 2s)
   while changed.wait_until(() => Search.wants(shard)) and not tasks.is_canceled() {
@@ -153,6 +175,7 @@ fn read_shard(plan: Plan, query: Str, shard: Size, changed: tasks.Notify) {
       match fault {
         :canceled => {}
         :permanent(reason) => Search.give_up(shard, reason)
+        :dead_end(reason, hits) => Search.refuse_page(shard, hits, reason)
         :temporary(reason, wait) => {
           Search.note_error(shard, reason)
           _ = tasks.sleep(max(wait, retries.next_delay()))

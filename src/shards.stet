@@ -32,8 +32,13 @@ pub fn Bookmark.move_to(edit self, next: Text?) {
   if next is some(cursor) { @followed.add(cursor) }
 }
 
-// Why there's no page. If it's `temporary`, asking again may help, after at least `wait`.
-pub type Fault = temporary(reason: Text, wait: Duration) | permanent(reason: Text) | canceled
+// Why there's no page. If it's `temporary`, asking again may help, after at least `wait`. A
+// `dead_end` has no cursor to follow, but its results can still show that a bound was false.
+pub type Fault =
+  | temporary(reason: Text, wait: Duration)
+  | permanent(reason: Text)
+  | dead_end(reason: Text, hits: List<Hit>)
+  | canceled
 
 type Score = F64 where it.is_finite()
 type Site = Text where not it.is_empty(), "can't be empty"
@@ -52,6 +57,14 @@ spec fn leaves_room_for(wire: WirePage, score: F64) -> Bool {
   wire.next is some(some(_)) and if wire.bound is some(bound) { score <= bound }
 }
 
+spec fn are_results_of(hits: [Hit], wire: WirePage) -> Bool {
+  hits.size == wire.results.size and every i, hit in hits {
+    hit.doc == wire.results[i].doc
+      and hit.site == site_key(wire.results[i].site)
+      and hit.score == scores.to_key(wire.results[i].score)
+  }
+}
+
 // Whether `reply` says what the page does, no more and no less.
 spec fn is_faithful(reply: Reply, wire: WirePage) -> Bool {
   wire.next == some(reply.next)
@@ -59,12 +72,7 @@ spec fn is_faithful(reply: Reply, wire: WirePage) -> Bool {
     and (every score: Score {
       reply.page.rest.reaches(scores.to_key(score)) == leaves_room_for(wire, score)
     })
-    and reply.page.hits.size == wire.results.size
-    and every i, hit in reply.page.hits {
-      hit.doc == wire.results[i].doc
-        and hit.site == site_key(wire.results[i].site)
-        and hit.score == scores.to_key(wire.results[i].score)
-    }
+    and are_results_of(reply.page.hits, wire)
 }
 
 // If only the connection's closing marked the body's end, broken JSON is the one sign that the
@@ -75,16 +83,21 @@ fn parse_reply(body: [u8], may_be_cut_short: Bool = false) -> Reply {
     json.decode<WirePage>(body) returns wire and is_faithful(result, wire)
   }
 
+  claim if json.decode<WirePage>(body) returns wire {
+    succeeds or (fails Fault.dead_end(_, sent) and are_results_of(sent, wire))
+  }
+
   wire = json.decode<WirePage>(body) catch e {
     if may_be_cut_short and e.cause is :not_json { fail Fault.temporary("the page broke off", 0s) }
     fail Fault.permanent("bad page: {e}")
   }
 
-  next = wire.next else fail Fault.permanent("bad page: it needs \"next\", as a cursor or null")
   hits = wire.results.map(hit => {
     Hit { doc: hit.doc, site: site_key(hit.site), score: scores.to_key(hit.score) }
   })
 
+  next =
+    wire.next else fail Fault.dead_end("bad page: it needs \"next\", as a cursor or null", hits)
   rest: Bound = match (next, wire.bound) {
     (none, _) => :exhausted
     (some(_), some(bound)) => :at_most(scores.to_key(bound))
@@ -108,6 +121,13 @@ pub fn Shard.fetch(self, query: Str, page_size: Count, bookmark: Bookmark) -> Re
       and parse_reply(response.body, response.maybe_truncated) == result
   }
 
+  // Results that could be read are never dropped unseen.
+  claim if last web.Client.send returned :response(response)
+      and 200 <= response.status <= 299
+      and json.decode<WirePage>(response.body) returns wire {
+    succeeds or (fails Fault.dead_end(_, hits) and are_results_of(hits, wire))
+  }
+
   call = web.Request { max_body: max_page_bytes(page_size) }
   sent = match bookmark.cursor {
     some(position) => @api.send("/search?q={query}&limit={page_size}&cursor={position}", call)
@@ -115,6 +135,14 @@ pub fn Shard.fetch(self, query: Str, page_size: Count, bookmark: Bookmark) -> Re
   }
 
   if sent is :canceled(_) { fail Fault.canceled }
+  if sent is :response(response) and response.ok() {
+    reply = parse_reply(response.body, response.maybe_truncated)
+    if reply.next is some(next) and bookmark.followed.has(next) {
+      fail Fault.dead_end("bad page: its cursor doesn't advance", reply.page.hits)
+    }
+
+    return reply
+  }
 
   reason = match sent {
     :response(response) => "status {response.status}"
@@ -123,14 +151,6 @@ pub fn Shard.fetch(self, query: Str, page_size: Count, bookmark: Bookmark) -> Re
   }
 
   match web.verdict(call, sent) {
-    :done(response) if response.ok() => {
-      reply = parse_reply(response.body, response.maybe_truncated)
-      if reply.next is some(next) and bookmark.followed.has(next) {
-        fail Fault.permanent("bad page: its cursor doesn't advance")
-      }
-
-      reply
-    }
     :retry(e) | :busy(e) | :outcome_unknown(e) => fail Fault.temporary(reason, e.wait())
     :done(_) | :give_up(_, _) => fail Fault.permanent(reason)
   }

@@ -22,7 +22,7 @@ test "only a null cursor ends a shard" {
   expect parse_reply(`{"results":[],"next":null}`).page.rest == :exhausted
   expect parse_reply(`{"results":[],"next":""}`).page.rest == :unknown
   expect parse_reply(`{"results":[],"next":"c"}`).page.rest == :unknown
-  expect parse_reply(`{"results":[],"next_cursor":"c"}`) fails :permanent(_)
+  expect parse_reply(`{"results":[],"next_cursor":"c"}`) fails :dead_end(_, _)
 }
 
 test "a page that can't be read is refused" {
@@ -66,8 +66,9 @@ test "a page may have 16 MiB, and 4 KiB more for each result that was asked for"
 expect max_page_bytes(Int.max_value()) == Int.max_value()
 
 test "a cursor that doesn't advance is refused" {
-  expect fetch_from(web.reply(200, `{"results":[],"next":"c"}`), ["c"]) fails Fault.permanent(
-    "bad page: its cursor doesn't advance"
+  expect fetch_from(web.reply(200, `{"results":[],"next":"c"}`), ["c"]) fails Fault.dead_end(
+    "bad page: its cursor doesn't advance",
+    [],
   )
 }
 
