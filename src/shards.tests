@@ -77,6 +77,15 @@ test "an overloaded shard is worth another try, and one that refuses isn't" {
   expect fetch_from(web.reply(404)) fails Fault.permanent("status 404")
 }
 
+test "a Retry-After counts even if the refusal's body is too large to read" {
+  body = " ".repeat(max_page_bytes(10) + 1)
+  status = each(u16(429), 503)
+  expect fetch_from(web.reply(status, body, [("retry-after", "10")])) fails Fault.temporary(
+    "status {status}",
+    10s,
+  )
+}
+
 test "a page is read with any 2xx status, but one that has no body isn't a shard's end" {
   for status in 200..300 {
     reply = web.reply(u16(status), `{"results":[],"next":"c"}`)

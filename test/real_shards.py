@@ -14,6 +14,7 @@ from http.server import BaseHTTPRequestHandler, ThreadingHTTPServer
 finished = threading.Event()
 flood_was_read = threading.Event()
 hits_sent = collections.Counter()
+refusals = []
 
 
 @functools.cache
@@ -42,6 +43,9 @@ class Shard(BaseHTTPRequestHandler):
         if shard == "endless":
             self.send_flood()
             return
+        if shard == "overloaded":
+            self.send_broken_refusal()
+            return
         args = dict(urllib.parse.parse_qsl(url.query))
         hits = contents(shard, args["q"])
         start = int(args.get("cursor", 0))
@@ -64,6 +68,14 @@ class Shard(BaseHTTPRequestHandler):
         for _ in range(256):
             self.wfile.write(b"100000\r\n" + b" " * 0x100000 + b"\r\n")
         flood_was_read.set()
+
+    def send_broken_refusal(self):
+        refusals.append(self.path)
+        self.send_response(503)
+        self.send_header("Retry-After", "10")
+        self.send_header("Content-Length", "100")
+        self.end_headers()
+        self.close_connection = True
 
     def handle(self):
         try:
@@ -139,6 +151,12 @@ def check_endless_page():
     assert report["waiting_on"] == [{"shard": "endless", "error": "bad page: it's too large"}]
 
 
+def check_broken_refusal():
+    """A shard that asks for a pause gets it, even if the body of its refusal breaks off."""
+    process = start(["overloaded"], ["0 50 50"], deadlines_ms=[1500])
+    assert process.wait(10) == 1 and len(refusals) == 1, refusals
+
+
 def check_deadline_while_busy():
     """Two hundred pages at a time, each of them slow to merge, mustn't hold up a deadline."""
     shards, query = [f"s{i}" for i in range(50)], "0 10000 5000"
@@ -182,6 +200,7 @@ check_batch("a long list", 100, ["0 2000 500"], 5000, 20, 50)
 check_batch("one website, so every shard is read to its end", 8, ["0 25000 1"], 10, 2, 100)
 check_hung_shard()
 check_endless_page()
+check_broken_refusal()
 check_deadline_while_busy()
 check_lines_stay_whole()
 check_slow_reader()
