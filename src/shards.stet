@@ -113,22 +113,27 @@ fn max_page_bytes(page_size: Count) -> Int {
   Int.of((16 << 20) + i128(page_size) * 4096) else Int.max_value()
 }
 
+spec fn is_whole_answer(response: web.Response) -> Bool {
+  200 <= response.status <= 299 and not response.truncated
+}
+
 pub fn Shard.fetch(self, query: Str, page_size: Count, bookmark: Bookmark) -> Reply {
   // A failure never passes for a page, and so never for a shard's end.
   claim if succeeds {
     last web.Client.send returned :response(response)
-      and 200 <= response.status <= 299
+      and is_whole_answer(response)
       and parse_reply(response.body, response.maybe_truncated) == result
   }
 
   // Results that could be read are never dropped unseen.
   claim if last web.Client.send returned :response(response)
-      and 200 <= response.status <= 299
+      and is_whole_answer(response)
       and json.decode<WirePage>(response.body) returns wire {
     succeeds or (fails Fault.dead_end(_, hits) and are_results_of(hits, wire))
   }
 
-  call = web.Request { max_body: max_page_bytes(page_size) }
+  // Without `truncate_body`, a refusal whose body can't be read would lose its Retry-After.
+  call = web.Request { max_body: max_page_bytes(page_size), truncate_body: true }
   sent = match bookmark.cursor {
     some(position) => @api.send("/search?q={query}&limit={page_size}&cursor={position}", call)
     none => @api.send("/search?q={query}&limit={page_size}", call)
@@ -136,6 +141,7 @@ pub fn Shard.fetch(self, query: Str, page_size: Count, bookmark: Bookmark) -> Re
 
   if sent is :canceled(_) { fail Fault.canceled }
   if sent is :response(response) and response.ok() {
+    if response.truncated { fail Fault.permanent("bad page: it's too large") }
     reply = parse_reply(response.body, response.maybe_truncated)
     if reply.next is some(next) and bookmark.followed.has(next) {
       fail Fault.dead_end("bad page: its cursor doesn't advance", reply.page.hits)
@@ -144,12 +150,7 @@ pub fn Shard.fetch(self, query: Str, page_size: Count, bookmark: Bookmark) -> Re
     return reply
   }
 
-  reason = match sent {
-    :response(response) => "status {response.status}"
-    :too_large(200..=299, _) => "bad page: it's too large"
-    else => sent.describe()
-  }
-
+  reason = if sent is :response(response) { "status {response.status}" } else { sent.describe() }
   match web.verdict(call, sent) {
     :retry(e) | :busy(e) | :outcome_unknown(e) => fail Fault.temporary(reason, e.wait())
     :done(_) | :give_up(_, _) => fail Fault.permanent(reason)
