@@ -197,6 +197,9 @@ read = check_batch("many searches", 16, [f"{i} 200 40" for i in range(100)], 10,
 assert read < 16 * 100 * 200 / 4  # Most of each shard is never read.
 check_batch("shards that send bounds", 16, [f"{i} 100 40" for i in range(30)], 10, 2, 1, "bounded")
 check_batch("a long list", 100, ["0 2000 500"], 5000, 20, 50)
+began = time.monotonic()
+check_batch("a very long list, in small pages", 20, ["0 10000 50000"], 50_000, 2, 20)
+assert time.monotonic() - began < 25
 check_batch("one website, so every shard is read to its end", 8, ["0 25000 1"], 10, 2, 100)
 check_hung_shard()
 check_endless_page()
