@@ -2,9 +2,11 @@
 """Runs the built program against real HTTP shards, for size, speed and real time."""
 import collections
 import functools
+import itertools
 import json
 import os
 import random
+import resource
 import subprocess
 import threading
 import time
@@ -19,14 +21,22 @@ refusals = []
 
 @functools.cache
 def contents(shard, query):
-    """A query is "SEED SIZE SITES": each shard has SIZE results, spread over SITES websites."""
-    _, size, sites = map(int, query.split())
+    """A query is "SEED SIZE SITES [SHAPE]": each shard has SIZE results, from SITES websites."""
+    _, size, sites, *shape = query.split()
+    size, sites = int(size), int(sites)
     rng = random.Random(f"{shard} {query}")
     docs = [rng.randrange(size * 20) for _ in range(size)]
     hits = [
         {"doc": doc, "site": f"site{doc % sites}", "score": rng.randrange(-size, size) / 7}
         for doc in docs
     ]
+    for hit in hits:
+        if shape == ["crowded"] and hit["doc"] % 50 != 0:
+            hit["site"] = "giant"
+        if shape == ["mirrored"]:
+            hit["site"] = f"site{rng.randrange(sites)}"
+        if shape == ["tied"]:
+            hit["score"] = 1
     return sorted(hits, key=lambda hit: -hit["score"])
 
 
@@ -94,7 +104,7 @@ class Server(ThreadingHTTPServer):
 def full_ranking(shards, query, top, per_site):
     hits = [hit for shard in shards for hit in contents(shard, query)]
     ranking, docs, sites = [], set(), collections.Counter()
-    for hit in sorted(hits, key=lambda hit: (-hit["score"], hit["doc"])):
+    for hit in sorted(hits, key=lambda hit: (-hit["score"], hit["doc"], hit["site"])):
         if hit["doc"] not in docs and sites[hit["site"]] < per_site:
             docs.add(hit["doc"])
             sites[hit["site"]] += 1
@@ -130,6 +140,24 @@ def check_batch(title, shard_count, queries, top, per_site, page_size, kind="s")
     read = sum(hits_sent[query] for query in queries)
     print(f"{title}: read {read} results in {time.monotonic() - began:.1f} s")
     return read
+
+
+def cpu_for(query, top, page_size):
+    before = resource.getrusage(resource.RUSAGE_CHILDREN)
+    check_batch(f"{query}, top {top}, pages of {page_size}", 10, [query], top, 2, page_size)
+    after = resource.getrusage(resource.RUSAGE_CHILDREN)
+    return after.ru_utime + after.ru_stime - before.ru_utime - before.ru_stime
+
+
+def check_cost_of_ranking():
+    """However often the list changes, ranking costs little more than reading every shard does."""
+    reading = cpu_for("0 6000 1", 10, 20)
+    shapes = ["even", "crowded", "mirrored", "tied"]
+    costs = {
+        (shape, top, page_size): cpu_for(f"0 6000 100000 {shape}", top, page_size) / reading
+        for shape, top, page_size in itertools.product(shapes, [1000, 10_000], [20, 2000])
+    }
+    assert max(costs.values()) < 10, {case: round(cost) for case, cost in costs.items()}
 
 
 def check_hung_shard():
@@ -201,6 +229,7 @@ began = time.monotonic()
 check_batch("a very long list, in small pages", 20, ["0 10000 50000"], 50_000, 2, 20)
 assert time.monotonic() - began < 25
 check_batch("one website, so every shard is read to its end", 8, ["0 25000 1"], 10, 2, 100)
+check_cost_of_ranking()
 check_hung_shard()
 check_endless_page()
 check_broken_refusal()
