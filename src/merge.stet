@@ -1,5 +1,6 @@
 // One search's results so far, and what each shard may still hold. It says which positions are
 // certain, and which shards are worth asking.
+import ./list_index { ListIndex }
 import ./ranking { Hit, Limits }
 
 part merge_soundness
@@ -36,14 +37,17 @@ pub type Merge {
   pub readonly seen: List<Hit>,
   pub readonly list: List<Hit>,
   pub readonly bounds: List<Bound>,
+  index: ListIndex,
 }
   claim ranking.is_ranking(@list, @seen, @limits)
+  claim @index.describes(@list) and @index.knows_homes(@seen)
 
 pub fn Merge.new(shard_count: Size, limits: Limits) -> Merge {
   claim result.limits == limits and result.seen.is_empty()
   claim result.bounds.size == shard_count and every bound in result.bounds { bound is :unknown }
 
-  Merge { limits, seen: [], list: [], bounds: List.filled(shard_count, Bound.unknown) }
+  bounds = List.filled(shard_count, Bound.unknown)
+  Merge { limits, seen: [], list: [], bounds, index: ListIndex.new() }
 }
 
 fn is_in_order(hits: [Hit], bound: Bound) -> Bool {
@@ -94,11 +98,7 @@ pub fn Merge.add_page(edit self, shard: Size, page: Page) {
   @check_order(shard, page.hits)
   if page.hits.last() is some(last) { @bounds[shard] = :at_most(last.score) }
   @bounds[shard] = @bounds[shard].tightened(page.rest)
-  @seen.extend(page.hits)
-
-  // When one website crowds out the rest, a search reads many pages that change nothing. Ranking
-  // everything again for each of them would take quadratic time.
-  if ranking.rank(@list + page.hits, @limits) != @list { @list = ranking.rank(@seen, @limits) }
+  @index.update(edit @list, edit @seen, page.hits, @limits)
 }
 
 // Whether any shard's unread results might have this score. A tie is enough to displace a result,
