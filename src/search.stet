@@ -76,6 +76,11 @@ fn SearchState.refuse_page(edit self, shard: Size, hits: [Hit], reason: Str) {
   claim Merge.check_order.calls.size == 1
   claim before Merge.check_order(_, of, given) { of == shard and given == hits }
   claim @contacts[shard].is_given_up and changes_only(shard, @contacts, old @contacts)
+  claim if Merge.check_order failed {
+    @merge.bounds == (old @merge.bounds).with_item_at(shard, :unknown)
+  } else {
+    @merge == old @merge
+  }
 
   @merge.check_order(shard, hits) catch _ { return @give_up(shard, out_of_order) }
   @give_up(shard, reason)
