@@ -171,6 +171,14 @@ pub proof fn unneeded_shards_change_nothing(merge: Merge, unread: [Hit], final_l
     merge.limits,
     merge.list.size,
   )
+
+  // Nothing can follow the list, since the first result that did would have fitted already.
+  if final_list.size > merge.list.size {
+    next = final_list[merge.list.size]
+    prove ranking.is_next(final_list[..merge.list.size], next, merge.seen + unread, merge.limits)
+    prove ranking.fits(merge.list, next, merge.limits)
+    prove unread.has(next)
+  }
 }
 
 pub proof fn settled_list_is_final(merge: Merge, unread: [Hit], final_list: [Hit]) {
