@@ -106,9 +106,6 @@ proof fn insertion_keeps_complete(
   require before.size < limits.top, site_count(before, hit.site) < limits.per_site
   require every entry in before { entry.doc != hit.doc }
   claim is_complete(after, seen + [hit], limits)
-
-  prove keeps_out(after, hit, limits)
-  prove every other in seen { keeps_out(after, other, limits) }
 }
 
 // Whether `hit` fits in place of `gone`, and whatever `gone` kept out would still be kept out.
@@ -143,9 +140,5 @@ proof fn swap_keeps_complete(
   require has_one_more(before, between, gone), has_one_more(after, between, hit), is_in_order(after)
   claim is_complete(after, seen + [hit], limits)
 
-  prove keeps_out(after, hit, limits)
-  prove every other in seen { keeps_out(after, other, limits) } by {
-    prove keeps_out(before, other, limits)
-    prove keeps_out(after, other, limits) by { cases outranks(other, gone) }
-  }
+  prove every other in seen { keeps_out(after, other, limits) }
 }

@@ -53,12 +53,6 @@ pub proof fn each_page_keeps_the_account(
   require accounts_for(merge, shards), shard < shards.size
   require is_honest(page, shards[shard], merge.seen)
   claim if after_page(merge, shard, page) returns later { accounts_for(later, shards) }
-
-  if after_page(merge, shard, page) returns later {
-    prove every hit in shards[shard] {
-      later.seen.has(hit) or later.bounds[shard].reaches(hit.score)
-    }
-  }
 }
 
 // `final_list` is what reading every shard to its end would give.
