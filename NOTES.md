@@ -12,6 +12,14 @@
 - **How large may a page be?** The spec gives no limit, but without one a shard that sends without end
   would use up the memory, and break rule 5 for the whole batch. I chose 16 MiB, plus 4 KiB for each
   result that's asked for. A larger page counts as one that can't be read.
+- **How much may one search read?** There's no limit but its last deadline, and it keeps all that it
+  reads. A broken shard that sent huge pages of tied scores, with ever new cursors, took 1.5 GB in
+  10 s, so it could break rule 5 for the batch. A limit would also cut off honest, deep searches.
+- **Should a shard be believed after a page that can't be read?** Its last bound is, so a ranking can
+  still settle, with no trace of the error. If that page also broke the bound, nobody finds out. The
+  alternative is to mark nothing certain after any such page.
+- **Should a request that stalls be sent again?** It isn't, since a slow shard looks the same. So one
+  stalled connection leaves its search unsettled. The alternative is a timeout in the plan.
 
 ## Rules that must always hold
 1. A position that's marked certain is the one I'd get by reading every shard to its end.
@@ -27,6 +35,9 @@
 - A lost connection, a 408, 425, 429, 499 or 5xx is tried again while the page still matters, after a
   pause or a longer Retry-After. The pause doubles from 50 ms to 2 s, less up to half at random, and
   starts again after a good page. Only the last deadline times a request out.
+- A shard can turn that off for a 5xx, with the header `x-should-retry: false`.
+- A line can be late by the time that it takes to decode the pages that have arrived and merge one.
+  That's some tenths of a second with pages of 10,000 results.
 - If a response has no length and its JSON is broken, it's taken for a lost connection.
 - Any other status outside 2xx, a page that can't be read, or a cursor that the shard has given before
   ends its part in that search. Its last bound still counts, so the positions above it stay certain.
@@ -40,5 +51,5 @@
 - Website names are compared and written in lower case (ASCII), without a final dot. Subdomains,
   including www, count as websites of their own.
 - Scores are compared exactly, as 64-bit floats.
-- Blank lines in the queries are skipped, and spaces around a query are dropped. A repeated query is
-  run again.
+- Blank lines in the queries are skipped, and ASCII spaces around a query are dropped. A repeated
+  query is run again.
