@@ -36,8 +36,8 @@
   pause or a longer Retry-After. The pause doubles from 50 ms to 2 s, less up to half at random, and
   starts again after a good page. Only the last deadline times a request out.
 - A shard can turn that off for a 5xx, with the header `x-should-retry: false`.
-- A line can be late by the time that it takes to decode the pages that have arrived and merge one.
-  That's some tenths of a second with pages of 10,000 results.
+- A line can be late while pages that have arrived are decoded, a few are merged, and other lines are
+  written. That's some tenths of a second with pages of 10,000 results, or a list of 50,000.
 - If a response has no length and its JSON is broken, it's taken for a lost connection.
 - Any other status outside 2xx, a page that can't be read, or a cursor that the shard has given before
   ends its part in that search. Its last bound still counts, so the positions above it stay certain.

@@ -40,6 +40,22 @@ def contents(shard, query):
     return sorted(hits, key=lambda hit: -hit["score"])
 
 
+def ranked_page(shard, query, start, end):
+    hits = contents(shard, query)
+    page = {"results": hits[start:end], "next": str(end) if end < len(hits) else None}
+    if shard.startswith("bounded") and end < len(hits):
+        page["bound"] = hits[end]["score"]
+    return page
+
+
+def restless_page(shard, start, end):
+    """Never the last page, and its scores all tie, so a search can't settle on any machine. It
+    moves the shard's documents to websites that rank earlier, so everything is ranked again."""
+    docs = random.Random(shard).sample(range(10**9), end - start)
+    hits = [{"doc": doc, "site": f"{doc}.{10**9 - end}", "score": 1} for doc in docs]
+    return {"results": hits, "next": str(end)}
+
+
 class Shard(BaseHTTPRequestHandler):
     protocol_version = "HTTP/1.1"
     disable_nagle_algorithm = True
@@ -57,12 +73,12 @@ class Shard(BaseHTTPRequestHandler):
             self.send_broken_refusal()
             return
         args = dict(urllib.parse.parse_qsl(url.query))
-        hits = contents(shard, args["q"])
         start = int(args.get("cursor", 0))
         end = start + int(args["limit"])
-        page = {"results": hits[start:end], "next": str(end) if end < len(hits) else None}
-        if shard.startswith("bounded") and end < len(hits):
-            page["bound"] = hits[end]["score"]
+        if shard.startswith("restless"):
+            page = restless_page(shard, start, end)
+        else:
+            page = ranked_page(shard, args["q"], start, end)
         hits_sent[args["q"]] += len(page["results"])
         body = json.dumps(page).encode()
         self.send_response(200)
@@ -187,13 +203,21 @@ def check_broken_refusal():
 
 def check_deadline_while_busy():
     """Two hundred pages at a time, each of them slow to merge, mustn't hold up a deadline."""
-    shards, query = [f"s{i}" for i in range(50)], "0 10000 5000"
-    for shard in shards:
-        contents(shard, query)
+    shards, queries = [f"restless{i}" for i in range(50)], [f"busy {i}" for i in range(4)]
+    deadlines = [2000, 4000]
     began = time.monotonic()
-    process = start(shards, [query] * 4, top=50_000, per_site=20, page_size=100, deadlines_ms=[2000])
-    assert len(process.stdout.readlines()) == 4
-    assert time.monotonic() - began < 3.5 and process.wait(10) == 1
+    process = start(shards, queries, top=50_000, per_site=1, page_size=1000, deadlines_ms=deadlines)
+    lines = [(line, time.monotonic() - began) for line in process.stdout]
+    assert process.wait(10) == 1
+
+    written = []
+    for line, seconds in lines:
+        report = json.loads(line)
+        written.append((report["query"], report["deadline_ms"]))
+        assert 0 <= seconds - report["deadline_ms"] / 1000 < 1.5, (written[-1], seconds)
+        # Every shard is still being read, so the search really was busy.
+        assert report["waiting_on"] == [{"shard": shard} for shard in shards]
+    assert sorted(written) == list(itertools.product(queries, deadlines))
 
 
 def check_lines_stay_whole():
