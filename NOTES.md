@@ -1,25 +1,7 @@
 # Notes
 
 ## Open questions about the spec
-- **How are shards reached?** The spec doesn't say. They're taken to be HTTP services that answer
-  with JSON pages and a cursor.
-- **Does "each deadline" mean one for each search, or several?** Both work. A batch has a list of one
-  or more deadlines, which are counted from the start of each search.
-- **Does a shard order its own equal scores by document number?** The spec promises only falling
-  scores, so that isn't assumed. A score that equals a shard's bound is therefore not yet certain.
-- **What if two copies of a document disagree?** The best copy that fits the list is shown. So if the
-  best copy's website is full, a copy on another website may take a place, with its own score.
-- **How large may a page be?** The spec gives no limit, but without one a shard that sends without end
-  would use up the memory, and break rule 5 for the whole batch. I chose 16 MiB, plus 4 KiB for each
-  result that's asked for. A larger page counts as one that can't be read.
-- **How much may one search read?** There's no limit but its last deadline, and it keeps all that it
-  reads. A broken shard that sent huge pages of tied scores, with ever new cursors, took 1.5 GB in
-  10 s, so it could break rule 5 for the batch. A limit would also cut off honest, deep searches.
-- **Should a shard be believed after a page that can't be read?** Its last bound is, so a ranking can
-  still settle, with no trace of the error. If that page also broke the bound, nobody finds out. The
-  alternative is to mark nothing certain after any such page.
-- **Should a request that stalls be sent again?** It isn't, since a slow shard looks the same. So one
-  stalled connection leaves its search unsettled. The alternative is a timeout in the plan.
+None.
 
 ## Rules that must always hold
 1. A position that's marked certain is the one I'd get by reading every shard to its end.
@@ -29,18 +11,35 @@
    deserved a place.
 4. A shard whose remaining results can't reach the list is asked for nothing more.
 5. Every search gets its ranking at every deadline, however slow or broken a shard is.
-6. A shard that fails is never taken for one that has no more results.
+6. A shard that fails, times out or reaches the read limit is never taken for one that has no more
+   results, and a second try never skips a page.
+7. Once a shard has reached the read limit, that search asks it for nothing more.
+8. No shard is dropped without my being told.
 
 ## Other rules that a user would notice
-- A lost connection, a 408, 425, 429, 499 or 5xx is tried again while the page still matters, after a
-  pause or a longer Retry-After. The pause doubles from 50 ms to 2 s, less up to half at random, and
-  starts again after a good page. Only the last deadline times a request out.
+- Shards are HTTP services that answer with JSON pages and a cursor.
+- A batch has one or more deadlines, which are counted from the start of each search.
+- A shard needn't order its own equal scores, so a score that ties with its bound isn't yet certain.
+- The best copy of a document that fits the list is shown. So if the best copy's website is full, a
+  copy on another website may take a place, with its own score.
+- A page may have 16 MiB, plus 4 KiB for each result that's asked for. A larger one can't be read.
+- The read limit counts the bodies of the pages that were merged, for each shard in each search. The
+  page that reaches it is merged whole. Unless that's its last, the shard is then dropped, even if it
+  wouldn't have been asked again, and its last bound still counts.
+- A lost connection, a timeout, a 408, 425, 429, 499 or 5xx is tried again while the page still
+  matters, after a pause or a longer Retry-After. The pause doubles from 50 ms to 2 s, less up to half
+  at random, and starts again after a good page.
+- A request times out if its page hasn't wholly arrived `request_timeout_ms` after it was started.
+  Without that field, only the last deadline ends the wait.
 - A shard can turn that off for a 5xx, with the header `x-should-retry: false`.
 - A line can be late while pages that have arrived are decoded, a few are merged, and other lines are
   written. That's some tenths of a second with pages of 10,000 results, or a list of 50,000.
 - If a response has no length and its JSON is broken, it's taken for a lost connection.
 - Any other status outside 2xx, a page that can't be read, or a cursor that the shard has given before
   ends its part in that search. Its last bound still counts, so the positions above it stay certain.
+  The line on standard error is the warning that such a page may have broken that bound.
+- A dropped shard gets one line on standard error for each search, whether or not the ranking settles.
+  These lines change neither standard output nor the exit code, even if they can't be written.
 - A shard that breaks its order or its bound is dropped from that search with that page, and its
   bounds are no longer believed. Later lines then mark nothing certain, even if earlier ones did.
   That holds too if the page repeats a cursor or has no `next`.
