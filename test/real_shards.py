@@ -17,6 +17,7 @@ finished = threading.Event()
 flood_was_read = threading.Event()
 hits_sent = collections.Counter()
 refusals = []
+bottomless_sizes = []
 
 
 @functools.cache
@@ -75,16 +76,32 @@ class Shard(BaseHTTPRequestHandler):
         args = dict(urllib.parse.parse_qsl(url.query))
         start = int(args.get("cursor", 0))
         end = start + int(args["limit"])
+        if args["q"] == "bottomless":
+            self.send_bottomless_page(start)
+            return
         if shard.startswith("restless"):
             page = restless_page(shard, start, end)
         else:
             page = ranked_page(shard, args["q"], start, end)
         hits_sent[args["q"]] += len(page["results"])
-        body = json.dumps(page).encode()
+        self.send_body(json.dumps(page).encode())
+
+    def send_body(self, body):
         self.send_response(200)
         self.send_header("Content-Length", str(len(body)))
         self.end_headers()
         self.wfile.write(body)
+
+    def send_bottomless_page(self, start):
+        """New documents that all tie. It does stop, so that a failing test spares the machine."""
+        if sum(bottomless_sizes) > 150_000_000:
+            self.send_error(404)
+            return
+        end = start + 200_000
+        hits = ",".join(f'{{"doc":{doc},"site":"s{doc}","score":1}}' for doc in range(start, end))
+        body = f'{{"results":[{hits}],"next":"{end}"}}'.encode()
+        bottomless_sizes.append(len(body))
+        self.send_body(body)
 
     def send_flood(self):
         self.send_response(200)
@@ -195,6 +212,16 @@ def check_endless_page():
     assert report["waiting_on"] == [{"shard": "endless", "error": "bad page: it's too large"}]
 
 
+def check_endless_shard():
+    """A shard whose pages never end is read up to the default limit, and the batch goes on."""
+    process = start(["s0"], ["bottomless", "0 1 1"], concurrent_searches=1, deadlines_ms=[20_000])
+    bad, good = [json.loads(line) for line in process.stdout]
+    assert sum(bottomless_sizes[:-1]) < 100_000_000 <= sum(bottomless_sizes), sum(bottomless_sizes)
+    assert not bad["settled"] and bad["certain"] == 0
+    assert bad["waiting_on"] == [{"shard": "s0", "error": "read limit reached"}]
+    assert good["settled"] and len(good["results"]) == 1 and process.wait(10) == 1
+
+
 def check_broken_refusal():
     """A shard that asks for a pause gets it, even if the body of its refusal breaks off."""
     process = start(["overloaded"], ["0 50 50"], deadlines_ms=[1500])
@@ -256,6 +283,7 @@ check_batch("one website, so every shard is read to its end", 8, ["0 25000 1"], 
 check_cost_of_ranking()
 check_hung_shard()
 check_endless_page()
+check_endless_shard()
 check_broken_refusal()
 check_deadline_while_busy()
 check_lines_stay_whole()
