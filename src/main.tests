@@ -62,6 +62,10 @@ fn page_ending(hits: [Hit], ending: Str, bound: Int? = none) -> FakeResponse {
   FakeResponse { body: "\{\"results\":[{results.join(",")}]{ending}{bound_text}\}" }
 }
 
+fn padded(response: FakeResponse, bytes: Int) -> FakeResponse {
+  FakeResponse { ..response, body: response.body + " ".repeat(bytes - response.body.size) }
+}
+
 fn refusal(status: Int, delay: Duration = 0s) -> FakeResponse {
   FakeResponse { status, delay_ms: delay.ms() }
 }
@@ -495,8 +499,53 @@ ShardsInTurn is Peers {
     at = (request.query.get("cursor") else "0").to_int() else panic("bad cursor")
     next: Text? = if at + 1 < @shards[shard].size { "{at + 1}" } else { none }
     served = @shards[shard][at]
-    page(served.hits, next, served.bound, Duration.from_ms(round_ms - since_turn))
+    delay = Duration.from_ms(round_ms - since_turn)
+    padded(page(served.hits, next, served.bound, delay), served.bytes)
   }
+}
+
+// Runs a search of the three shards that a ShardsInTurn is serving.
+fn check_every_turn(shards: [List<ShardPage>], limits: Limits, read_limit: Int) {
+  // There's a deadline in the middle of each turn, and enough turns to read every page.
+  deadlines =
+    List.filled_by(3 * shards.sum(pages => pages.size) + 1, i => turn_ms * i + turn_ms / 2)
+  fields = "\"top\":{limits.top},\"per_site\":{limits.per_site},\"read_limit_bytes\":{read_limit},"
+    + "\"deadlines_ms\":{json.encode(deadlines)}"
+  with_shards(["0", "1", "2"], fields, () => {
+    start = checkpoint()
+    run = run_command("plan queries")
+    reports = reports_in(run.stdout)
+    expect reports.map(report => report.deadline_ms) == deadlines
+
+    final_list =
+      model.full_ranking(shards.flat_map(pages => pages.flat_map(page => copy page.hits)), limits)
+    var search = model.Search { shards, read: [0, 0, 0], limits, read_limit }
+    var under_way = List<Int>(), requests = 0
+    for turn, report in reports {
+      open = [0, 1, 2].filter(shard => search.could_change(shard))
+      expect hits_in(report) == search.list() and report.certain == search.certain()
+      expect hits_in(report)[..report.certain] == final_list[..report.certain]
+      expect report.settled == open.is_empty()
+      expect report.waiting_on == open.map(shard => {
+        error: Text? = if search.is_dropped(shard) { "read limit reached" } else { none }
+        OpenShard { shard: "{shard}", error }
+      })
+
+      // Each of these has one request under way, and one of them is answered in this turn.
+      asked = open.filter(shard => not search.is_dropped(shard))
+      requests += asked.count(shard => not under_way.has(shard))
+      under_way = asked.filter(shard => shard != turn % 3)
+      if asked.has(turn % 3) { search.read[turn % 3] += 1 }
+    }
+
+    expect start.outgoing_calls("GET /search").size == requests
+    dropped = [0, 1, 2].filter(shard => search.is_dropped(shard))
+    if dropped.any(shard => search.could_change(shard)) {
+      expect run.exit_code == 1
+    } else {
+      expect run.exit_code == 0 and search.list() == final_list
+    }
+  })
 }
 
 test "after every page, the line is the model's, and just the shards that matter are asked" (
@@ -506,37 +555,23 @@ test "after every page, the line is the model's, and just the shards that matter
 ) with Peers = ShardsInTurn {} {
   shards = samples.map(shard => model.pages_of(shard))
   Peers.shards = shards
+  check_every_turn(shards, Limits { top, per_site }, Int.max_value())
+}
 
-  // There's a deadline in the middle of each turn, and enough turns to read every page.
-  deadlines =
-    List.filled_by(3 * shards.sum(pages => pages.size) + 1, i => turn_ms * i + turn_ms / 2)
-  fields = "\"top\":{top},\"per_site\":{per_site},\"deadlines_ms\":{json.encode(deadlines)}"
-  with_shards(["0", "1", "2"], fields, () => {
-    start = checkpoint()
-    run = run_command("plan queries")
-    reports = reports_in(run.stdout)
-    expect run.exit_code == 0 and reports.map(report => report.deadline_ms) == deadlines
-
-    limits = Limits { top, per_site }
-    final_list =
-      model.full_ranking(shards.flat_map(pages => pages.flat_map(page => copy page.hits)), limits)
-    var search = model.Search { shards, read: [0, 0, 0], limits }
-    var under_way = List<Int>(), requests = 0
-    for turn, report in reports {
-      open = [0, 1, 2].filter(shard => search.could_change(shard))
-      expect hits_in(report) == search.list() and report.certain == search.certain()
-      expect hits_in(report)[..report.certain] == final_list[..report.certain]
-      expect report.waiting_on == open.map(shard => OpenShard { shard: "{shard}", error: none })
-      expect report.settled == open.is_empty()
-
-      // Each open shard has one request under way, and one of them is answered in this turn.
-      requests += open.count(shard => not under_way.has(shard))
-      under_way = open.filter(shard => shard != turn % 3)
-      if open.has(turn % 3) { search.read[turn % 3] += 1 }
-    }
-
-    expect search.list() == final_list and start.outgoing_calls("GET /search").size == requests
-  })
+test "no shard is read past the limit, and what it still holds stays in doubt" (
+  samples: [SampleShard; 3],
+  top: Small,
+  per_site: Small,
+  room: Small,
+  has_spare_byte: Bool,
+) with Peers = ShardsInTurn {} {
+  shards = samples.map(shard => model.pages_of(shard))
+  Peers.shards = shards
+  check_every_turn(
+    shards,
+    Limits { top, per_site },
+    200 * room + if has_spare_byte { 1 } else { 0 },
+  )
 }
 
 test "whatever fails, each deadline has a line, and its certain positions are right" {

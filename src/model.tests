@@ -32,13 +32,14 @@ pub fn full_ranking(hits: [Hit], limits: Limits) -> List<Hit> {
 
 // ## A whole search, a page at a time
 
-// A page that has `slack` sends a bound, which is that far above its shard's next score.
-pub data SamplePage { samples: PageSamples, slack: Few? }
+// A page that has `slack` sends a bound, which is that far above its shard's next score. Its body
+// has 200 bytes, and 100 more for each unit of `padding`.
+pub data SamplePage { samples: PageSamples, slack: Few?, padding: Few }
 
 pub type PageSamples = List<Sample> where it.size <= 3
 pub type SampleShard = List<SamplePage> where 1 <= it.size <= 4
 
-pub data ShardPage { hits: List<Hit>, bound: Int? }
+pub data ShardPage { hits: List<Hit>, bound: Int?, bytes: Int }
 
 // Keeps each page's size, but deals the results out in falling order, so that the shard is honest.
 pub fn pages_of(shard: SampleShard) -> List<ShardPage> {
@@ -48,14 +49,15 @@ pub fn pages_of(shard: SampleShard) -> List<ShardPage> {
     hits = copy left[..page.samples.size]
     left.remove_range(0, hits.size)
     next_score = left.first()?.score else -1
-    pages.push(ShardPage { hits, bound: page.slack.map(slack => next_score + slack) })
+    bound = page.slack.map(slack => next_score + slack)
+    pages.push(ShardPage { hits, bound, bytes: 200 + 100 * page.padding })
   }
 
   pages
 }
 
 // `read` counts the pages that have been read from each shard.
-pub data Search { shards: List<List<ShardPage>>, read: List<Int>, limits: Limits }
+pub data Search { shards: List<List<ShardPage>>, read: List<Int>, limits: Limits, read_limit: Int }
 
 fn Search.seen(self) -> List<Hit> {
   var hits = List<Hit>()
@@ -82,6 +84,12 @@ fn Search.list_after_surprise(self, shard: Size) -> List<Hit> {
 }
 
 pub fn Search.could_change(self, shard: Size) -> Bool { @list_after_surprise(shard) != @list() }
+
+// A shard is dropped if the pages that were read come to the limit, and its last isn't among them.
+pub fn Search.is_dropped(self, shard: Size) -> Bool {
+  pages = @shards[shard]
+  @read[shard] < pages.size and pages[..@read[shard]].sum(page => page.bytes) >= @read_limit
+}
 
 // How many positions no shard's surprise would move.
 pub fn Search.certain(self) -> Int {

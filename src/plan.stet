@@ -24,6 +24,7 @@ pub data PlanFile is Json {
   per_site: Count = 2,
   page_size: Count = 20,
   concurrent_searches: Count = 4,
+  read_limit_bytes: Count = 100_000_000,
 }
 
 pub data Plan {
@@ -32,6 +33,7 @@ pub data Plan {
   limits: Limits,
   page_size: Count,
   concurrent_searches: Count,
+  read_limit_bytes: Count,
 }
 
 pub type InvalidPlan = repeated_name(Text) | bad_url(Text)
@@ -60,5 +62,6 @@ pub fn Plan.new(file: PlanFile) -> Plan {
     limits,
     page_size: file.page_size,
     concurrent_searches: file.concurrent_searches,
+    read_limit_bytes: file.read_limit_bytes,
   }
 }
