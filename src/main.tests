@@ -420,6 +420,47 @@ test "a page that breaks its shard's bound is noticed, even if it has no cursor 
   })
 }
 
+// Page k of a shard has just document k, and a body of 100 bytes.
+fn numbered_page(k: Int, is_last: Bool = false) -> FakeResponse {
+  next: Text? = if is_last { none } else { "p{k + 1}" }
+  padded(page([hit(k, "site{k}", 100 - k)], next), 100)
+}
+
+test "the page that reaches the read limit is merged, and its shard is asked for nothing more" {
+  (limit, pages) = each((1, 1), (300, 3), (301, 4))
+  script("a", List.filled_by(9, i => numbered_page(i + 1)))
+  with_plan("\"read_limit_bytes\":{limit},\"deadlines_ms\":[5000]", () => {
+    process = start_command("plan", piped_input: "q\n")
+    expect process.wait_for_exit(100ms) == 1 and times_asked("a") == pages
+    [report] = reports_in(process.stdout()) else panic("expected one report")
+    expect docs(report) == List.filled_by(pages, i => i + 1)
+    expect report.certain == pages - 1 and not report.settled
+    expect report.waiting_on == [OpenShard { shard: "a", error: "read limit reached" }]
+  })
+}
+
+test "a shard whose last page reaches the read limit ends as usual" {
+  script("a", [numbered_page(1), numbered_page(2), numbered_page(3, is_last: true)])
+  with_plan(`"read_limit_bytes":300,"deadlines_ms":[5000]`, () => {
+    run = run_command("plan", input: "q\n")
+    [report] = reports_in(run.stdout) else panic("expected one report")
+    expect report.settled and report.certain == 3 and run.stderr == "" and run.exit_code == 0
+  })
+}
+
+test "neither a failed request nor another search counts toward the read limit" {
+  responses = [
+    numbered_page(1),
+    padded(refusal(503), 500),
+    numbered_page(2),
+    numbered_page(3, is_last: true),
+  ]
+  script("a", responses[..] + responses)
+  with_plan(`"read_limit_bytes":201,"concurrent_searches":1,"deadlines_ms":[5000]`, () => {
+    expect run_command("plan", input: "cats\ndogs\n").exit_code == 0 and times_asked("a") == 8
+  })
+}
+
 // Gives the fake shards these results, and returns all of them.
 fn fill_shards(contents: [List<Sample>]) -> List<Hit> {
   for i, samples in contents {
@@ -691,6 +732,15 @@ test "a bad plan is refused" {
   scenarios.run(main, autostart: false, files: [("plan", "\{{bad.fields}\}")], () => {
     run = run_command("plan", input: "cats\n")
     expect run.exit_code == 2 and run.stdout == "" and run.stderr.contains(bad.message)
+  })
+}
+
+test "the read limit is a whole number of 1 or more" {
+  field = "read_limit_bytes"
+  value = each("0", "-1", "1.5", "1e30", `"100MB"`, `"100"`)
+  with_shards(["a"], "\"deadlines_ms\":[1000],\"{field}\":{value}", () => {
+    run = run_command("plan")
+    expect run.exit_code == 2 and run.stdout == "" and run.stderr.contains(field)
   })
 }
 

@@ -4,15 +4,26 @@ import semaphore
 import tasks
 import ./merge { Merge, Page }
 import ./plan { Plan }
-import ./ranking { Hit }
+import ./ranking { Count, Hit }
 import ./report { OpenShard, Report }
 import ./shards { Bookmark, Fault, Reply, Shard }
 
 // `error` is why the latest request failed. A shard that's given up on keeps its last bound.
-type Contact { name: Text, error: Text? = none, is_given_up: Bool = false }
+// `bytes_read` adds up the bodies of the pages that were merged.
+type Contact { name: Text, error: Text? = none, is_given_up: Bool = false, bytes_read: Int = 0 }
 
-type SearchState { merge: Merge, contacts: List<Contact>, changed: tasks.Notify }
+type SearchState {
+  merge: Merge,
+  contacts: List<Contact>,
+  read_limit_bytes: Count,
+  changed: tasks.Notify,
+}
   claim @contacts.size == @merge.bounds.size
+  claim every shard, contact in @contacts {
+    if contact.bytes_read >= @read_limit_bytes {
+      contact.is_given_up or @merge.bounds[shard] is :exhausted
+    }
+  }
 
 // What the tasks of one search share.
 shared port Search = SearchState {
@@ -40,6 +51,9 @@ spec fn changes_only(shard: Size, now: [Contact], earlier: [Contact]) -> Bool {
 fn SearchState.wants(self, shard: Size) -> Bool {
   claim result == (@merge.needs(shard) and not @contacts[shard].is_given_up)
 
+  // A shard that has reached the read limit is asked for nothing more.
+  claim if result { @contacts[shard].bytes_read < @read_limit_bytes }
+
   @merge.needs(shard) and not @contacts[shard].is_given_up
 }
 
@@ -56,19 +70,41 @@ fn SearchState.is_over(self) -> Bool {
 }
 
 const out_of_order = "bad page: its scores are out of order"
+const limit_reached = "read limit reached"
 
-fn SearchState.add_page(edit self, shard: Size, page: Page) {
+fn SearchState.add_page(edit self, shard: Size, page: Page, body_bytes: Size) {
   claim Merge.add_page.calls.size == 1
   claim before Merge.add_page(_, to, given) { to == shard and given == page }
 
-  // A good page clears its shard's error, and a bad one ends its part.
-  claim (@contacts[shard].error is none) == (Merge.add_page returned _)
-  claim @contacts[shard].is_given_up == (old @contacts[shard].is_given_up or Merge.add_page failed)
+  claim @contacts[shard].bytes_read
+    == old @contacts[shard].bytes_read + if Merge.add_page returned _ { body_bytes } else { 0 }
+
+  // A bad page ends its shard's part, and so does one that reaches the limit with more to come. Any
+  // other clears its error.
+  claim (@contacts[shard].error is none) == not @is_dropped_by(shard, page)
+  claim @contacts[shard].is_given_up
+    == (old @contacts[shard].is_given_up or @is_dropped_by(shard, page))
   claim changes_only(shard, @contacts, old @contacts)
+
+  // Only a shard's own word ends it, and never the limit.
+  claim if @merge.bounds[shard] is :exhausted {
+    page.rest is :exhausted or old @merge.bounds[shard] is :exhausted
+  }
 
   @contacts[shard].error = none
   @merge.add_page(shard, page) catch _ { return @give_up(shard, out_of_order) }
+  bytes_read = @contacts[shard].bytes_read + body_bytes
+  if bytes_read >= @read_limit_bytes and page.rest is not :exhausted {
+    @give_up(shard, limit_reached)
+  }
+
+  @contacts[shard].bytes_read = bytes_read
   @changed.wake_all()
+}
+
+spec fn SearchState.is_dropped_by(self, shard: Size, page: Page) -> Bool {
+  Merge.add_page failed
+    or (@contacts[shard].bytes_read >= @read_limit_bytes and page.rest is not :exhausted)
 }
 
 // The page isn't merged, but if it breaks its shard's bound, that's no longer believed.
@@ -96,7 +132,7 @@ fn SearchState.note_error(edit self, shard: Size, reason: Str) {
 fn SearchState.give_up(edit self, shard: Size, reason: Str) {
   // A shard that fails isn't taken for one that has ended: its bound stays as it was.
   claim @merge == old @merge and changes_only(shard, @contacts, old @contacts)
-  claim @contacts[shard].error == reason and @contacts[shard].is_given_up
+  claim @contacts[shard] == Contact { ..old @contacts[shard], error: reason, is_given_up: true }
 
   @contacts[shard].error = reason
   @contacts[shard].is_given_up = true
@@ -133,10 +169,10 @@ fn fetch_if_wanted(plan: Plan, query: Str, shard: Size, bookmark: Bookmark) -> R
 
 // Tasks share one core, so if hundreds of pages that arrived together were merged back to back, a
 // deadline would have to wait for all of them. The pause lets it in between any two.
-fn add_in_turn(shard: Size, page: Page) {
+fn add_in_turn(shard: Size, page: Page, body_bytes: Size) {
   semaphore.with_permit(MergeTurn, () => {
     _ = tasks.sleep(0s)
-    Search.add_page(shard, page)
+    Search.add_page(shard, page, body_bytes)
   })
 }
 
@@ -148,15 +184,18 @@ fn read_shard(plan: Plan, query: Str, shard: Size, changed: tasks.Notify) {
   }
 
   // Only a page that this shard has just sent is merged, and it's credited to this shard.
-  claim before Search.add_page(to, page) {
-    to == shard and last Shard.fetch returned reply and page == reply.page
+  claim before Search.add_page(to, page, body_bytes) {
+    to == shard
+      and last Shard.fetch returned reply
+      and page == reply.page
+      and body_bytes == reply.body_bytes
   }
 
   // No page is skipped: the bookmark only moves past a page that was merged, and to its cursor.
   claim before Bookmark.move_to(_, next) {
     last Shard.fetch returned reply
       and next == reply.next
-      and Search.add_page(shard, reply.page) called
+      and Search.add_page(shard, reply.page, reply.body_bytes) called
   }
 
   // A page that leads nowhere is still checked against this shard's bound.
@@ -190,7 +229,8 @@ fn read_shard(plan: Plan, query: Str, shard: Size, changed: tasks.Notify) {
       continue
     }
 
-    add_in_turn(shard, reply.page) catch _ { return }  // It only fails if it's canceled.
+    // This only fails if it's canceled.
+    add_in_turn(shard, reply.page, reply.body_bytes) catch _ { return }
     bookmark.move_to(reply.next)
     retries.reset()
   }
@@ -213,7 +253,7 @@ pub fn run<E>(plan: Plan, query: Str, publish: fn(Report) fails E) -> Bool {
   merge = Merge.new(plan.shards.size, plan.limits)
   contacts = plan.shards.map(shard => Contact { name: shard.name })
 
-  with Search = SearchState { merge, contacts, changed } {
+  with Search = SearchState { merge, contacts, read_limit_bytes: plan.read_limit_bytes, changed } {
     tasks.cancel_when(
       () => {
         var is_settled = false

@@ -5,7 +5,7 @@ test "when many pages arrive together, a report can get in between any two" {
   shard_count = 20
   merge = Merge.new(shard_count, Limits { top: shard_count, per_site: shard_count })
   contacts = List.filled_by(shard_count, shard => Contact { name: "{shard}" })
-  state = SearchState { merge, contacts, changed: tasks.Notify.new() }
+  state = SearchState { merge, contacts, read_limit_bytes: 1000, changed: tasks.Notify.new() }
   with Search = take state, MergeTurn = new_merge_turn() {
     (sizes, _) = tasks.all(
       () => {
@@ -18,10 +18,8 @@ test "when many pages arrive together, a report can get in between any two" {
         seen
       },
       () => tasks.each_index(shard_count, shard => {
-        add_in_turn(shard, Page {
-          hits: [Hit { doc: shard, site: "a", score: 1 }],
-          rest: :exhausted,
-        })
+        page = Page { hits: [Hit { doc: shard, site: "a", score: 1 }], rest: :exhausted }
+        add_in_turn(shard, page, 100)
       }),
     )
 

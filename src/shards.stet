@@ -14,7 +14,7 @@ pub fn Shard.new(name: Str, url: Url) -> Shard {
 }
 
 // `next` is the cursor for the following page, or none if this was the last.
-pub data Reply { page: Page, next: Text? }
+pub data Reply { page: Page, next: Text?, body_bytes: Size }
 
 // How far a search has read in one shard. `cursor` is none for the first page.
 pub type Bookmark { pub readonly cursor: Text?, followed: Set<Text> }
@@ -104,7 +104,7 @@ fn parse_reply(body: [u8], may_be_cut_short: Bool = false) -> Reply {
     (some(_), none) => :unknown
   }
 
-  Reply { page: Page { hits, rest }, next }
+  Reply { page: Page { hits, rest }, next, body_bytes: body.size }
 }
 
 // A shard that sends without end mustn't use up the memory that the whole batch shares. This leaves
@@ -123,6 +123,7 @@ pub fn Shard.fetch(self, query: Str, page_size: Count, bookmark: Bookmark) -> Re
     last web.Client.send returned :response(response)
       and is_whole_answer(response)
       and parse_reply(response.body, response.maybe_truncated) == result
+      and result.body_bytes == response.body.size
   }
 
   // Results that could be read are never dropped unseen.

@@ -14,8 +14,11 @@ test "a page's results, cursor and bound are read" {
   body =
     `{"results":[{"doc":7,"site":"WWW.A.example.","score":2.5,"title":"x"}],"next":"c","bound":-1}`
   hits = [Hit { doc: 7, site: "www.a.example", score: scores.to_key(2.5) }]
-  expect fetch_from(web.reply(200, body))
-    == Reply { page: Page { hits, rest: :at_most(scores.to_key(-1.0)) }, next: "c" }
+  expect fetch_from(web.reply(200, body)) == Reply {
+    page: Page { hits, rest: :at_most(scores.to_key(-1.0)) },
+    next: "c",
+    body_bytes: body.size,
+  }
 }
 
 test "only a null cursor ends a shard" {
