@@ -30,7 +30,8 @@ None.
   matters, after a pause or a longer Retry-After. The pause doubles from 50 ms to 2 s, less up to half
   at random, and starts again after a good page.
 - A request times out if its page hasn't wholly arrived `request_timeout_ms` after it was started.
-  Without that field, only the last deadline ends the wait.
+  Without that field, only the last deadline ends the wait. A 4xx or 5xx whose body stalls goes by its
+  status and its Retry-After, as one whose body breaks off does.
 - A shard can turn that off for a 5xx, with the header `x-should-retry: false`.
 - A line can be late while pages that have arrived are decoded, a few are merged, and other lines are
   written. That's some tenths of a second with pages of 10,000 results, or a list of 50,000.

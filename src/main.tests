@@ -227,11 +227,72 @@ test "a lost or refused connection is tried again" {
   })
 }
 
-test "only the last deadline times a request out" {
+test "by default, only the last deadline times a request out" {
   script("slow", [page(scored([90]), delay: 50m)])
   with_plan(`"deadlines_ms":[1000,3600000]`, () => {
     process = start_command("plan queries")
     expect process.wait_for_exit(51m) == 0
+  })
+}
+
+fn stall_on_second_page(shard: Str) {
+  stalled = page([], delay: 1h)
+  script(shard, [page([hit(1, "a", 5)], "p2"), stalled, page([hit(2, "b", 4)])])
+}
+
+test "a request that times out is sent again, with the same cursor, after the usual pause" {
+  stall_on_second_page("a")
+  with_plan(`"request_timeout_ms":200,"deadlines_ms":[210,5000]`, () => {
+    process = start_command("plan queries")
+    expect process.wait_for_exit(300ms) == 0 and process.stderr() == ""
+    [early, late] = reports_in(process.stdout()) else panic("expected two reports")
+    expect early.waiting_on == [OpenShard { shard: "a", error: "timed out" }] and early.certain == 0
+    expect docs(late) == [1, 2] and late.settled and cursors_sent("a") == [none, "p2", "p2"]
+    expect 225ms <= Peers.asked[2].at - Peers.asked[1].at <= 250ms
+  })
+}
+
+test "with no timeout, or a long one, the last deadline ends a stalled request" {
+  stall_on_second_page("a")
+  timeout = each("", `"request_timeout_ms":6000,`, `"request_timeout_ms":9223372036854775807,`)
+  with_plan(timeout + `"deadlines_ms":[5000]`, () => {
+    process = start_command("plan queries")
+    expect process.wait_for_exit(5100ms) == 1 and times_asked("a") == 2
+    expect process.stderr() == "topshards: 1 of 1 rankings aren't settled\n"
+    [report] = reports_in(process.stdout()) else panic("expected one report")
+    expect report.waiting_on == [OpenShard { shard: "a", error: none }] and report.certain == 0
+  })
+}
+
+test "a request that timed out isn't sent again once its shard can't reach the list" {
+  script("low", [page(scored([9]), "c"), page([], delay: 1h)])
+  script("high", [page([], "c", delay: 150ms), page(scored([90]), delay: 60ms)])
+  Peers.contents["hung"] = []  // This keeps the search going.
+  with_plan(`"top":1,"request_timeout_ms":200,"deadlines_ms":[5000]`, () => {
+    set_peer("hung", :stall)
+    expect reports_in(run_command("plan queries").stdout)[0].waiting_on
+      == [OpenShard { shard: "hung", error: "timed out" }]
+    expect times_asked("low") == 2
+  })
+}
+
+test "whichever requests time out, no page is skipped and no late answer is used" (
+  stalls: [model.Few; 3],
+) {
+  var responses = List<FakeResponse>(), cursors = List<Text?>()
+  for i, count in stalls {
+    responses.grow_by(count, page([hit(99, "late", 0)], delay: 201ms))
+
+    // This is just in time, since the simulated network adds 2 ms or so.
+    responses.push(FakeResponse { ..numbered_page(i + 1, is_last: i == 2), delay_ms: 196 })
+    cursors.grow_by(count + 1, if i == 0 { none } else { "p{i + 1}" })
+  }
+
+  script("a", responses)
+  with_plan(`"request_timeout_ms":200,"read_limit_bytes":201,"deadlines_ms":[60000]`, () => {
+    run = run_command("plan queries")
+    expect run.exit_code == 0 and run.stderr == "" and cursors_sent("a") == cursors
+    expect docs(reports_in(run.stdout)[0]) == [1, 2, 3]
   })
 }
 
@@ -735,12 +796,18 @@ test "a bad plan is refused" {
   })
 }
 
-test "the read limit is a whole number of 1 or more" {
-  field = "read_limit_bytes"
+test "the read limit and the timeout are whole numbers of 1 or more" {
+  field = each("read_limit_bytes", "request_timeout_ms")
   value = each("0", "-1", "1.5", "1e30", `"100MB"`, `"100"`)
   with_shards(["a"], "\"deadlines_ms\":[1000],\"{field}\":{value}", () => {
     run = run_command("plan")
     expect run.exit_code == 2 and run.stdout == "" and run.stderr.contains(field)
+  })
+}
+
+test "a plan may have the smallest read limit, and a timeout that's longer than its deadline" {
+  with_shards(["a"], `"deadlines_ms":[1000],"request_timeout_ms":5000,"read_limit_bytes":1`, () => {
+    expect run_command("plan") == CommandResult {}
   })
 }
 

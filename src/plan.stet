@@ -25,6 +25,7 @@ pub data PlanFile is Json {
   page_size: Count = 20,
   concurrent_searches: Count = 4,
   read_limit_bytes: Count = 100_000_000,
+  request_timeout_ms: Count?,
 }
 
 pub data Plan {
@@ -48,11 +49,14 @@ pub InvalidPlan is Shown {
 }
 
 pub fn Plan.new(file: PlanFile) -> Plan {
+  timeout = file.request_timeout_ms.map(ms => Duration.from_ms(ms)) else forever
   var names = Set<Text>(), shards = List<Shard>()
   for entry in file.shards {
     if not names.add(entry.name) { fail InvalidPlan.repeated_name(entry.name) }
     url = settings.parse_url(entry.url) else fail InvalidPlan.bad_url(entry.name)
-    shards.push(Shard.new(entry.name, url) catch _ { fail InvalidPlan.bad_url(entry.name) })
+    shards.push(Shard.new(entry.name, url, timeout) catch _ {
+      fail InvalidPlan.bad_url(entry.name)
+    })
   }
 
   limits = Limits { top: file.top, per_site: file.per_site }

@@ -1,16 +1,17 @@
 // Asks a shard for a page of results, by HTTP. README.md describes the exchange.
 import json { Json }
+import tasks
 import web
 import ./merge { Bound, Page }
 import ./ranking { Count, Hit }
 import ./scores
 
-pub type Shard { pub readonly name: Text, api: web.Client }
+pub type Shard { pub readonly name: Text, api: web.Client, request_timeout: Duration }
 
 // The client has no retries and no timeout. The search decides whether a page is still worth
-// another try, and its last deadline ends the wait.
-pub fn Shard.new(name: Str, url: Url) -> Shard {
-  Shard { name, api: web.Client { site: web.site(url), timeout: forever } }
+// another try, and `request_timeout` covers a whole request, from connecting to its last byte.
+pub fn Shard.new(name: Str, url: Url, request_timeout: Duration = forever) -> Shard {
+  Shard { name, api: web.Client { site: web.site(url), timeout: forever }, request_timeout }
 }
 
 // `next` is the cursor for the following page, or none if this was the last.
@@ -135,9 +136,17 @@ pub fn Shard.fetch(self, query: Str, page_size: Count, bookmark: Bookmark) -> Re
 
   // Without `truncate_body`, a refusal whose body can't be read would lose its Retry-After.
   call = web.Request { max_body: max_page_bytes(page_size), truncate_body: true }
-  sent = match bookmark.cursor {
+  attempt = tasks.within(@request_timeout, () => match bookmark.cursor {
     some(position) => @api.send("/search?q={query}&limit={page_size}&cursor={position}", call)
     none => @api.send("/search?q={query}&limit={page_size}", call)
+  })
+
+  // Whole pages and refusals count even if time then ran out, so a Retry-After isn't lost.
+  sent = match take attempt {
+    :cut_short(partial) if partial is not :response(_) and not tasks.is_canceled() => {
+      fail Fault.temporary("timed out", 0s)
+    }
+    :whole(outcome) | :cut_short(outcome) => outcome
   }
 
   if sent is :canceled(_) { fail Fault.canceled }

@@ -16,6 +16,7 @@ from http.server import BaseHTTPRequestHandler, ThreadingHTTPServer
 finished = threading.Event()
 flood_was_read = threading.Event()
 hits_sent = collections.Counter()
+drips_begun = collections.Counter()
 refusals = []
 bottomless_sizes = []
 
@@ -73,6 +74,9 @@ class Shard(BaseHTTPRequestHandler):
         if shard == "overloaded":
             self.send_broken_refusal()
             return
+        if shard.startswith("dripping"):
+            self.send_drips(shard)
+            return
         args = dict(urllib.parse.parse_qsl(url.query))
         start = int(args.get("cursor", 0))
         end = start + int(args["limit"])
@@ -119,6 +123,23 @@ class Shard(BaseHTTPRequestHandler):
         self.send_header("Content-Length", "100")
         self.end_headers()
         self.close_connection = True
+
+    def send_drips(self, shard):
+        """Begins a last page, and then adds spaces, so the connection is never idle for long."""
+        _, status, framing = shard.split("-")
+        self.send_response(int(status))
+        self.send_header("Retry-After", "10")
+        if framing == "sized":
+            self.send_header("Content-Length", "1000")
+        if framing == "chunked":
+            self.send_header("Transfer-Encoding", "chunked")
+        self.end_headers()
+        self.close_connection = True
+        drips_begun[shard] += 1
+        for piece in [b'{"results":[],"next":null}'] + [b" "] * 200:
+            chunk = b"%x\r\n%s\r\n" % (len(piece), piece)
+            self.wfile.write(chunk if framing == "chunked" else piece)
+            time.sleep(0.05)
 
     def handle(self):
         try:
@@ -228,6 +249,19 @@ def check_broken_refusal():
     assert process.wait(10) == 1 and len(refusals) == 1, refusals
 
 
+def check_dripping_bodies():
+    """The timeout covers a whole page, however it's framed. A refusal goes by its status."""
+    pages = [f"dripping-200-{framing}" for framing in ["sized", "chunked", "unframed"]]
+    refusal = "dripping-503-sized"
+    process = start(pages + [refusal], ["q"], request_timeout_ms=500, deadlines_ms=[2500])
+    assert json.loads(process.stdout.readline())["waiting_on"] == [
+        *({"shard": shard, "error": "timed out"} for shard in pages),
+        {"shard": refusal, "error": "status 503"},
+    ]
+    assert process.wait(10) == 1
+    assert all(drips_begun[shard] > 1 for shard in pages) and drips_begun[refusal] == 1, drips_begun
+
+
 def check_deadline_while_busy():
     """Two hundred pages at a time, each of them slow to merge, mustn't hold up a deadline."""
     shards, queries = [f"restless{i}" for i in range(50)], [f"busy {i}" for i in range(4)]
@@ -285,6 +319,7 @@ check_hung_shard()
 check_endless_page()
 check_endless_shard()
 check_broken_refusal()
+check_dripping_bodies()
 check_deadline_while_busy()
 check_lines_stay_whole()
 check_slow_reader()
