@@ -41,6 +41,8 @@ None.
   The line on standard error is the warning that such a page may have broken that bound.
 - A dropped shard gets one line on standard error for each search, whether or not the ranking settles.
   These lines change neither standard output nor the exit code, even if they can't be written.
+- A slow reader of standard error holds up no ranking, but the program waits for it before it exits.
+  If both streams go to one pipe, such a line can land inside a ranking that doesn't fit in the pipe.
 - A shard that breaks its order or its bound is dropped from that search with that page, and its
   bounds are no longer believed. Later lines then mark nothing certain, even if earlier ones did.
   That holds too if the page repeats a cursor or has no `next`.

@@ -6,14 +6,19 @@ import tasks
 import ./plan { Plan }
 import ./report { Report }
 import ./search { MergeTurn }
+import ./warnings { Warnings }
 
 // Returns how many searches weren't settled.
 pub fn run(plan: Plan, queries: [Text]) -> Int {
   // The reports say which shards failed, so the client needn't log that too.
-  with Http = client.new_pool(quiet: true), MergeTurn = search.new_merge_turn() {
-    tasks
-      .map(queries, max_tasks: plan.concurrent_searches, query => search_and_print(plan, query))
-      .count(is_settled => not is_settled)
+  with Http = client.new_pool(quiet: true),
+      MergeTurn = search.new_merge_turn(),
+      Warnings = warnings.new_queue() {
+    warnings.write_during(() => {
+      tasks
+        .map(queries, max_tasks: plan.concurrent_searches, query => search_and_print(plan, query))
+        .count(is_settled => not is_settled)
+    })
   }
 }
 

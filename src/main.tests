@@ -108,6 +108,12 @@ fn with_plan(fields: Str, scene: fn()) { with_shards(Peers.contents.keys(), fiel
 fn reports_in(output: Str) -> List<Report> { output.lines().map(line => json.decode<Report>(line)) }
 fn docs(report: Report) -> List<Int> { report.results.map(position => position.doc) }
 
+fn dropped_line(shard: Str, reason: Str, query: Str = "cats") -> Text {
+  "topshards: query \"{query}\": dropped shard \"{shard}\": {reason}\n"
+}
+
+const one_unsettled = "topshards: 1 of 1 rankings aren't settled\n"
+
 // ## Tests
 
 test "it merges the shards, and stops asking one that can't reach the list" {
@@ -157,7 +163,7 @@ test "a shard that never answers, or refuses, leaves the ranking uncertain" {
         + `{"rank":1,"doc":900,"site":"site90","score":90,"certain":false}],`
         + `"waiting_on":[{"shard":"hung"},{"shard":"lost","error":"status 404"}]}`
         + "\n",
-      stderr: "topshards: 1 of 1 rankings aren't settled\n",
+      stderr: dropped_line("lost", "status 404") + one_unsettled,
     }
   })
 }
@@ -258,7 +264,7 @@ test "with no timeout, or a long one, the last deadline ends a stalled request" 
   with_plan(timeout + `"deadlines_ms":[5000]`, () => {
     process = start_command("plan queries")
     expect process.wait_for_exit(5100ms) == 1 and times_asked("a") == 2
-    expect process.stderr() == "topshards: 1 of 1 rankings aren't settled\n"
+    expect process.stderr() == one_unsettled
     [report] = reports_in(process.stdout()) else panic("expected one report")
     expect report.waiting_on == [OpenShard { shard: "a", error: none }] and report.certain == 0
   })
@@ -386,6 +392,7 @@ test "a shard whose cursors go round in a circle is given up on" {
 table LastStraw | response: FakeResponse                  | certain: Int {
   refused       | FakeResponse { status: 404 }            | 1
   unreadable    | FakeResponse { body: `{"results":[]}` } | 1
+  not_json      | FakeResponse { body: "<html>\n<p>" }    | 1
   stuck         | page(scored([60]), "c")                 | 1
   out_of_order  | page(scored([75]))                      | 0
 }
@@ -497,6 +504,7 @@ test "the page that reaches the read limit is merged, and its shard is asked for
     expect docs(report) == List.filled_by(pages, i => i + 1)
     expect report.certain == pages - 1 and not report.settled
     expect report.waiting_on == [OpenShard { shard: "a", error: "read limit reached" }]
+    expect process.stderr() == dropped_line("a", "read limit reached", "q") + one_unsettled
   })
 }
 
@@ -519,6 +527,63 @@ test "neither a failed request nor another search counts toward the read limit" 
   script("a", responses[..] + responses)
   with_plan(`"read_limit_bytes":201,"concurrent_searches":1,"deadlines_ms":[5000]`, () => {
     expect run_command("plan", input: "cats\ndogs\n").exit_code == 0 and times_asked("a") == 8
+  })
+}
+
+test "a dropped shard gets a line on standard error, even if the ranking settles" {
+  script("a", [page([hit(1, "a", 5)], "c"), FakeResponse { body: "<html>" }])
+  script("b", [page([hit(4, "b", 7)], delay: 1s)])
+  with_plan(`"top":1,"deadlines_ms":[5000]`, () => {
+    process = start_command("plan", piped_input: "q\n")
+    wait(500ms)
+    expect process.stderr().starts_with(`topshards: query "q": dropped shard "a": bad page`)
+
+    expect process.wait_for_exit(1s) == 0 and process.stderr().lines().size == 1
+    [report] = reports_in(process.stdout()) else panic("expected one report")
+    expect report.settled and docs(report) == [4]
+  })
+}
+
+test "each kind of drop is told once, with the reason that the reports show" {
+  straw = each(LastStraw.all)
+  script("bad", [refusal(503), page(scored([70]), "c"), straw.response])
+  with_plan(`"deadlines_ms":[60000,90000]`, () => {
+    run = run_command("plan queries")
+    reason = reports_in(run.stdout)[1].waiting_on[0].error else panic("expected an error")
+    expect run.stderr == dropped_line("bad", reason) + one_unsettled
+  })
+}
+
+test "a page that's both bad and past the read limit drops its shard once, as a bad page" {
+  script("bad", [page(scored([50, 60]), "c")])
+  with_plan(`"read_limit_bytes":1,"deadlines_ms":[5000]`, () => {
+    expect run_command("plan queries").stderr
+      == dropped_line("bad", "bad page: its scores are out of order") + one_unsettled
+  })
+}
+
+test "searches that run together each tell of every shard that they drop, in any order of tasks" {
+  Peers.contents["deep"] = scored([90, 80, 70])
+  Peers.contents["muddled"] = scored([50, 60])
+  with_plan(`"page_size":2,"read_limit_bytes":1,"deadlines_ms":[600000]`, () => {
+    run = simulate(only: [], () => run_command("plan", input: "1\n2\n1\n"))
+    var messages = "topshards: 3 of 3 rankings aren't settled\n"
+    for query in ["1", "2", "1"] {
+      messages += dropped_line("deep", "read limit reached", query)
+      messages += dropped_line("muddled", "bad page: its scores are out of order", query)
+    }
+
+    expect run.stderr.lines().sorted() == messages.lines().sorted()
+  })
+}
+
+test "a drop is told even if standard output is lost" {
+  script("bad", [refusal(404)])
+  with_plan(`"deadlines_ms":[1000]`, () => {
+    process = start_command("plan queries")
+    process.close_output()
+    expect process.wait_for_exit(1m) == 3
+    expect process.stderr().starts_with(dropped_line("bad", "status 404"))
   })
 }
 
@@ -642,11 +707,15 @@ fn check_every_turn(shards: [List<ShardPage>], limits: Limits, read_limit: Int) 
 
     expect start.outgoing_calls("GET /search").size == requests
     dropped = [0, 1, 2].filter(shard => search.is_dropped(shard))
+    var messages = dropped.map(shard => dropped_line("{shard}", "read limit reached")).join("")
     if dropped.any(shard => search.could_change(shard)) {
       expect run.exit_code == 1
+      messages += one_unsettled
     } else {
       expect run.exit_code == 0 and search.list() == final_list
     }
+
+    expect run.stderr.lines().sorted() == messages.lines().sorted()
   })
 }
 
@@ -725,7 +794,9 @@ test "one unsettled search makes the exit code 1, and a repeated query is run ag
   script("only", [page(scored([90])), refusal(404), page(scored([80]))])
   with_plan(`"concurrent_searches":1,"deadlines_ms":[1000]`, () => {
     run = run_command("plan", input: "cats\ndogs\ncats\n")
-    expect run.exit_code == 1 and run.stderr == "topshards: 1 of 3 rankings aren't settled\n"
+    expect run.exit_code == 1
+    expect run.stderr
+      == dropped_line("only", "status 404", "dogs") + "topshards: 1 of 3 rankings aren't settled\n"
     expect reports_in(run.stdout).map(report => (report.query, docs(report), report.settled))
       == [("cats", [900], true), ("dogs", [], false), ("cats", [800], true)]
   })

@@ -7,12 +7,14 @@ import ./plan { Plan }
 import ./ranking { Count, Hit }
 import ./report { OpenShard, Report }
 import ./shards { Bookmark, Fault, Reply, Shard }
+import ./warnings
 
 // `error` is why the latest request failed. A shard that's given up on keeps its last bound.
 // `bytes_read` adds up the bodies of the pages that were merged.
 type Contact { name: Text, error: Text? = none, is_given_up: Bool = false, bytes_read: Int = 0 }
 
 type SearchState {
+  query: Text,
   merge: Merge,
   contacts: List<Contact>,
   read_limit_bytes: Count,
@@ -136,6 +138,7 @@ fn SearchState.give_up(edit self, shard: Size, reason: Str) {
 
   @contacts[shard].error = reason
   @contacts[shard].is_given_up = true
+  warnings.shard_dropped(@query, @contacts[shard].name, reason)
   @changed.wake_all()
 }
 
@@ -253,7 +256,13 @@ pub fn run<E>(plan: Plan, query: Str, publish: fn(Report) fails E) -> Bool {
   merge = Merge.new(plan.shards.size, plan.limits)
   contacts = plan.shards.map(shard => Contact { name: shard.name })
 
-  with Search = SearchState { merge, contacts, read_limit_bytes: plan.read_limit_bytes, changed } {
+  with Search = SearchState {
+    query,
+    merge,
+    contacts,
+    read_limit_bytes: plan.read_limit_bytes,
+    changed,
+  } {
     tasks.cancel_when(
       () => {
         var is_settled = false

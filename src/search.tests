@@ -1,12 +1,20 @@
 import ./ranking { Hit, Limits }
+import ./warnings { Warnings }
 
 // Merging takes no simulated time, so this counts the merges that a report would have to wait for.
 test "when many pages arrive together, a report can get in between any two" {
   shard_count = 20
   merge = Merge.new(shard_count, Limits { top: shard_count, per_site: shard_count })
   contacts = List.filled_by(shard_count, shard => Contact { name: "{shard}" })
-  state = SearchState { merge, contacts, read_limit_bytes: 1000, changed: tasks.Notify.new() }
-  with Search = take state, MergeTurn = new_merge_turn() {
+  state = SearchState {
+    query: "cats",
+    merge,
+    contacts,
+    read_limit_bytes: 1000,
+    changed: tasks.Notify.new(),
+  }
+
+  with Warnings = warnings.new_queue(), Search = take state, MergeTurn = new_merge_turn() {
     (sizes, _) = tasks.all(
       () => {
         var seen = List<Int>()

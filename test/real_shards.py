@@ -71,6 +71,9 @@ class Shard(BaseHTTPRequestHandler):
         if shard == "endless":
             self.send_flood()
             return
+        if shard == "missing":
+            self.send_error(404)
+            return
         if shard == "overloaded":
             self.send_broken_refusal()
             return
@@ -166,7 +169,7 @@ def full_ranking(shards, query, top, per_site):
     return ranking[:top]
 
 
-def start(shards, queries, **plan):
+def start(shards, queries, stderr=None, **plan):
     base = f"http://127.0.0.1:{server.server_port}"
     plan["shards"] = [{"name": shard, "url": f"{base}/{shard}"} for shard in shards]
     with open("plan.json", "w") as file:
@@ -174,7 +177,7 @@ def start(shards, queries, **plan):
     with open("queries", "w") as file:
         file.write("\n".join(queries))
     command = [os.environ["PROGRAM"], "plan.json", "queries"]
-    return subprocess.Popen(command, stdout=subprocess.PIPE, text=True)
+    return subprocess.Popen(command, stdout=subprocess.PIPE, stderr=stderr, text=True)
 
 
 def check_batch(title, shard_count, queries, top, per_site, page_size, kind="s"):
@@ -290,6 +293,41 @@ def check_lines_stay_whole():
     assert process.wait(10) == 0
 
 
+def check_unread_warnings():
+    """The warnings overfill their pipe. That holds up no report, and none of them is lost."""
+    queries = [f'{i} "long" {"x" * 2000}' for i in range(100)]
+    process = start(["missing"], queries, subprocess.PIPE, deadlines_ms=[20_000])
+    watchdog = threading.Timer(30, process.kill)
+    watchdog.start()
+    reports = [json.loads(process.stdout.readline()) for _ in queries]
+    watchdog.cancel()
+    assert all(report["waiting_on"][0]["error"] == "status 404" for report in reports)
+    *warnings, _ = process.stderr
+    assert sorted(warnings) == sorted(
+        f'topshards: query {json.dumps(query)}: dropped shard "missing": status 404\n'
+        for query in queries
+    )
+    assert process.wait(10) == 1
+
+
+def check_unwritable_warnings():
+    """A full disk or a closed pipe on standard error changes no report and no exit code."""
+    def run(stderr):
+        plan = {"top": 1, "read_limit_bytes": 1, "deadlines_ms": [20_000]}
+        process = start(["s0"], ["0 50 50"] * 9, stderr, **plan)
+        output, warnings = process.communicate(timeout=30)
+        assert process.returncode == 0
+        return output, warnings
+
+    output, warnings = run(subprocess.PIPE)
+    assert warnings.count("read limit reached") == 9
+    reader, writer = os.pipe()
+    os.close(reader)
+    for target in ["/dev/full", writer]:
+        with open(target, "w") as stderr:
+            assert run(stderr) == (output, None)
+
+
 def check_slow_reader():
     """The reports overfill the pipe. The search must still stop at its last deadline."""
     query = "0 100000 1"
@@ -322,5 +360,7 @@ check_broken_refusal()
 check_dripping_bodies()
 check_deadline_while_busy()
 check_lines_stay_whole()
+check_unread_warnings()
+check_unwritable_warnings()
 check_slow_reader()
 finished.set()
