@@ -27,6 +27,16 @@ type SearchState {
     }
   }
 
+  // No shard is dropped without the user being told, and the reason is the one that reports show.
+  claim every method {
+    every shard, contact in @contacts {
+      if contact.is_given_up and not (old @contacts)[shard].is_given_up {
+        contact.error is some(reason)
+          and warnings.shard_dropped(@query, contact.name, reason) called
+      }
+    }
+  }
+
 // What the tasks of one search share.
 shared port Search = SearchState {
   wants,
@@ -75,6 +85,7 @@ const out_of_order = "bad page: its scores are out of order"
 const limit_reached = "read limit reached"
 
 fn SearchState.add_page(edit self, shard: Size, page: Page, body_bytes: Size) {
+  require @merge.bounds[shard] is not :exhausted
   claim Merge.add_page.calls.size == 1
   claim before Merge.add_page(_, to, given) { to == shard and given == page }
 
@@ -89,12 +100,12 @@ fn SearchState.add_page(edit self, shard: Size, page: Page, body_bytes: Size) {
   claim changes_only(shard, @contacts, old @contacts)
 
   // Only a shard's own word ends it, and never the limit.
-  claim if @merge.bounds[shard] is :exhausted {
-    page.rest is :exhausted or old @merge.bounds[shard] is :exhausted
-  }
+  claim if @merge.bounds[shard] is :exhausted { page.rest is :exhausted }
 
   @contacts[shard].error = none
   @merge.add_page(shard, page) catch _ { return @give_up(shard, out_of_order) }
+
+  // The total is stored last, so that a shard is never both at its limit and open to requests.
   bytes_read = @contacts[shard].bytes_read + body_bytes
   if bytes_read >= @read_limit_bytes and page.rest is not :exhausted {
     @give_up(shard, limit_reached)
@@ -104,6 +115,7 @@ fn SearchState.add_page(edit self, shard: Size, page: Page, body_bytes: Size) {
   @changed.wake_all()
 }
 
+// Whether the page that `add_page` has just been given ends its shard's part.
 spec fn SearchState.is_dropped_by(self, shard: Size, page: Page) -> Bool {
   Merge.add_page failed
     or (@contacts[shard].bytes_read >= @read_limit_bytes and page.rest is not :exhausted)
@@ -111,6 +123,7 @@ spec fn SearchState.is_dropped_by(self, shard: Size, page: Page) -> Bool {
 
 // The page isn't merged, but if it breaks its shard's bound, that's no longer believed.
 fn SearchState.refuse_page(edit self, shard: Size, hits: [Hit], reason: Str) {
+  require @merge.bounds[shard] is not :exhausted
   claim Merge.check_order.calls.size == 1
   claim before Merge.check_order(_, of, given) { of == shard and given == hits }
   claim @contacts[shard].is_given_up and changes_only(shard, @contacts, old @contacts)
