@@ -1,7 +1,8 @@
 # Notes
 
 ## Open questions about the spec
-None.
+- **Should the program ever give up on a reader of standard error?** It doesn't, since rule 8 comes
+  first. So if nobody reads a full pipe there, every ranking is written, but the program doesn't exit.
 
 ## Rules that must always hold
 1. A position that's marked certain is the one I'd get by reading every shard to its end.
