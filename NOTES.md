@@ -1,11 +1,13 @@
 # Notes
 
 ## Open questions about the spec
-- **Should the program ever give up on a reader of standard error?** It doesn't, since rule 8 comes
-  first. So if nobody reads a full pipe there, every ranking is written, but the program doesn't exit.
+- **Should the progress file survive a power cut too?** The ticket asks about a killed run, so nothing
+  waits for the disk. After a power cut the latest pages may be missing, or the file refused as damaged.
+- **Should the progress file ever shrink?** Discarded pages are never used again, but their bytes stay.
 
 ## Rules that must always hold
-1. A position that's marked certain is the one I'd get by reading every shard to its end.
+1. A position that's marked certain is the one I'd get by reading every shard to its end, however runs
+   are stopped, repeated or given other limits.
 2. The same results give the same ranking, however they arrive. Higher scores come first, and equal
    scores go by document number.
 3. No document is listed twice, no website has more than its share, and no result is left out that
@@ -15,7 +17,13 @@
 6. A shard that fails, times out or reaches the read limit is never taken for one that has no more
    results, and a second try never skips a page.
 7. Once a shard has reached the read limit, that search asks it for nothing more.
-8. No shard is dropped without my being told.
+8. No shard is dropped without my being told. So the program waits for a reader of standard error
+   before it exits, however long that takes.
+9. A page that's kept is never asked for again, unless it was discarded because its shard broke its
+   order or its bound, or because the kept cursor expired.
+10. However a run is killed, the next accepts the progress file, and has the pages behind every line
+    that was written, apart from those discarded.
+11. A run that's refused asks no shard, and leaves the progress file as it was.
 
 ## Other rules that a user would notice
 - Shards are HTTP services that answer with JSON pages and a cursor.
@@ -42,8 +50,8 @@
   The line on standard error is the warning that such a page may have broken that bound.
 - A dropped shard gets one line on standard error for each search, whether or not the ranking settles.
   These lines change neither standard output nor the exit code, even if they can't be written.
-- A slow reader of standard error holds up no ranking, but the program waits for it before it exits.
-  If both streams go to one pipe, such a line can land inside a ranking that doesn't fit in the pipe.
+- A slow reader of standard error holds up no ranking. If both streams go to one pipe, such a line can
+  land inside a ranking that doesn't fit in the pipe.
 - A shard that breaks its order or its bound is dropped from that search with that page, and its
   bounds are no longer believed. Later lines then mark nothing certain, even if earlier ones did.
   That holds too if the page repeats a cursor or has no `next`.
@@ -56,3 +64,15 @@
 - Scores are compared exactly, as 64-bit floats.
 - Blank lines in the queries are skipped, and ASCII spaces around a query are dropped. A repeated
   query is run again.
+- With `--progress`, a repeated query that's waiting for its earlier search doesn't count toward
+  `concurrent_searches`. It starts as soon as that search has ended.
+- A search merges all of its kept pages that the read limit allows, even those that a smaller `top`
+  wouldn't have asked for.
+- A kept cursor can expire until a new page of its shard has been merged, so also after retries. The
+  shard's `error` is then that status, as after any failed request, until its first page is merged.
+- The results of a shard that breaks its order stay in that search's lines. Only the file loses them.
+- The progress file's end is half-written if it has no final newline. Any whole line that was changed,
+  moved or removed before another is damage, even the last.
+- Once the progress file can't be written, or a kept page can't be read back, that run keeps no more
+  pages, and asks the shards for what it lacks. It still tries to record a discard. It exits with 3,
+  whether or not the rankings settle, and that includes a new file whose first lines can't be written.
