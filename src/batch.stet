@@ -4,20 +4,27 @@ import io
 import queue
 import tasks
 import ./plan { Plan }
+import ./progress { Progress, ProgressFile }
 import ./report { Report }
 import ./search { MergeTurn }
 import ./warnings { Warnings }
 
-// Returns how many searches weren't settled.
-pub fn run(plan: Plan, queries: [Text]) -> Int {
+// `unsettled` counts the searches that weren't settled.
+pub data Outcome { unsettled: Int, is_progress_lost: Bool }
+
+pub fn run(plan: Plan, queries: [Text], take progress_file: ProgressFile) -> Outcome {
   // The reports say which shards failed, so the client needn't log that too.
   with Http = client.new_pool(quiet: true),
       MergeTurn = search.new_merge_turn(),
-      Warnings = warnings.new_queue() {
+      Warnings = warnings.new_queue(),
+      Progress = take progress_file {
     warnings.write_during(() => {
-      tasks
+      Progress.begin()
+      unsettled = tasks
         .map(queries, max_tasks: plan.concurrent_searches, query => search_and_print(plan, query))
         .count(is_settled => not is_settled)
+
+      Outcome { unsettled, is_progress_lost: Progress.has_failed() }
     })
   }
 }

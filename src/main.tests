@@ -6,7 +6,8 @@ import ./ranking { Hit, Limits }
 import ./report { OpenShard, Report }
 import server/scenarios {
   Behavior, checkpoint, PeerResponse, set_peer_behavior, CommandResult, FakeResponse, PeerRequest,
-  Peers, peer_address, run_command, set_peer, start_command, wait, write_file,
+  Peers, peer_address, run_command, set_peer, start_command, wait, write_file, main_host, read_file,
+  read_file_bytes,
 }
 
 with scenarios
@@ -93,13 +94,17 @@ fn cursors_sent(shard: Str) -> List<Text?> { requests_to(shard).map(request => r
 
 // ## Running the tool
 
-// Runs a scene in which the file "plan" has these shards and these fields.
-fn with_shards(names: [Text], fields: Str, scene: fn()) {
+fn plan_of(names: [Text], fields: Str) -> Text {
   entries = names.map(name => {
     json.object().put("name", name).put("url", "{peer_address(name)}").finish()
   })
 
-  plan_text = "\{\"shards\":[{entries.join(",")}],{fields}\}"
+  "\{\"shards\":[{entries.join(",")}],{fields}\}"
+}
+
+// Runs a scene in which the file "plan" has these shards and these fields.
+fn with_shards(names: [Text], fields: Str, scene: fn()) {
+  plan_text = plan_of(names, fields)
   scenarios.run(main, autostart: false, files: [("plan", plan_text), ("queries", "cats\n")], scene)
 }
 
@@ -908,5 +913,95 @@ test "a reader that goes away ends the batch" {
     process = start_command("plan queries")
     process.close_output()
     expect process.wait_for_exit(1m) == 3
+  })
+}
+
+// ## Going on from the last run
+
+const usual_fields = `"index_version":"v1","page_size":1,"deadlines_ms":[2000]`
+const progress_command = "plan --progress kept"
+
+fn with_progress(scene: fn()) { with_shards(["a"], usual_fields, scene) }
+
+fn kept_bytes() -> List<u8> {
+  read_file_bytes("kept") else panic("there's no progress file")
+}
+
+// Checks that the command is refused, asks no shard and leaves the file alone.
+fn refusal_of(command: Str) -> Text {
+  (before, asked) = (read_file_bytes("kept"), Peers.asked.size)
+  run = run_command(command, input: "q\n")
+  expect run.exit_code == 2 and run.stdout == ""
+  expect read_file_bytes("kept") == before and Peers.asked.size == asked
+  run.stderr
+}
+
+test "the option needs an index version, and no plan may have an empty one" {
+  with_shards(["a"], `"deadlines_ms":[1000]`, () => {
+    expect refusal_of(progress_command).contains("index_version")
+    for value in [`""`, "1"] {
+      write_file("plan", plan_of(["a"], "\"deadlines_ms\":[1000],\"index_version\":{value}"))
+      expect refusal_of("plan").contains("index_version")
+    }
+  })
+}
+
+test "a run that's refused for its queries makes no progress file" {
+  with_progress(() => {
+    expect refusal_of("plan missing --progress kept").contains("missing")
+  })
+}
+
+test "even an empty batch fixes the index version and the page size, and nothing else" {
+  with_progress(() => {
+    if each(false, true) { write_file("kept", "") }
+    expect run_command(progress_command) == CommandResult {}
+    for (version, size, fields) in [
+      ("v2", 1, "index_version"),
+      ("v1", 50, "page_size"),
+      ("v2", 50, "index_version and page_size"),
+    ] {
+      changed = "\"index_version\":\"{version}\",\"page_size\":{size},\"deadlines_ms\":[1]"
+      write_file("plan", plan_of(["a"], changed))
+      expect refusal_of(progress_command)
+        == "topshards: \"kept\": it was made with another {fields}\n"
+    }
+
+    others = `"index_version":"v1","page_size":1,"deadlines_ms":[500,5000],"top":100,"per_site":1`
+    write_file("plan", plan_of(["b"], others))
+    expect run_command(progress_command) == CommandResult {}
+  })
+}
+
+test "a file that isn't a progress file, or can't be opened, is refused by name" {
+  with_progress(() => {
+    write_file("kept", each("red panda\ngiant panda\n", "x", "\n"))
+    expect refusal_of(progress_command) == "topshards: \"kept\": it isn't a progress file\n"
+    expect refusal_of("plan --progress plan").contains(`"plan"`)
+    expect refusal_of("plan --progress nowhere/kept").contains("nowhere/kept")
+  })
+}
+
+test "a progress file is refused while another run is using it" {
+  script("a", [page([], delay: 1s)])
+  with_progress(() => {
+    first = start_command(progress_command, piped_input: "q\n")
+    wait(500ms)
+    expect refusal_of(progress_command) == "topshards: \"kept\": another run is using it\n"
+    expect first.wait_for_exit(1s) == 0 and run_command(progress_command) == CommandResult {}
+  })
+}
+
+test "if a new progress file can't be written, the batch still runs, and exits with 3" {
+  script("a", [page(scored([90]))])
+  with_progress(() => {
+    write_file("kept", "")
+    main_host().edit_disk(disk => { disk.free_bytes = each(0, 5, 30) })
+    run = run_command(progress_command, input: "q\n")
+    expect run.exit_code == 3 and reports_in(run.stdout)[0].settled
+    expect run.stderr == "topshards: progress can't be kept: \"kept\": the disk is full\n"
+
+    main_host().edit_disk(disk => { disk.free_bytes = 1000 })
+    expect run_command(progress_command) == CommandResult {}
   })
 }

@@ -16,6 +16,9 @@ fn is_rising(times: [Count]) -> Bool {
   not times.is_empty() and every i in 1..times.size { times[i - 1] < times[i] }
 }
 
+// The user's name for what the shards hold now.
+pub type IndexVersion = Text where not it.is_empty(), "can't be empty"
+
 // The plan as its file has it.
 pub data PlanFile is Json {
   shards: ShardEntries,
@@ -26,6 +29,7 @@ pub data PlanFile is Json {
   concurrent_searches: Count = 4,
   read_limit_bytes: Count = 100_000_000,
   request_timeout_ms: Count?,
+  index_version: IndexVersion?,
 }
 
 pub data Plan {
@@ -35,15 +39,17 @@ pub data Plan {
   page_size: Count,
   concurrent_searches: Count,
   read_limit_bytes: Count,
+  index_version: IndexVersion?,
 }
 
-pub type InvalidPlan = repeated_name(Text) | bad_url(Text)
+pub type InvalidPlan = repeated_name(Text) | bad_url(Text) | no_index_version
 
 pub InvalidPlan is Shown {
   fn text(self) -> LogLine {
     match self {
       :repeated_name(name) => "two shards are named {name}"
       :bad_url(name) => "shard {name} needs an http or https URL"
+      :no_index_version => "--progress needs a plan with an index_version"
     }
   }
 }
@@ -67,5 +73,6 @@ pub fn Plan.new(file: PlanFile) -> Plan {
     page_size: file.page_size,
     concurrent_searches: file.concurrent_searches,
     read_limit_bytes: file.read_limit_bytes,
+    index_version: file.index_version,
   }
 }

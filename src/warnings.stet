@@ -1,5 +1,6 @@
-// Tells the user of dropped shards, on standard error.
+// Tells the user of dropped shards and lost progress, on standard error.
 import exec
+import io
 import json
 import net
 import printf
@@ -10,7 +11,12 @@ import tasks
 pub shared port Warnings = queue.Queue<Text> { handle }
 
 pub fn shard_dropped(query: Str, shard: Str, reason: Str) {
-  line = dropped_line(query, shard, reason)
+  put(dropped_line(query, shard, reason))
+}
+
+pub fn progress_lost(error: io.Error) { put("topshards: progress can't be kept: {error}\n") }
+
+fn put(take line: Text) {
   if not queue.try_put(Warnings.handle, line) { panic("the queue has no limit, and is still open") }
 }
 
