@@ -41,10 +41,11 @@ fn read_queries(file: cli.File?) -> List<Text> {
   queries
 }
 
-fn open_progress(file: cli.File?, plan: Plan) -> ProgressFile {
+fn open_progress(file: cli.File?, plan: Plan, queries: [Text]) -> ProgressFile {
   path = file?.path() else return progress.without_file()
   index_version = plan.index_version else fail InvalidPlan.no_index_version
-  progress.open(path, Header { index_version, page_size: plan.page_size })
+  header = Header { index_version, page_size: plan.page_size }
+  progress.open(path, header, queries, plan.shards.map(shard => shard.name))
 }
 
 fn main() -> u8 {
@@ -55,7 +56,7 @@ fn main() -> u8 {
   }
 
   // This comes last, so that no other refusal follows the making of a new file.
-  progress_file = open_progress(options.progress, plan) catch e {
+  progress_file = open_progress(options.progress, plan, queries) catch e {
     return io.report(exit_bad_input, "topshards: {e}")
   }
 

@@ -18,10 +18,13 @@ data Request { shard: Text, cursor: Text?, at: Moment }
 
 // `contents` has each shard's results, in falling score order, and `asked` has each request that a
 // shard got. A query that's a number adds that to each document number. A shard that has a script
-// gives those responses in turn, and fails the test if it's asked for more.
+// gives those responses in turn, and fails the test if it's asked for more. With `is_numbered`, any
+// other gives `numbered_page`s, after what `instead` has for the cursor, where the first is "p1".
 shared type FakeShards {
   contents: Map<Text, List<Hit>> = Map(),
   scripts: Map<Text, List<FakeResponse>> = Map(),
+  is_numbered: Bool = false,
+  instead: Map<Text, List<FakeResponse>> = Map(),
   asked: List<Request> = [],
 }
 
@@ -37,6 +40,12 @@ FakeShards is Peers {
     if edit @scripts.get(request.peer) is some(responses) {
       expect not responses.is_empty()
       return responses.remove(0)
+    }
+
+    if @is_numbered {
+      cursor = request.query.get("cursor") else "p1"
+      if edit @instead.get(cursor) is some(left) and not left.is_empty() { return left.remove(0) }
+      return numbered_page(cursor[1..].to_int() else panic("bad cursor"))
     }
 
     hits = @contents.get(request.peer) else panic("no such shard")
@@ -921,7 +930,10 @@ test "a reader that goes away ends the batch" {
 const usual_fields = `"index_version":"v1","page_size":1,"deadlines_ms":[2000]`
 const progress_command = "plan --progress kept"
 
-fn with_progress(scene: fn()) { with_shards(["a"], usual_fields, scene) }
+fn with_progress(scene: fn()) {
+  Peers.is_numbered = true
+  with_shards(["a"], usual_fields, scene)
+}
 
 fn kept_bytes() -> List<u8> {
   read_file_bytes("kept") else panic("there's no progress file")
@@ -1003,5 +1015,127 @@ test "if a new progress file can't be written, the batch still runs, and exits w
 
     main_host().edit_disk(disk => { disk.free_bytes = 1000 })
     expect run_command(progress_command) == CommandResult {}
+  })
+}
+
+fn unanswered() -> FakeResponse { page([], delay: 1h) }
+
+// What a run did. `asked` has its requests' cursors, and `last` is its last line.
+data Run { result: CommandResult, asked: List<Text>, last: Report }
+
+fn set_plan(fields: Str) {
+  write_file("plan", plan_of(["a"], "{usual_fields},{fields}"))
+}
+
+fn go_on(fields: Str, queries: Str = "q\n") -> Run {
+  set_plan(fields)
+  earlier = Peers.asked.size
+  result = run_command(progress_command, input: queries)
+  asked = Peers.asked[earlier..].map(request => copy (request.cursor else "p1"))
+  Run { result, asked, last: reports_in(result.stdout).last() else panic("expected a report") }
+}
+
+fn Run.settles(self, expected: [Int]) -> Bool {
+  @result.exit_code == 0 and @result.stderr == "" and @last.settled and docs(@last) == expected
+}
+
+// Whether this run asked nothing, and wrote just what `earlier` did.
+fn Run.repeats(self, earlier: Run) -> Bool { @asked.is_empty() and @result == earlier.result }
+
+test "a settled search asks nothing again, and a larger top reads only further pages" {
+  with_progress(() => {
+    first = go_on(`"top":2`)
+    expect first.asked == ["p1", "p2", "p3"] and first.settles([1, 2])
+    expect go_on(`"top":2`).repeats(first)
+    expect start_command(progress_command, piped_input: "q\n").wait_for_exit(50ms) == 0
+
+    third = go_on(`"top":4`)
+    expect third.asked == ["p4", "p5"] and third.settles([1, 2, 3, 4])
+    expect go_on(`"top":2`).repeats(first)
+  })
+}
+
+// Leaves the first two pages in the file.
+fn stop_at_third_page() {
+  Peers.instead["p3"] = [unanswered()]
+  first = go_on(`"top":4`)
+  expect docs(first.last) == [1, 2] and first.last.certain == 1 and first.result.exit_code == 1
+}
+
+test "a search that missed its deadline goes on from its kept cursor" {
+  with_progress(() => {
+    stop_at_third_page()
+    second = go_on(`"top":4`)
+    expect second.asked == ["p3", "p4", "p5"] and second.settles([1, 2, 3, 4])
+  })
+}
+
+test "a run that's killed has kept the pages behind its lines" {
+  Peers.instead["p3"] = [unanswered()]
+  with_progress(() => {
+    write_file("plan", plan_of(["a"], usual_fields.replace("[2000]", `[2000,9000],"top":4`)))
+    first = start_command(progress_command, piped_input: "q\n")
+    wait(2100ms)
+    first.signal(:kill)
+    expect reports_in(first.stdout()).map(report => docs(report)) == [[1, 2]]
+
+    second = go_on(`"top":4`)
+    expect second.asked == ["p3", "p4", "p5"] and second.settles([1, 2, 3, 4])
+  })
+}
+
+test "kept pages count toward the read limit, and a lower one loses none of them" {
+  with_progress(() => {
+    first = go_on(`"read_limit_bytes":300`)
+    expect first.asked.size == 3 and first.last.certain == 2
+    expect go_on(`"read_limit_bytes":300`).repeats(first)
+
+    higher = go_on(`"read_limit_bytes":500`)
+    expect higher.asked == ["p4", "p5"] and higher.last.certain == 4
+
+    lower = go_on(`"read_limit_bytes":200`)
+    expect lower.asked.is_empty() and docs(lower.last) == [1, 2] and lower.last.certain == 1
+    expect go_on(`"read_limit_bytes":500`).repeats(higher)
+
+    for run in [first, higher, lower] {
+      expect run.result.exit_code == 1
+      expect run.result.stderr == dropped_line("a", "read limit reached", "q") + one_unsettled
+    }
+  })
+}
+
+test "a shard that was dropped for a status or a bad page is tried again from the same cursor" {
+  stuck = page([hit(7, "late", 97)], "p2")
+  Peers.instead["p3"] = [each(refusal(403), refusal(404), FakeResponse { body: "<html>" }, stuck)]
+  with_progress(() => {
+    expect go_on(`"top":4`).result.stderr.contains("dropped shard")
+    second = go_on(`"top":4`)
+    expect second.asked == ["p3", "p4", "p5"] and second.settles([1, 2, 3, 4])
+  })
+}
+
+test "a new page may not repeat a kept cursor" {
+  with_progress(() => {
+    stop_at_third_page()
+    Peers.instead["p3"] = [page([], each("p2", "p3"))]
+    expect go_on(`"top":4`).last.waiting_on
+      == [OpenShard { shard: "a", error: "bad page: its cursor doesn't advance" }]
+  })
+}
+
+test "pages belong to a query and a shard's name, and stay when a run leaves those out" {
+  Peers.contents["a"] = scored([90])
+  Peers.contents["b"] = scored([80])
+  with_plan(usual_fields, () => {
+    first = run_command(progress_command, input: "1\n")
+
+    write_file("plan", plan_of(["b"], usual_fields))
+    reports = reports_in(run_command(progress_command, input: "1\n").stdout)
+      + reports_in(run_command(progress_command, input: "2\n").stdout)
+    expect reports.map(report => docs(report)) == [[801], [802]] and Peers.asked.size == 3
+
+    moved = plan_of(["b", "a"], usual_fields).replace("{peer_address("a")}", "{peer_address("c")}")
+    write_file("plan", moved)
+    expect run_command(progress_command, input: " 1\n") == first and Peers.asked.size == 3
   })
 }

@@ -1,12 +1,25 @@
 // The file that keeps merged pages from one run to the next.
 import io
-import ./progress_format { Header, first_line }
+import ./progress_format { Header, Label, first_line }
+import ./shards { Reply }
 import ./warnings
 
-// `file` is none if the run keeps nothing. `end` is where its last whole line ends.
-pub type ProgressFile { file: io.File?, header: Header?, end: Size = 0, is_failing: Bool = false }
+// Where a kept page's line is, without its newline. `shard` is a position in the plan.
+pub data Place { shard: Size, at: Size, size: Size }
 
-pub shared port Progress = ProgressFile { begin, has_failed }
+// `file` is none if the run keeps nothing, and `end` is where its last whole line ends. The pages
+// stay on disk. `places` lists those that this batch can use, by query, in the order they were
+// merged.
+pub type ProgressFile {
+  file: io.File? = none,
+  header: Header? = none,
+  shard_names: List<Text> = [],
+  places: Map<Text, List<Place>> = Map(),
+  end: Size = 0,
+  is_failing: Bool = false,
+}
+
+pub shared port Progress = ProgressFile { begin, places_of, read_page, keep, has_failed }
 
 pub data Refusal { file: Text, reason: RefusalReason }
 
@@ -23,10 +36,10 @@ pub Refusal is Shown {
   }
 }
 
-pub fn without_file() -> ProgressFile { ProgressFile { file: none, header: none } }
+pub fn without_file() -> ProgressFile { ProgressFile {} }
 
 // Locks the file and checks all of it. It writes nothing, so a file that's refused is as it was.
-pub fn open(path: Path, header: Header) -> ProgressFile {
+pub fn open(path: Path, header: Header, queries: [Text], shard_names: [Text]) -> ProgressFile {
   file = io.open_to_write(path, durable: false)
   file.lock(wait: 0s) catch io.Error { reason: :busy, .. } { fail refusal(file, :in_use) }
 
@@ -34,19 +47,24 @@ pub fn open(path: Path, header: Header) -> ProgressFile {
   opening = file.reader(max_bytes: first_line.size).read_all()
   if not first_line.bytes.starts_with(opening) { fail refusal(file, :not_progress) }
 
-  var end: Size = 0
+  var end: Size = 0, places = Map.of(queries, query => (query, List<Place>()))
   each_whole_line(file, opening.size, (at, line) => {
     if at == first_line.size {
       saved = progress_format.header_in(at, line) else fail refusal(file, :damaged(at))
       if saved != header { fail refusal(file, :other_plan(differences(saved, header))) }
     } else {
-      _ = progress_format.entry_in(at, line) else fail refusal(file, :damaged(at))
+      entry = progress_format.entry_in(at, line) else fail refusal(file, :damaged(at))
+      if entry is :page(label)
+          and edit places.get(label.query) is some(of_query)
+          and shard_names.find(label.shard) is some(shard) {
+        of_query.push(Place { shard, at, size: line.size })
+      }
     }
 
     end = at + line.size + 1
   })
 
-  ProgressFile { file, header, end }
+  ProgressFile { file, header, shard_names, places, end }
 }
 
 fn refusal(file: io.File, reason: RefusalReason) -> Refusal { Refusal { file: file.name, reason } }
@@ -80,6 +98,32 @@ fn ProgressFile.begin(edit self) {
   } catch e {
     @note_failure(e)
   }
+}
+
+fn ProgressFile.places_of(self, query: Str) -> List<Place> { @places.get(query) else [] }
+
+// Returns none if the page can't be read back, since the disk or another program has spoiled it.
+fn ProgressFile.read_page(edit self, place: Place) -> Reply? {
+  file = @file else panic("only a file has places")
+  {
+    line = file.read_exact(place.at, place.size) else fail file.error(:changed)
+    progress_format.page_in(place.at, line) else fail file.error(:changed)
+  } catch e {
+    @note_failure(e)
+    none
+  }
+}
+
+// This doesn't wait or buffer, so once it returns, the page survives a kill. Nothing is kept after
+// a failure, since a later page would then follow a gap.
+fn ProgressFile.keep(edit self, query: Str, shard: Size, reply: Reply) {
+  file = @file else return
+  if @is_failing { return }
+
+  line = progress_format.page_line(@end, Label { query, shard: @shard_names[shard] }, reply)
+  file.write_at(@end, line) catch e { return @note_failure(e) }
+  @places[query].push(Place { shard, at: @end, size: line.size - 1 })
+  @end += line.size
 }
 
 fn ProgressFile.note_failure(edit self, error: io.Error) {

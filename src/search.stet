@@ -4,6 +4,7 @@ import semaphore
 import tasks
 import ./merge { Merge, Page }
 import ./plan { Plan }
+import ./progress { Progress }
 import ./ranking { Count, Hit }
 import ./report { OpenShard, Report }
 import ./shards { Bookmark, Fault, Reply, Shard }
@@ -40,8 +41,10 @@ type SearchState {
 // What the tasks of one search share.
 shared port Search = SearchState {
   wants,
+  is_open,
   is_over,
   add_page,
+  add_new_page,
   refuse_page,
   note_error,
   give_up,
@@ -69,6 +72,11 @@ fn SearchState.wants(self, shard: Size) -> Bool {
   @merge.needs(shard) and not @contacts[shard].is_given_up
 }
 
+// Whether the shard could be given another page, needed or not.
+fn SearchState.is_open(self, shard: Size) -> Bool {
+  @merge.bounds[shard] is not :exhausted and not @contacts[shard].is_given_up
+}
+
 fn SearchState.is_over(self) -> Bool {
   // A search stops early only if it's settled, or has given up on every shard that it still needs.
   claim result
@@ -84,9 +92,10 @@ fn SearchState.is_over(self) -> Bool {
 const out_of_order = "bad page: its scores are out of order"
 const limit_reached = "read limit reached"
 
-fn SearchState.add_page(edit self, shard: Size, page: Page, body_bytes: Size) {
+// Returns whether the page was merged.
+fn SearchState.add_page(edit self, shard: Size, page: Page, body_bytes: Size) -> Bool {
   require @merge.bounds[shard] is not :exhausted
-  claim Merge.add_page.calls.size == 1
+  claim Merge.add_page.calls.size == 1 and result == (Merge.add_page returned _)
   claim before Merge.add_page(_, to, given) { to == shard and given == page }
 
   claim @contacts[shard].bytes_read
@@ -103,7 +112,10 @@ fn SearchState.add_page(edit self, shard: Size, page: Page, body_bytes: Size) {
   claim if @merge.bounds[shard] is :exhausted { page.rest is :exhausted }
 
   @contacts[shard].error = none
-  @merge.add_page(shard, page) catch _ { return @give_up(shard, out_of_order) }
+  @merge.add_page(shard, page) catch _ {
+    @give_up(shard, out_of_order)
+    return false
+  }
 
   // The total is stored last, so that a shard is never both at its limit and open to requests.
   bytes_read = @contacts[shard].bytes_read + body_bytes
@@ -113,6 +125,12 @@ fn SearchState.add_page(edit self, shard: Size, page: Page, body_bytes: Size) {
 
   @contacts[shard].bytes_read = bytes_read
   @changed.wake_all()
+  true
+}
+
+// Merging and keeping are one method, so that no report can show a page that a kill would lose.
+fn SearchState.add_new_page(edit self, shard: Size, reply: Reply) {
+  if @add_page(shard, reply.page, reply.body_bytes) { Progress.keep(@query, shard, reply) }
 }
 
 // Whether the page that `add_page` has just been given ends its shard's part.
@@ -185,47 +203,64 @@ fn fetch_if_wanted(plan: Plan, query: Str, shard: Size, bookmark: Bookmark) -> R
 
 // Tasks share one core, so if hundreds of pages that arrived together were merged back to back, a
 // deadline would have to wait for all of them. The pause lets it in between any two.
-fn add_in_turn(shard: Size, page: Page, body_bytes: Size) {
+fn in_turn<T>(merge: fn() -> T) -> T {
   semaphore.with_permit(MergeTurn, () => {
     _ = tasks.sleep(0s)
-    Search.add_page(shard, page, body_bytes)
+    merge()
   })
+}
+
+// Merges the pages that earlier searches kept, as if they had just been read, and returns where
+// each shard goes on from. A page is read in its turn too, so it holds up no more than a new one
+// would.
+fn merge_kept_pages(query: Str, shard_count: Size) -> List<Bookmark> {
+  var bookmarks = List.filled(shard_count, Bookmark.start())
+  for place in Progress.places_of(query) {
+    if not Search.is_open(place.shard) { continue }
+    was_read = in_turn(() => {
+      reply = Progress.read_page(place) else return false
+      _ = Search.add_page(place.shard, reply.page, reply.body_bytes)
+      bookmarks[place.shard].move_to(reply.next)
+      true
+    })
+
+    if not was_read { break }
+  }
+
+  bookmarks
 }
 
 // Reads a shard's pages for as long as they could matter, until it's canceled. A shard that isn't
 // wanted is still watched, because a copy of a document on another website can shorten the list.
-fn read_shard(plan: Plan, query: Str, shard: Size, changed: tasks.Notify) {
+fn read_shard(plan: Plan, query: Str, shard: Size, start: Bookmark, changed: tasks.Notify) {
   claim before Shard.fetch(asked, words, size, _) {
     identical(asked, plan.shards[shard]) and words == query and size == plan.page_size
   }
 
   // Only a page that this shard has just sent is merged, and it's credited to this shard.
-  claim before Search.add_page(to, page, body_bytes) {
-    to == shard
-      and last Shard.fetch returned reply
-      and page == reply.page
-      and body_bytes == reply.body_bytes
+  claim before Search.add_new_page(to, given) {
+    to == shard and last Shard.fetch returned reply and given == reply
   }
 
   // No page is skipped: the bookmark only moves past a page that was merged, and to its cursor.
   claim before Bookmark.move_to(_, next) {
     last Shard.fetch returned reply
       and next == reply.next
-      and Search.add_page(shard, reply.page, reply.body_bytes) called
+      and Search.add_new_page(shard, reply) called
   }
 
   // A page that leads nowhere is still checked against this shard's bound.
   claim after Shard.fetch failed :dead_end(_, hits) { Search.refuse_page(shard, hits, _) called }
 
-  // A failure is put down to this shard. `add_page` and `refuse_page` give up too, and have their
-  // own claims about that.
+  // A failure is put down to this shard. `add_new_page` and `refuse_page` give up too, and have
+  // their own claims about that.
   claim before Search.refuse_page(blamed, _, _) { blamed == shard }
   claim before Search.note_error(blamed, _) { blamed == shard }
   claim before Search.give_up(blamed, _) {
     blamed == shard and Shard.fetch failed :permanent(_)
-  } except [Search.add_page, Search.refuse_page]
+  } except [Search.add_new_page, Search.refuse_page]
 
-  var bookmark = Bookmark.start(), retries = backoff.Backoff.new(first_delay: 50ms, max_delay: 2s)
+  var bookmark = start, retries = backoff.Backoff.new(first_delay: 50ms, max_delay: 2s)
   while changed.wait_until(() => Search.wants(shard)) and not tasks.is_canceled() {
     // A request that no longer matters is dropped, since it may not even have been sent yet.
     reply = tasks.cancel_when(
@@ -246,7 +281,7 @@ fn read_shard(plan: Plan, query: Str, shard: Size, changed: tasks.Notify) {
     }
 
     // This only fails if it's canceled.
-    add_in_turn(shard, reply.page, reply.body_bytes) catch _ { return }
+    in_turn(() => Search.add_new_page(shard, reply)) catch _ { return }
     bookmark.move_to(reply.next)
     retries.reset()
   }
@@ -256,7 +291,7 @@ fn read_shard(plan: Plan, query: Str, shard: Size, changed: tasks.Notify) {
 // reports follow at once. Returns whether the ranking was settled by the last deadline.
 pub fn run<E>(plan: Plan, query: Str, publish: fn(Report) fails E) -> Bool {
   claim never uses network except [fetch_if_wanted, publish]
-  claim never uses Merge.add_page except [read_shard, publish]
+  claim never uses Merge.add_page except [merge_kept_pages, read_shard, publish]
 
   claim if succeeds {
     last SearchState.report returned report and result == report.settled
@@ -264,7 +299,6 @@ pub fn run<E>(plan: Plan, query: Str, publish: fn(Report) fails E) -> Bool {
 
   claim if succeeds { SearchState.report.calls.size == plan.deadlines_ms.size }
 
-  started = Clock.monotonic()
   changed = tasks.Notify.new()
   merge = Merge.new(plan.shards.size, plan.limits)
   contacts = plan.shards.map(shard => Contact { name: shard.name })
@@ -276,6 +310,8 @@ pub fn run<E>(plan: Plan, query: Str, publish: fn(Report) fails E) -> Bool {
     read_limit_bytes: plan.read_limit_bytes,
     changed,
   } {
+    bookmarks = merge_kept_pages(query, plan.shards.size)
+    started = Clock.monotonic()
     tasks.cancel_when(
       () => {
         var is_settled = false
@@ -289,7 +325,9 @@ pub fn run<E>(plan: Plan, query: Str, publish: fn(Report) fails E) -> Bool {
 
         is_settled
       },
-      () => tasks.each_index(plan.shards.size, shard => read_shard(plan, query, shard, changed)),
+      () => tasks.each_index(plan.shards.size, shard => {
+        read_shard(plan, query, shard, bookmarks[shard], changed)
+      }),
     )
   }
 }

@@ -14,7 +14,10 @@ test "when many pages arrive together, a report can get in between any two" {
     changed: tasks.Notify.new(),
   }
 
-  with Warnings = warnings.new_queue(), Search = take state, MergeTurn = new_merge_turn() {
+  with Warnings = warnings.new_queue(),
+      Progress = progress.without_file(),
+      Search = take state,
+      MergeTurn = new_merge_turn() {
     (sizes, _) = tasks.all(
       () => {
         var seen = List<Int>()
@@ -27,7 +30,7 @@ test "when many pages arrive together, a report can get in between any two" {
       },
       () => tasks.each_index(shard_count, shard => {
         page = Page { hits: [Hit { doc: shard, site: "a", score: 1 }], rest: :exhausted }
-        add_in_turn(shard, page, 100)
+        in_turn(() => Search.add_new_page(shard, Reply { page, next: none, body_bytes: 100 }))
       }),
     )
 
