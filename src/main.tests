@@ -1139,3 +1139,41 @@ test "pages belong to a query and a shard's name, and stay when a run leaves tho
     expect run_command(progress_command, input: " 1\n") == first and Peers.asked.size == 3
   })
 }
+
+test "a shard that breaks its order or a kept bound loses its pages, and starts again next time" {
+  risen = `{"results":[{"doc":3,"site":"site3","score":98.5}]`
+  with_progress(() => {
+    stop_at_third_page()
+    ending = each(`,"next":"p4"}`, `,"next":"p2"}`, "}")
+    Peers.instead["p3"] = [FakeResponse { body: risen + ending }]
+    second = go_on(`"top":4`)
+    expect second.asked == ["p3"] and second.last.certain == 0 and docs(second.last) == [1, 2]
+    expect second.result.stderr
+      == dropped_line("a", "bad page: its scores are out of order", "q") + one_unsettled
+
+    third = go_on(`"top":4`)
+    expect third.asked == ["p1", "p2", "p3", "p4", "p5"] and third.settles([1, 2, 3, 4])
+    expect go_on(`"top":4`).repeats(third)
+  })
+}
+
+test "a bound that a kept page gave still counts" {
+  Peers.instead["p1"] = [page([hit(1, "a", 99)], "p2", bound: 50)]
+  with_progress(() => {
+    expect go_on(`"top":1`).settles([1])
+    expect go_on(`"top":2`).last.waiting_on
+      == [OpenShard { shard: "a", error: "bad page: its scores are out of order" }]
+  })
+}
+
+test "a discard leaves the pages of other shards and other queries" {
+  script("a", [page(scored([90]), "c"), page(scored([70])), page(scored([50]), "c")])
+  Peers.scripts["a"].extend([page(scored([60])), page(scored([50]))])
+  Peers.contents["b"] = scored([80])
+  with_plan(usual_fields + `,"concurrent_searches":1`, () => {
+    expect run_command(progress_command, input: "1\n2\n").exit_code == 1
+    run = run_command(progress_command, input: "1\n2\n")
+    expect reports_in(run.stdout).map(report => docs(report)) == [[900, 801, 700], [802, 500]]
+    expect cursors_sent("a") == [none, "c", none, "c", none] and times_asked("b") == 2
+  })
+}

@@ -19,7 +19,7 @@ pub type ProgressFile {
   is_failing: Bool = false,
 }
 
-pub shared port Progress = ProgressFile { begin, places_of, read_page, keep, has_failed }
+pub shared port Progress = ProgressFile { begin, places_of, read_page, keep, discard, has_failed }
 
 pub data Refusal { file: Text, reason: RefusalReason }
 
@@ -54,10 +54,13 @@ pub fn open(path: Path, header: Header, queries: [Text], shard_names: [Text]) ->
       if saved != header { fail refusal(file, :other_plan(differences(saved, header))) }
     } else {
       entry = progress_format.entry_in(at, line) else fail refusal(file, :damaged(at))
-      if entry is :page(label)
-          and edit places.get(label.query) is some(of_query)
+      (:page(label) | :discard(label)) = entry
+      if edit places.get(label.query) is some(of_query)
           and shard_names.find(label.shard) is some(shard) {
-        of_query.push(Place { shard, at, size: line.size })
+        match entry {
+          :page(_) => of_query.push(Place { shard, at, size: line.size })
+          :discard(_) => of_query.retain(place => place.shard != shard)
+        }
       }
     }
 
@@ -91,9 +94,7 @@ fn ProgressFile.begin(edit self) {
   {
     if file.size() > @end { file.resize(@end) }
     if @end == 0 {
-      opening = first_line + progress_format.header_line(first_line.size, header)
-      file.write_at(0, opening)
-      @end = opening.size
+      @append(first_line + progress_format.header_line(first_line.size, header))
     }
   } catch e {
     @note_failure(e)
@@ -114,15 +115,31 @@ fn ProgressFile.read_page(edit self, place: Place) -> Reply? {
   }
 }
 
-// This doesn't wait or buffer, so once it returns, the page survives a kill. Nothing is kept after
-// a failure, since a later page would then follow a gap.
+// No page is kept after a failure, since it could follow a gap.
 fn ProgressFile.keep(edit self, query: Str, shard: Size, reply: Reply) {
-  file = @file else return
-  if @is_failing { return }
+  if @file is none or @is_failing { return }
 
   line = progress_format.page_line(@end, Label { query, shard: @shard_names[shard] }, reply)
-  file.write_at(@end, line) catch e { return @note_failure(e) }
-  @places[query].push(Place { shard, at: @end, size: line.size - 1 })
+  place = Place { shard, at: @end, size: line.size - 1 }
+  @append(line) catch e { return @note_failure(e) }
+  @places[query].push(place)
+}
+
+// This is tried even after a failure, or the next run would believe a bound that was broken.
+fn ProgressFile.discard(edit self, query: Str, shard: Size) {
+  edit places = @places.get(query) else return
+  if not places.any(place => place.shard == shard) { return }
+
+  places.retain(place => place.shard != shard)
+  line = progress_format.discard_line(@end, Label { query, shard: @shard_names[shard] })
+  @append(line) catch e { @note_failure(e) }
+}
+
+// This doesn't wait or buffer, so once it returns, the line survives a kill.
+fn ProgressFile.append(edit self, line: Str) {
+  file = @file else panic("there's no file to add to")
+  if @is_failing { file.resize(@end) }  // The write that failed may have left part of its line.
+  file.write_at(@end, line)
   @end += line.size
 }
 

@@ -113,7 +113,7 @@ fn SearchState.add_page(edit self, shard: Size, page: Page, body_bytes: Size) ->
 
   @contacts[shard].error = none
   @merge.add_page(shard, page) catch _ {
-    @give_up(shard, out_of_order)
+    @distrust(shard)
     return false
   }
 
@@ -151,8 +151,14 @@ fn SearchState.refuse_page(edit self, shard: Size, hits: [Hit], reason: Str) {
     @merge == old @merge
   }
 
-  @merge.check_order(shard, hits) catch _ { return @give_up(shard, out_of_order) }
+  @merge.check_order(shard, hits) catch _ { return @distrust(shard) }
   @give_up(shard, reason)
+}
+
+// The bounds on a shard's kept pages mean nothing once it has broken its order.
+fn SearchState.distrust(edit self, shard: Size) {
+  Progress.discard(@query, shard)
+  @give_up(shard, out_of_order)
 }
 
 fn SearchState.note_error(edit self, shard: Size, reason: Str) {
