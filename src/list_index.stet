@@ -46,6 +46,14 @@ pub fn ListIndex.update(
     return
   }
 
+  @rank_again(edit list, seen, limits)
+}
+
+// Makes `list` the ranking of `seen`, which may have lost results as well as gained them.
+pub fn ListIndex.rank_again(edit self, edit list: List<Hit>, seen: [Hit], limits: Limits) {
+  claim ranking.is_ranking(list, seen, limits) and @describes(list)
+  claim if (old self).knows_homes(seen) { @knows_homes(seen) }
+
   list = ranking.rank(seen, limits)
   proof ranking_keeps_out(list, seen, limits)
   @index_again(list)

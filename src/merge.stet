@@ -31,14 +31,17 @@ pub data Page { hits: List<Hit>, rest: Bound }
 // A page's scores rise, or are above a bound that its shard gave earlier.
 pub data OutOfOrder {}
 
-// Shards are known by their positions in `bounds`.
+// Shards are known by their positions in `bounds`. `senders` has the shard of each result in
+// `seen`.
 pub type Merge {
   pub readonly limits: Limits,
   pub readonly seen: List<Hit>,
+  pub readonly senders: List<Size>,
   pub readonly list: List<Hit>,
   pub readonly bounds: List<Bound>,
   index: ListIndex,
 }
+  claim @senders.size == @seen.size
   claim ranking.is_ranking(@list, @seen, @limits)
   claim @index.describes(@list) and @index.knows_homes(@seen)
 
@@ -47,7 +50,7 @@ pub fn Merge.new(shard_count: Size, limits: Limits) -> Merge {
   claim result.bounds.size == shard_count and every bound in result.bounds { bound is :unknown }
 
   bounds = List.filled(shard_count, Bound.unknown)
-  Merge { limits, seen: [], list: [], bounds, index: ListIndex.new() }
+  Merge { limits, seen: [], senders: [], list: [], bounds, index: ListIndex.new() }
 }
 
 fn is_in_order(hits: [Hit], bound: Bound) -> Bool {
@@ -99,6 +102,18 @@ pub fn Merge.add_page(edit self, shard: Size, page: Page) {
   if page.hits.last() is some(last) { @bounds[shard] = :at_most(last.score) }
   @bounds[shard] = @bounds[shard].tightened(page.rest)
   @index.update(edit @list, edit @seen, page.hits, @limits)
+  @senders.grow_by(page.hits.size, shard)
+}
+
+// Takes back a shard's results and its bound, as if it had sent nothing.
+pub fn Merge.forget(edit self, shard: Size) {
+  require shard < @bounds.size
+
+  others = List.filled_by(@seen.size, i => i).filter(i => @senders[i] != shard)
+  @seen = others.map(i => @seen[i])
+  @senders = others.map(i => @senders[i])
+  @bounds[shard] = :unknown
+  @index.rank_again(edit @list, @seen, @limits)
 }
 
 // Whether any shard's unread results might have this score. A tie is enough to displace a result,

@@ -97,3 +97,44 @@ test "in any order of pages, what's certain is final, and just the useful shards
 
   expect merge.list == expected and merge.certain_count() == expected.size
 }
+
+test "a shard that's forgotten takes its results with it, but not another shard's copies" {
+  var merge = two_shards()
+  merge.add_page(0, more([hit(1, "a", 9), hit(2, "b", 8)]))
+  merge.add_page(1, more([hit(2, "b", 8), hit(3, "a", 7)]))
+  expect not merge.needs(1)
+
+  merge.forget(0)
+  expect merge.list == [hit(2, "b", 8), hit(3, "a", 7)]
+  expect merge.certain_count() == 0 and merge.needs(0) and merge.needs(1)
+}
+
+data Step { shard: model.Few, forgets: Bool }
+
+test "whenever shards are forgotten, the list is that of the pages that are left" (
+  contents: [List<Sample>; 3],
+  steps: List<Step>,
+  top: Small,
+  per_site: Small,
+) {
+  limits = Limits { top, per_site }
+  held = contents.map(samples => model.hits_of(samples).sorted_by(entry => -entry.score))
+  expected = model.full_ranking(held.flat_map(hits => copy hits), limits)
+
+  var merge = Merge.new(3, limits), sent = List.filled(3, List<Hit>())
+  for step in steps {
+    shard = step.shard % 3
+    if step.forgets {
+      merge.forget(shard)
+      sent[shard].clear()
+    } else {
+      unread = held[shard][sent[shard].size..]
+      hits = copy unread.first_items(2)
+      merge.add_page(shard, if unread.size <= 2 { last(hits) } else { more(hits) })
+      sent[shard].extend(hits)
+    }
+
+    expect merge.list == model.full_ranking(sent.flat_map(hits => copy hits), limits)
+    expect merge.list[..merge.certain_count()] == expected.first_items(merge.certain_count())
+  }
+}
