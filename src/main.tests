@@ -1177,3 +1177,55 @@ test "a discard leaves the pages of other shards and other queries" {
     expect cursors_sent("a") == [none, "c", none, "c", none] and times_asked("b") == 2
   })
 }
+
+test "a kept cursor that has expired discards its shard's pages, which are read again" {
+  with_progress(() => {
+    stop_at_third_page()
+    Peers.instead["p3"] = [refusal(each(400, 404, 410))]
+    Peers.instead["p1"] = [padded(page([hit(11, "site11", 99)], "p2"), 100)]
+
+    // This limit would be reached if the discarded pages still counted.
+    second = go_on(`"top":4,"read_limit_bytes":501`)
+    expect second.asked == ["p3", "p1", "p2", "p3", "p4", "p5"] and second.settles([11, 2, 3, 4])
+    expect go_on(`"top":4,"read_limit_bytes":501`).repeats(second)
+  })
+}
+
+test "only the cursor that a search starts from can expire, and only once" {
+  with_progress(() => {
+    stop_at_third_page()
+    Peers.instead["p3"] = [refusal(410), refusal(410)]
+    second = go_on(`"top":4`)
+    expect second.asked == ["p3", "p1", "p2", "p3"] and second.last.certain == 1
+    expect second.result.exit_code == 1
+    expect second.result.stderr == dropped_line("a", "status 410", "q") + one_unsettled
+
+    Peers.instead["p4"] = [refusal(410)]
+    third = go_on(`"top":4`)
+    expect third.asked == ["p3", "p4"] and third.result.stderr == second.result.stderr
+  })
+}
+
+test "a cursor can expire after a retry, and its results and bound go at once" {
+  with_progress(() => {
+    stop_at_third_page()
+    Peers.instead["p3"] = [refusal(503), refusal(410)]
+    Peers.instead["p1"] = [unanswered()]
+    second = go_on(`"top":4`)
+    expect second.asked == ["p3", "p3", "p1"] and second.result.stderr == one_unsettled
+    expect second.last.results.is_empty()
+    expect second.last.waiting_on == [OpenShard { shard: "a", error: "status 410" }]
+    expect go_on(`"top":4`).asked == ["p1", "p2", "p3", "p4", "p5"]
+  })
+}
+
+test "a shard that was left alone is asked again if another's results are discarded" {
+  script("high", [page(scored([90, 80]), "c"), unanswered(), refusal(410), page([])])
+  script("low", [page(scored([9]), "d", delay: 100ms), page(scored([8]))])
+  with_plan(usual_fields + `,"top":2`, () => {
+    expect run_command(progress_command, input: "q\n").exit_code == 1
+    run = run_command(progress_command, input: "q\n")
+    expect run.exit_code == 0 and docs(reports_in(run.stdout)[0]) == [90, 80]
+    expect cursors_sent("low") == [none, "d"]
+  })
+}

@@ -46,6 +46,7 @@ shared port Search = SearchState {
   add_page,
   add_new_page,
   refuse_page,
+  start_over,
   note_error,
   give_up,
   report,
@@ -161,6 +162,15 @@ fn SearchState.distrust(edit self, shard: Size) {
   @give_up(shard, out_of_order)
 }
 
+// Discards all that the shard has sent, here and in the progress file. It isn't dropped.
+fn SearchState.start_over(edit self, shard: Size, reason: Str) {
+  Progress.discard(@query, shard)
+  @contacts[shard].error = reason
+  @contacts[shard].bytes_read = 0
+  @merge.forget(shard)
+  @changed.wake_all()
+}
+
 fn SearchState.note_error(edit self, shard: Size, reason: Str) {
   claim @merge == old @merge and changes_only(shard, @contacts, old @contacts)
   claim @contacts[shard] == Contact { ..old @contacts[shard], error: reason }
@@ -226,7 +236,7 @@ fn merge_kept_pages(query: Str, shard_count: Size) -> List<Bookmark> {
     was_read = in_turn(() => {
       reply = Progress.read_page(place) else return false
       _ = Search.add_page(place.shard, reply.page, reply.body_bytes)
-      bookmarks[place.shard].move_to(reply.next)
+      bookmarks[place.shard].move_to(reply.next, is_kept: true)
       true
     })
 
@@ -249,8 +259,9 @@ fn read_shard(plan: Plan, query: Str, shard: Size, start: Bookmark, changed: tas
   }
 
   // No page is skipped: the bookmark only moves past a page that was merged, and to its cursor.
-  claim before Bookmark.move_to(_, next) {
-    last Shard.fetch returned reply
+  claim before Bookmark.move_to(_, next, is_kept) {
+    not is_kept
+      and last Shard.fetch returned reply
       and next == reply.next
       and Search.add_new_page(shard, reply) called
   }
@@ -277,6 +288,10 @@ fn read_shard(plan: Plan, query: Str, shard: Size, start: Bookmark, changed: tas
         :canceled => {}
         :permanent(reason) => Search.give_up(shard, reason)
         :dead_end(reason, hits) => Search.refuse_page(shard, hits, reason)
+        :expired(reason) => {
+          in_turn(() => Search.start_over(shard, reason)) catch _ { return }
+          bookmark = Bookmark.start()
+        }
         :temporary(reason, wait) => {
           Search.note_error(shard, reason)
           _ = tasks.sleep(max(wait, retries.next_delay()))

@@ -17,28 +17,32 @@ pub fn Shard.new(name: Str, url: Url, request_timeout: Duration = forever) -> Sh
 // `next` is the cursor for the following page, or none if this was the last.
 pub data Reply { page: Page, next: Text?, body_bytes: Size }
 
-// How far a search has read in one shard. `cursor` is none for the first page.
-pub type Bookmark { pub readonly cursor: Text?, followed: Set<Text> }
+// How far a search has read in one shard. `cursor` is none for the first page. It `is_kept` if
+// it comes from an earlier search, and so may have expired.
+pub type Bookmark { pub readonly cursor: Text?, pub readonly is_kept: Bool, followed: Set<Text> }
 
 pub fn Bookmark.start() -> Bookmark {
-  claim result.cursor is none
+  claim result.cursor is none and not result.is_kept
 
-  Bookmark { cursor: none, followed: Set() }
+  Bookmark { cursor: none, is_kept: false, followed: Set() }
 }
 
-pub fn Bookmark.move_to(edit self, next: Text?) {
-  claim @cursor == next
+pub fn Bookmark.move_to(edit self, next: Text?, is_kept: Bool = false) {
+  claim @cursor == next and @is_kept == is_kept
 
   @cursor = next
+  @is_kept = is_kept
   if next is some(cursor) { @followed.add(cursor) }
 }
 
 // Why there's no page. If it's `temporary`, asking again may help, after at least `wait`. A
-// `dead_end` has no cursor to follow, but its results can still show that a bound was false.
+// `dead_end` has no cursor to follow, but its results can still show that a bound was false. If a
+// kept cursor has `expired`, the shard has to be read from its first page.
 pub type Fault =
   | temporary(reason: Text, wait: Duration)
   | permanent(reason: Text)
   | dead_end(reason: Text, hits: List<Hit>)
+  | expired(reason: Text)
   | canceled
 
 type Score = F64 where it.is_finite()
@@ -161,6 +165,10 @@ pub fn Shard.fetch(self, query: Str, page_size: Count, bookmark: Bookmark) -> Re
   }
 
   reason = if sent is :response(response) { "status {response.status}" } else { sent.describe() }
+  if bookmark.is_kept and sent is :response(response) and response.status is 400 | 404 | 410 {
+    fail Fault.expired(reason)
+  }
+
   match web.verdict(call, sent) {
     :retry(e) | :busy(e) | :outcome_unknown(e) => fail Fault.temporary(reason, e.wait())
     :done(_) | :give_up(_, _) => fail Fault.permanent(reason)

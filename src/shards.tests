@@ -119,3 +119,20 @@ test "the query and the cursor are escaped" {
 
   expect http.sent[0].url == "https://a.example/v1/search?q=r%26d%20c%2B%2B&limit=5&cursor=x%3D1%23"
 }
+
+test "just a 400, 404 or 410 makes a cursor expire, and just a kept one" {
+  for status in 300..600 {
+    var bookmark = Bookmark.start()
+    for is_kept in [true, false] {
+      bookmark.move_to("c", is_kept)
+      with Http = web.FakeHttp { replies: [web.reply(u16(status))] } {
+        _ = Shard.new("a", "https://a.example").fetch("q", 10, bookmark) catch fault {
+          expect (fault is :expired(_)) == (is_kept and [400, 404, 410].has(status))
+          continue
+        }
+
+        panic("expected a fault")
+      }
+    }
+  }
+}
