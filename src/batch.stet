@@ -12,20 +12,57 @@ import ./warnings { Warnings }
 // `unsettled` counts the searches that weren't settled.
 pub data Outcome { unsettled: Int, is_progress_lost: Bool }
 
+// Each query that's being searched, with how many repeats of it are waiting.
+type RunningQueries { repeats: Map<Text, Int> = Map() }
+
+shared port Running = RunningQueries { start_or_wait, finish_or_repeat }
+
+// Returns false if the query is running already, and has been put down for a repeat.
+fn RunningQueries.start_or_wait(edit self, query: Str) -> Bool {
+  is_running = @repeats.has(query)
+  if is_running { @repeats[query] += 1 } else { @repeats[query] = 0 }
+  not is_running
+}
+
+// Returns false if a repeat was waiting, which the caller now has to run.
+fn RunningQueries.finish_or_repeat(edit self, query: Str) -> Bool {
+  is_finished = @repeats[query] == 0
+  if is_finished { @repeats.swap_remove(query) } else { @repeats[query] -= 1 }
+  is_finished
+}
+
 pub fn run(plan: Plan, queries: [Text], take progress_file: ProgressFile) -> Outcome {
   // The reports say which shards failed, so the client needn't log that too.
   with Http = client.new_pool(quiet: true),
       MergeTurn = search.new_merge_turn(),
       Warnings = warnings.new_queue(),
-      Progress = take progress_file {
+      Progress = take progress_file,
+      Running = RunningQueries {} {
     warnings.write_during(() => {
       Progress.begin()
       unsettled = tasks
-        .map(queries, max_tasks: plan.concurrent_searches, query => search_and_print(plan, query))
-        .count(is_settled => not is_settled)
+        .map(queries, max_tasks: plan.concurrent_searches, query => search_in_order(plan, query))
+        .sum()
 
       Outcome { unsettled, is_progress_lost: Progress.has_failed() }
     })
+  }
+}
+
+// Two searches mustn't add to the same kept pages at once. So a repeat is left to the task that's
+// running its query, and takes no place from another query while it waits. Returns how many of this
+// task's searches weren't settled.
+fn search_in_order(plan: Plan, query: Str) -> Int {
+  if not Progress.has_file() {
+    return if search_and_print(plan, query) { 0 } else { 1 }
+  }
+
+  if not Running.start_or_wait(query) { return 0 }
+
+  var unsettled = 0
+  loop {
+    if not search_and_print(plan, query) { unsettled += 1 }
+    if Running.finish_or_repeat(query) { return unsettled }
   }
 }
 

@@ -1229,3 +1229,41 @@ test "a shard that was left alone is asked again if another's results are discar
     expect cursors_sent("low") == [none, "d"]
   })
 }
+
+test "a repeated query waits for its earlier search, and goes on from there with a new clock" {
+  Peers.instead["p3"] = [unanswered()]
+  Peers.instead["p4"] = [FakeResponse { ..numbered_page(4), delay_ms: 1500 }]
+  with_progress(() => {
+    run = go_on(`"top":4`, "q\nq\nq\n")
+    expect run.asked == ["p1", "p2", "p3", "p3", "p4", "p5"]
+    expect reports_in(run.result.stdout).map(report => report.certain) == [1, 4, 4]
+    expect run.result.stderr == "topshards: 1 of 3 rankings aren't settled\n"
+  })
+}
+
+test "a repeat that's waiting holds up no other query, and without the option none waits" {
+  Peers.contents["slow"] = scored([90])
+  with_plan(usual_fields + `,"concurrent_searches":2`, () => {
+    set_peer("slow", :slow(1s))
+    (command, queries) = each((progress_command, "1\n1\n1\n2\n"), ("plan", "1\n1\n"))
+    process = start_command(command, piped_input: queries)
+    expect process.wait_for_exit(1100ms) == 0 and times_asked("slow") == 2
+    expect process.stdout().lines().size == queries.lines().size
+  })
+}
+
+test "searches that share the file each keep their own pages, in any order of tasks" {
+  Peers.contents["a"] = scored([90, 70])
+  Peers.contents["b"] = scored([80, 60])
+  with_plan(usual_fields.replace("2000", "600000"), () => {
+    queries = "1\n2\n1\n3\n2\n"
+    first = simulate(only: [], () => run_command(progress_command, input: queries))
+    second = run_command(progress_command, input: queries)
+    expect first.exit_code == 0 and second.stdout.lines().sorted() == first.stdout.lines().sorted()
+    expect Peers.asked.size == 12
+    for report in reports_in(second.stdout) {
+      shift = report.query.to_int() else panic("bad query")
+      expect docs(report) == [900, 800, 700, 600].map(doc => doc + shift)
+    }
+  })
+}

@@ -19,7 +19,15 @@ pub type ProgressFile {
   is_failing: Bool = false,
 }
 
-pub shared port Progress = ProgressFile { begin, places_of, read_page, keep, discard, has_failed }
+pub shared port Progress = ProgressFile {
+  begin,
+  places_of,
+  read_page,
+  keep,
+  discard,
+  has_file,
+  has_failed,
+}
 
 pub data Refusal { file: Text, reason: RefusalReason }
 
@@ -148,4 +156,5 @@ fn ProgressFile.note_failure(edit self, error: io.Error) {
   @is_failing = true
 }
 
+fn ProgressFile.has_file(self) -> Bool { @file is not none }
 fn ProgressFile.has_failed(self) -> Bool { @is_failing }
