@@ -1008,12 +1008,12 @@ test "if a new progress file can't be written, the batch still runs, and exits w
   script("a", [page(scored([90]))])
   with_progress(() => {
     write_file("kept", "")
-    main_host().edit_disk(disk => { disk.free_bytes = each(0, 5, 30) })
+    set_free_bytes(each(0, 5, 30))
     run = run_command(progress_command, input: "q\n")
     expect run.exit_code == 3 and reports_in(run.stdout)[0].settled
-    expect run.stderr == "topshards: progress can't be kept: \"kept\": the disk is full\n"
+    expect run.stderr == disk_is_full
 
-    main_host().edit_disk(disk => { disk.free_bytes = 1000 })
+    set_free_bytes(1000)
     expect run_command(progress_command) == CommandResult {}
   })
 }
@@ -1265,5 +1265,126 @@ test "searches that share the file each keep their own pages, in any order of ta
       shift = report.query.to_int() else panic("bad query")
       expect docs(report) == [900, 800, 700, 600].map(doc => doc + shift)
     }
+  })
+}
+
+// ## A progress file that's cut short, damaged or can't be written
+
+test "wherever the file was cut short, the next run uses its whole lines, and mends its end" {
+  set_time_limit(120s)
+  with_progress(() => {
+    first = go_on(`"top":1`)
+    whole = kept_bytes()
+    for size in 0..whole.size {
+      write_file("kept", whole[..size])
+      pages = max(whole[..size].count(byte => byte == '\n') - 2, 0)
+      run = go_on(`"top":1`)
+      expect run.asked == first.asked[pages..] and run.result == first.result
+      expect kept_bytes() == whole
+    }
+  })
+}
+
+test "a file that's damaged anywhere before its end is refused, even in pages that aren't used" {
+  set_time_limit(120s)
+  with_progress(() => {
+    _ = go_on(`"top":1`, "other\n")
+    whole = kept_bytes()
+    for at in 0..whole.size - 1 {
+      var damaged = copy whole
+      damaged[at] ^= 1
+      write_file("kept", damaged)
+      expect refusal_of(progress_command).starts_with(`topshards: "kept": it`)
+    }
+
+    var lines = whole.split('\n').map(line => copy line)
+    _ = lines.remove(2)
+    write_file("kept", lines.join("\n"))
+    expect refusal_of(progress_command).contains("it's damaged")
+  })
+}
+
+test "a refusal leaves even a half-written end alone" {
+  with_progress(() => {
+    stop_at_third_page()
+    write_file("kept", concat([kept_bytes(), "half"]))
+    write_file("plan", plan_of(["a"], usual_fields.replace("v1", "v2")))
+    expect refusal_of(progress_command).contains("index_version")
+  })
+}
+
+const disk_is_full = "topshards: progress can't be kept: \"kept\": the disk is full\n"
+
+fn set_free_bytes(bytes: Int) {
+  main_host().edit_disk(disk => { disk.free_bytes = bytes })
+}
+
+test "if the disk fills, that's said once, the batch is finished, and no page follows the gap" {
+  with_progress(() => {
+    stop_at_third_page()
+    Peers.instead["p4"] = [FakeResponse { ..numbered_page(4), delay_ms: 1000 }]
+    set_free_bytes(20)
+    process = start_command(progress_command, piped_input: "q\nr\nq\n")
+    wait(500ms)
+    expect process.stderr() == disk_is_full
+    set_free_bytes(100_000)
+
+    expect process.wait_for_exit(2s) == 3 and process.stderr() == disk_is_full
+    expect reports_in(process.stdout()).map(report => docs(report)) == List.filled(3, [1, 2, 3, 4])
+    next = go_on(`"top":4`)
+    expect next.asked == ["p3", "p4", "p5"] and next.settles([1, 2, 3, 4])
+  })
+}
+
+test "a discard is recorded if there's room for it, even after a page couldn't be" {
+  with_progress(() => {
+    stop_at_third_page()
+    Peers.instead["p4"] = [page([hit(4, "risen", 99)])]
+    set_free_bytes(100)
+    second = go_on(`"top":4`).result
+    risen = dropped_line("a", "bad page: its scores are out of order", "q")
+    expect second.exit_code == 3 and second.stderr == disk_is_full + risen + one_unsettled
+
+    set_free_bytes(100_000)
+    expect go_on(`"top":4`).asked == ["p1", "p2", "p3", "p4", "p5"]
+  })
+}
+
+test "a kept page that's spoiled during a run is asked for again, and none is skipped" {
+  with_progress(() => {
+    _ = go_on(`"top":4`)
+    Peers.instead["p1"] = [FakeResponse { ..numbered_page(1), delay_ms: 1000 }]
+    set_plan(`"top":4,"concurrent_searches":1`)
+    process = start_command(progress_command, piped_input: "other\nq\n")
+    wait(500ms)
+    spoiled = kept_bytes().replace("site3", "site9")
+    main_host().edit_disk(disk => { disk.files["kept"] = spoiled })
+
+    expect process.wait_for_exit(1s) == 3 and process.stderr().lines().size == 1
+    expect docs(reports_in(process.stdout())[1]) == [1, 2, 3, 4]
+    expect cursors_sent("a")[10..] == ["p3", "p4", "p5"]
+  })
+}
+
+test "after a kill or a disk fault at any moment, the next run has what was reported" {
+  Peers.contents["a"] = scored([90, 70, 50])
+  Peers.contents["b"] = scored([80, 60])
+  with_plan(usual_fields.replace("[2000]", "[150,250,3600000]"), () => {
+    for shard in ["a", "b"] { set_peer(shard, :slow(100ms)) }
+    fault = each(sim.FaultKind.crash, :error)
+    first = simulate(only: [fault], () => run_command(progress_command, input: "q\n"))
+
+    // With no shard to ask, the line shows just what was kept.
+    for shard in ["a", "b"] { set_peer(shard, :status(403), optional: true) }
+    kept = docs(reports_in(run_command(progress_command, input: "q\n").stdout)[0])
+    if first.exit_code != 3 {
+      expect reports_in(first.stdout).all(report => docs(report).all(doc => kept.has(doc)))
+    }
+
+    for shard in ["a", "b"] { set_peer(shard, :ok, optional: true) }
+    earlier = Peers.asked.size
+    last = run_command(progress_command, input: "q\n")
+    expect last.exit_code == 0 and docs(reports_in(last.stdout)[2]) == [900, 800, 700, 600, 500]
+    expect Peers.asked.size - earlier == 5 - kept.size
   })
 }
