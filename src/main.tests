@@ -664,8 +664,13 @@ test "whatever a shard sends, no result that arrived could displace a certain po
 }
 
 // Shards named "0", "1" and so on, which answer in rotation, one at the end of each turn. So the
-// order in which the pages arrive is known, whenever they're asked for.
-shared type ShardsInTurn { shards: List<List<ShardPage>> = [], started: Moment? = none }
+// order in which the pages arrive is known, whenever they're asked for. A cursor names its shard's
+// generation, and expires with it.
+shared type ShardsInTurn {
+  shards: List<List<ShardPage>> = [],
+  generations: List<Int> = [0, 0, 0],
+  started: Moment? = none,
+}
 
 const turn_ms = 100
 
@@ -677,59 +682,83 @@ ShardsInTurn is Peers {
     round_ms = turn_ms * @shards.size
     since_turn = ((request.at - started).ms() - turn_ms * (shard + 1)).floor_mod(round_ms)
 
-    at = (request.query.get("cursor") else "0").to_int() else panic("bad cursor")
-    next: Text? = if at + 1 < @shards[shard].size { "{at + 1}" } else { none }
-    served = @shards[shard][at]
     delay = Duration.from_ms(round_ms - since_turn)
+
+    prefix = "{@generations[shard]}-"
+    cursor = request.query.get("cursor") else "{prefix}0"
+    position = cursor.strip_prefix(prefix) else return refusal(410, delay)
+    at = position.to_int() else panic("bad cursor")
+    next: Text? = if at + 1 < @shards[shard].size { "{prefix}{at + 1}" } else { none }
+    served = @shards[shard][at]
     padded(page(served.hits, next, served.bound, delay), served.bytes)
   }
 }
 
-// Runs a search of the three shards that a ShardsInTurn is serving.
-fn check_every_turn(shards: [List<ShardPage>], limits: Limits, read_limit: Int) {
-  // There's a deadline in the middle of each turn, and enough turns to read every page.
-  deadlines =
-    List.filled_by(3 * shards.sum(pages => pages.size) + 1, i => turn_ms * i + turn_ms / 2)
-  fields = "\"top\":{limits.top},\"per_site\":{limits.per_site},\"read_limit_bytes\":{read_limit},"
-    + "\"deadlines_ms\":{json.encode(deadlines)}"
-  with_shards(["0", "1", "2"], fields, () => {
-    start = checkpoint()
-    run = run_command("plan queries")
-    reports = reports_in(run.stdout)
-    expect reports.map(report => report.deadline_ms) == deadlines
+// There's a deadline in the middle of each turn.
+fn turn_deadlines(turns: Int) -> List<Int> { List.filled_by(turns, i => turn_ms * i + turn_ms / 2) }
 
-    final_list =
-      model.full_ranking(shards.flat_map(pages => pages.flat_map(page => copy page.hits)), limits)
-    var search = model.Search { shards, read: [0, 0, 0], limits, read_limit }
-    var under_way = List<Int>(), requests = 0
-    for turn, report in reports {
-      open = [0, 1, 2].filter(shard => search.could_change(shard))
-      expect hits_in(report) == search.list() and report.certain == search.certain()
-      expect hits_in(report)[..report.certain] == final_list[..report.certain]
-      expect report.settled == open.is_empty()
-      expect report.waiting_on == open.map(shard => {
-        error: Text? = if search.is_dropped(shard) { "read limit reached" } else { none }
-        OpenShard { shard: "{shard}", error }
-      })
+fn turn_fields(search: model.Search, turns: Int) -> Text {
+  "\"top\":{search.limits.top},\"per_site\":{search.limits.per_site},"
+    + "\"read_limit_bytes\":{search.read_limit},\"deadlines_ms\":{json.encode(turn_deadlines(turns))}"
+}
 
-      // Each of these has one request under way, and one of them is answered in this turn.
-      asked = open.filter(shard => not search.is_dropped(shard))
-      requests += asked.count(shard => not under_way.has(shard))
-      under_way = asked.filter(shard => shard != turn % 3)
-      if asked.has(turn % 3) { search.read[turn % 3] += 1 }
-    }
+// Runs a search of the three shards that a ShardsInTurn is serving, and takes the model through the
+// same turns. `expired` has the shards whose next request gets a 410.
+fn check_turns(command: Str, turns: Int, edit search: model.Search, edit expired: List<Int>) {
+  start = checkpoint()
+  run = run_command(command)
+  reports = reports_in(run.stdout)
+  expect reports.map(report => report.deadline_ms) == turn_deadlines(turns)
 
-    expect start.outgoing_calls("GET /search").size == requests
-    dropped = [0, 1, 2].filter(shard => search.is_dropped(shard))
-    var messages = dropped.map(shard => dropped_line("{shard}", "read limit reached")).join("")
-    if dropped.any(shard => search.could_change(shard)) {
-      expect run.exit_code == 1
-      messages += one_unsettled
+  everything = search.shards.flat_map(pages => pages.flat_map(page => copy page.hits))
+  final_list = model.full_ranking(everything, search.limits)
+  var under_way = List<Int>(), requests = 0, errors = List<Text?>.filled(3, none)
+  for turn, report in reports {
+    open = [0, 1, 2].filter(shard => search.could_change(shard))
+    expect hits_in(report) == search.list() and report.certain == search.certain()
+    expect hits_in(report)[..report.certain] == final_list[..report.certain]
+    expect report.settled == open.is_empty()
+    expect report.waiting_on == open.map(shard => {
+      error: Text? = if search.is_dropped(shard) { "read limit reached" } else { errors[shard] }
+      OpenShard { shard: "{shard}", error }
+    })
+
+    // Each of these has one request under way, and one of them is answered in this turn.
+    asked = open.filter(shard => not search.is_dropped(shard))
+    requests += asked.count(shard => not under_way.has(shard))
+    answered = turn % 3
+    under_way = asked.filter(shard => shard != answered)
+    if not asked.has(answered) or turn == turns - 1 { continue }
+    if expired.has(answered) {
+      expired.retain(shard => shard != answered)
+      (search.read[answered], errors[answered]) = (0, "status 410")
     } else {
-      expect run.exit_code == 0 and search.list() == final_list
+      search.read[answered] += 1
+      errors[answered] = none
     }
+  }
 
-    expect run.stderr.lines().sorted() == messages.lines().sorted()
+  expect start.outgoing_calls("GET /search").size == requests
+  dropped = [0, 1, 2].filter(shard => search.is_dropped(shard))
+  var messages = dropped.map(shard => dropped_line("{shard}", "read limit reached")).join("")
+  if [0, 1, 2].any(shard => search.could_change(shard)) {
+    expect run.exit_code == 1
+    messages += one_unsettled
+  } else {
+    expect run.exit_code == 0 and search.list() == final_list
+  }
+
+  expect run.stderr.lines().sorted() == messages.lines().sorted()
+}
+
+fn check_every_turn(shards: [List<ShardPage>], limits: Limits, read_limit: Int) {
+  var search = model.Search { shards, read: [0, 0, 0], limits, read_limit }, expired = List<Int>()
+
+  // That's enough turns to read every page.
+  turns = 3 * shards.sum(pages => pages.size) + 1
+  with_shards(["0", "1", "2"], turn_fields(search, turns), () => {
+    check_turns("plan queries", turns, edit search, edit expired)
+    expect [0, 1, 2].all(shard => search.is_dropped(shard) or not search.could_change(shard))
   })
 }
 
@@ -1264,6 +1293,42 @@ test "searches that share the file each keep their own pages, in any order of ta
     for report in reports_in(second.stdout) {
       shift = report.query.to_int() else panic("bad query")
       expect docs(report) == [900, 800, 700, 600].map(doc => doc + shift)
+    }
+  })
+}
+
+// `room` sets a read limit, and `expiring` may name a shard whose cursors expire before the run.
+data DrawnRun { top: Small, per_site: Small, room: model.Few?, turns: Small, expiring: model.Few }
+
+test "however runs are stopped, limited or expired, each line and request is the model's" (
+  samples: [SampleShard; 3],
+  runs: [DrawnRun; 4],
+) with Peers = ShardsInTurn {} {
+  shards = samples.map(shard => model.pages_of(shard))
+  Peers.shards = shards
+  with_shards(["0", "1", "2"], usual_fields, () => {
+    var kept: List<Int> = [0, 0, 0], expired = List<Int>()
+    for run in runs {
+      Peers.started = none
+      if run.expiring < 3 {
+        Peers.generations[run.expiring] += 1
+        if kept[run.expiring] > 0 { expired.push(run.expiring) }
+      }
+
+      read_limit = run.room.map(room => 1 + 300 * room) else Int.max_value()
+      used = List.filled_by(3, shard => model.usable_pages(shards[shard], kept[shard], read_limit))
+      limits = Limits { top: run.top, per_site: run.per_site }
+      var search = model.Search { shards, read: used, limits, read_limit }
+
+      turns = 2 * run.turns + 1
+      fields = `"index_version":"v1",` + turn_fields(search, turns)
+      write_file("plan", plan_of(["0", "1", "2"], fields))
+      check_turns("plan queries --progress kept", turns, edit search, edit expired)
+
+      // Pages beyond a lower limit stay kept.
+      for shard in 0..3 {
+        if used[shard] == kept[shard] { kept[shard] = search.read[shard] }
+      }
     }
   })
 }
