@@ -1019,6 +1019,7 @@ test "a file that isn't a progress file, or can't be opened, is refused by name"
     write_file("kept", each("red panda\ngiant panda\n", "x", "\n"))
     expect refusal_of(progress_command) == "topshards: \"kept\": it isn't a progress file\n"
     expect refusal_of("plan --progress plan").contains(`"plan"`)
+    expect refusal_of("plan --progress /dev/null").contains("/dev/null")
     expect refusal_of("plan --progress nowhere/kept").contains("nowhere/kept")
   })
 }
