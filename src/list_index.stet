@@ -49,10 +49,32 @@ pub fn ListIndex.update(
   @rank_again(edit list, seen, limits)
 }
 
-// Makes `list` the ranking of `seen`, which may have lost results as well as gained them.
-pub fn ListIndex.rank_again(edit self, edit list: List<Hit>, seen: [Hit], limits: Limits) {
+// Makes `list` the ranking of `seen`, which has lost results. Sorting all of a deep search would
+// hold up other searches' deadlines, so this only sorts the results that beat a ranking of those
+// before them. That's enough unless a document has copies on two websites, which the last check
+// notices.
+pub fn ListIndex.rank_remaining(edit self, edit list: List<Hit>, seen: [Hit], limits: Limits) {
   claim ranking.is_ranking(list, seen, limits) and @describes(list)
   claim if (old self).knows_homes(seen) { @knows_homes(seen) }
+
+  var contenders = List<Hit>(), ranked_count = 0
+  @rank_again(edit list, contenders, limits)
+  for hit in seen {
+    if not @deserves_place(list, hit, limits) { continue }
+    contenders.push(hit)
+    if contenders.size > 2 * ranked_count {
+      ranked_count = contenders.size
+      @rank_again(edit list, contenders, limits)
+    }
+  }
+
+  @rank_again(edit list, contenders, limits)
+  if seen.any(hit => @deserves_place(list, hit, limits)) { @rank_again(edit list, seen, limits) }
+}
+
+fn ListIndex.rank_again(edit self, edit list: List<Hit>, seen: [Hit], limits: Limits) {
+  claim ranking.is_ranking(list, seen, limits) and @describes(list)
+  claim is_complete(list, seen, limits) and identical(@homes, old @homes)
 
   list = ranking.rank(seen, limits)
   proof ranking_keeps_out(list, seen, limits)

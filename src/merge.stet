@@ -109,11 +109,16 @@ pub fn Merge.add_page(edit self, shard: Size, page: Page) {
 pub fn Merge.forget(edit self, shard: Size) {
   require shard < @bounds.size
 
-  others = List.filled_by(@seen.size, i => i).filter(i => @senders[i] != shard)
-  @seen = others.map(i => @seen[i])
-  @senders = others.map(i => @senders[i])
+  seen = replace(edit @seen, [])
+  senders = replace(edit @senders, [])
+  for at, hit in take seen {
+    if senders[at] == shard { continue }
+    @seen.push(hit)
+    @senders.push(senders[at])
+  }
+
   @bounds[shard] = :unknown
-  @index.rank_again(edit @list, @seen, @limits)
+  @index.rank_remaining(edit @list, @seen, @limits)
 }
 
 // Whether any shard's unread results might have this score. A tie is enough to displace a result,

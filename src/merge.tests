@@ -138,3 +138,11 @@ test "whenever shards are forgotten, the list is that of the pages that are left
     expect merge.list[..merge.certain_count()] == expected.first_items(merge.certain_count())
   }
 }
+
+test "a result that a forgetting passed over is listed if a later copy makes room for it" {
+  var merge = Merge.new(3, Limits { top: 2, per_site: 1 })
+  merge.add_page(0, last([hit(1, "a", 8), hit(2, "a", 7)]))
+  merge.add_page(1, last([hit(1, "b", 9)]))
+  merge.forget(2)
+  expect merge.list == [hit(1, "b", 9), hit(2, "a", 7)]
+}
