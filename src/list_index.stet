@@ -60,6 +60,9 @@ pub fn ListIndex.rank_remaining(edit self, edit list: List<Hit>, seen: [Hit], li
   var contenders = List<Hit>(), ranked_count = 0
   @rank_again(edit list, contenders, limits)
   for hit in seen {
+    invariant @describes(list) and is_in_order(list) and identical(@homes, old @homes)
+    invariant every contender in contenders { seen.has(contender) }
+
     if not @deserves_place(list, hit, limits) { continue }
     contenders.push(hit)
     if contenders.size > 2 * ranked_count {
@@ -70,6 +73,7 @@ pub fn ListIndex.rank_remaining(edit self, edit list: List<Hit>, seen: [Hit], li
 
   @rank_again(edit list, contenders, limits)
   if seen.any(hit => @deserves_place(list, hit, limits)) { @rank_again(edit list, seen, limits) }
+  proof complete_list_is_ranking(list, seen, limits)
 }
 
 fn ListIndex.rank_again(edit self, edit list: List<Hit>, seen: [Hit], limits: Limits) {

@@ -84,6 +84,8 @@ pub fn Merge.add_page(edit self, shard: Size, page: Page) {
   require shard < @bounds.size
   claim fails == not is_in_order(page.hits, old @bounds[shard])
   claim @seen == if succeeds { old @seen + page.hits } else { old @seen }
+  claim @senders[..old @senders.size] == old @senders
+  claim every i in (old @senders.size)..@senders.size { @senders[i] == shard }
   claim if fails { @bounds[shard] is :unknown }
 
   // The new bound rules out just the scores that the shard has ruled out.
@@ -108,10 +110,29 @@ pub fn Merge.add_page(edit self, shard: Size, page: Page) {
 // Takes back a shard's results and its bound, as if it had sent nothing.
 pub fn Merge.forget(edit self, shard: Size) {
   require shard < @bounds.size
+  claim @limits == old @limits and @bounds == (old @bounds).with_item_at(shard, :unknown)
+
+  // All of this shard's results go, and no other shard's do.
+  claim every i, hit in @seen {
+    @senders[i] != shard and was_sent(hit, @senders[i], old @seen, old @senders)
+  }
+
+  claim every i, hit in old @seen {
+    (old @senders)[i] == shard or was_sent(hit, (old @senders)[i], @seen, @senders)
+  }
 
   seen = replace(edit @seen, [])
   senders = replace(edit @senders, [])
   for at, hit in take seen {
+    invariant @senders.size == @seen.size
+    invariant every i, kept in @seen {
+      @senders[i] != shard and was_sent(kept, @senders[i], old @seen, senders)
+    }
+
+    invariant every i in 0..at {
+      senders[i] == shard or was_sent((old @seen)[i], senders[i], @seen, @senders)
+    }
+
     if senders[at] == shard { continue }
     @seen.push(hit)
     @senders.push(senders[at])

@@ -13,21 +13,28 @@ spec fn is_under(hit: Hit, bound: Bound) -> Bool {
   }
 }
 
-// Nothing was made up, and each result has either been read or is under its shard's bound.
+spec fn was_sent(hit: Hit, shard: Int, seen: [Hit], senders: [Size]) -> Bool {
+  any i in 0..min(seen.size, senders.size) { seen[i] == hit and senders[i] == shard }
+}
+
+// Nothing was made up, and each result has either been read from its shard or is under its bound.
+// Another shard's copy wouldn't do, since that shard may be forgotten.
 spec fn accounts_for(merge: Merge, shards: [List<Hit>]) -> Bool {
   merge.bounds.size == shards.size
     and (every hit in merge.seen {
       any held in shards { held.has(hit) }
     })
     and every shard in 0..shards.size {
-      every hit in shards[shard] { merge.seen.has(hit) or is_under(hit, merge.bounds[shard]) }
+      every hit in shards[shard] {
+        was_sent(hit, shard, merge.seen, merge.senders) or is_under(hit, merge.bounds[shard])
+      }
     }
 }
 
-// The page comes from `held`, and whatever is still unread after it keeps the page's promises.
-spec fn is_honest(page: Page, held: [Hit], seen: [Hit]) -> Bool {
+// The page comes from `held`, and whatever the shard has yet to send keeps the page's promises.
+spec fn is_honest(page: Page, held: [Hit], shard: Size, merge: Merge) -> Bool {
   (every hit in page.hits { held.has(hit) }) and every hit in held {
-    seen.has(hit)
+    was_sent(hit, shard, merge.seen, merge.senders)
       or page.hits.has(hit)
       or (is_under(hit, page.rest) and every sent in page.hits { hit.score <= sent.score })
   }
@@ -35,6 +42,11 @@ spec fn is_honest(page: Page, held: [Hit], seen: [Hit]) -> Bool {
 
 fn after_page(take merge: Merge, shard: Size, page: Page) -> Merge {
   merge.add_page(shard, page) catch _ {}
+  merge
+}
+
+fn after_forgetting(take merge: Merge, shard: Size) -> Merge {
+  merge.forget(shard)
   merge
 }
 
@@ -51,8 +63,13 @@ pub proof fn each_page_keeps_the_account(
   page: Page,
 ) {
   require accounts_for(merge, shards), shard < shards.size
-  require is_honest(page, shards[shard], merge.seen)
+  require is_honest(page, shards[shard], shard, merge)
   claim if after_page(merge, shard, page) returns later { accounts_for(later, shards) }
+}
+
+pub proof fn forgetting_keeps_the_account(merge: Merge, shards: [List<Hit>], shard: Size) {
+  require accounts_for(merge, shards), shard < shards.size
+  claim if after_forgetting(merge, shard) returns later { accounts_for(later, shards) }
 }
 
 // `final_list` is what reading every shard to its end would give.

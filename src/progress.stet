@@ -48,6 +48,8 @@ pub fn without_file() -> ProgressFile { ProgressFile {} }
 
 // Locks the file and checks all of it. It writes nothing, so a file that's refused is as it was.
 pub fn open(path: Path, header: Header, queries: [Text], shard_names: [Text]) -> ProgressFile {
+  claim never uses files except [files.read, io.open_to_write, io.File.lock]
+
   file = io.open_to_write(path, durable: false)
   if file.stat().kind is not :file { fail refusal(file, :not_progress) }
   file.lock(wait: 0s) catch io.Error { reason: :busy, .. } { fail refusal(file, :in_use) }

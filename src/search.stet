@@ -109,6 +109,10 @@ fn SearchState.add_page(edit self, shard: Size, page: Page, body_bytes: Size) ->
     == (old @contacts[shard].is_given_up or @is_dropped_by(shard, page))
   claim changes_only(shard, @contacts, old @contacts)
 
+  // A shard that breaks its order loses its kept pages.
+  claim after Merge.add_page failed _ { Progress.discard(old @query, shard) called }
+  claim before Progress.discard(_, of) { of == shard and Merge.add_page failed }
+
   // Only a shard's own word ends it, and never the limit.
   claim if @merge.bounds[shard] is :exhausted { page.rest is :exhausted }
 
@@ -131,6 +135,17 @@ fn SearchState.add_page(edit self, shard: Size, page: Page, body_bytes: Size) ->
 
 // Merging and keeping are one method, so that no report can show a page that a kill would lose.
 fn SearchState.add_new_page(edit self, shard: Size, reply: Reply) {
+  claim before SearchState.add_page(_, to, page, body_bytes) {
+    to == shard and page == reply.page and body_bytes == reply.body_bytes
+  }
+
+  // Every page that's merged is kept, once, as this query's and this shard's, and no other page is.
+  claim SearchState.add_page.calls.size == 1
+  claim Progress.keep.calls.size == if Merge.add_page returned _ { 1 } else { 0 }
+  claim before Progress.keep(query, of, kept) {
+    query == old @query and of == shard and kept == reply
+  }
+
   if @add_page(shard, reply.page, reply.body_bytes) { Progress.keep(@query, shard, reply) }
 }
 
@@ -145,6 +160,8 @@ fn SearchState.refuse_page(edit self, shard: Size, hits: [Hit], reason: Str) {
   require @merge.bounds[shard] is not :exhausted
   claim Merge.check_order.calls.size == 1
   claim before Merge.check_order(_, of, given) { of == shard and given == hits }
+  claim after Merge.check_order failed _ { Progress.discard(old @query, shard) called }
+  claim before Progress.discard(_, of) { of == shard and Merge.check_order failed }
   claim @contacts[shard].is_given_up and changes_only(shard, @contacts, old @contacts)
   claim if Merge.check_order failed {
     @merge.bounds == (old @merge.bounds).with_item_at(shard, :unknown)
@@ -164,6 +181,11 @@ fn SearchState.distrust(edit self, shard: Size) {
 
 // Discards all that the shard has sent, here and in the progress file. It isn't dropped.
 fn SearchState.start_over(edit self, shard: Size, reason: Str) {
+  claim Progress.discard.calls.size == 1 and Progress.discard(@query, shard) called
+  claim Merge.forget.calls.size == 1 and Merge.forget(_, shard) called
+  claim @contacts[shard] == Contact { ..old @contacts[shard], error: reason, bytes_read: 0 }
+  claim changes_only(shard, @contacts, old @contacts) and warnings.shard_dropped never called
+
   Progress.discard(@query, shard)
   @contacts[shard].error = reason
   @contacts[shard].bytes_read = 0
@@ -230,6 +252,14 @@ fn in_turn<T>(merge: fn() -> T) -> T {
 // each shard goes on from. A page is read in its turn too, so it holds up no more than a new one
 // would.
 fn merge_kept_pages(query: Str, shard_count: Size) -> List<Bookmark> {
+  // Each is merged as it was read back, for the shard that it was kept for.
+  claim before Search.add_page(to, page, body_bytes) {
+    last Progress.read_page(place) returned some(reply)
+      and to == place.shard
+      and page == reply.page
+      and body_bytes == reply.body_bytes
+  }
+
   var bookmarks = List.filled(shard_count, Bookmark.start())
   for place in Progress.places_of(query) {
     if not Search.is_open(place.shard) { continue }
@@ -265,6 +295,9 @@ fn read_shard(plan: Plan, query: Str, shard: Size, start: Bookmark, changed: tas
       and next == reply.next
       and Search.add_new_page(shard, reply) called
   }
+
+  // A shard only starts over if its kept cursor has expired.
+  claim before Search.start_over(of, _) { of == shard and Shard.fetch failed :expired(_) }
 
   // A page that leads nowhere is still checked against this shard's bound.
   claim after Shard.fetch failed :dead_end(_, hits) { Search.refuse_page(shard, hits, _) called }
@@ -313,6 +346,14 @@ fn read_shard(plan: Plan, query: Str, shard: Size, start: Bookmark, changed: tas
 pub fn run<E>(plan: Plan, query: Str, publish: fn(Report) fails E) -> Bool {
   claim never uses network except [fetch_if_wanted, publish]
   claim never uses Merge.add_page except [merge_kept_pages, read_shard, publish]
+
+  // Kept pages are discarded only if their shard breaks its order, or has to start over.
+  claim never uses Progress.discard except [
+    SearchState.add_page,
+    SearchState.refuse_page,
+    SearchState.start_over,
+    publish,
+  ]
 
   claim if succeeds {
     last SearchState.report returned report and result == report.settled

@@ -138,6 +138,12 @@ pub fn Shard.fetch(self, query: Str, page_size: Count, bookmark: Bookmark) -> Re
     succeeds or (fails Fault.dead_end(_, hits) and are_results_of(hits, wire))
   }
 
+  // Only a kept cursor expires, and these statuses always mean that it has.
+  claim (fails Fault.expired(_))
+    == (bookmark.is_kept
+      and last web.Client.send returned :response(response)
+      and response.status is 400 | 404 | 410)
+
   // Without `truncate_body`, a refusal whose body can't be read would lose its Retry-After.
   call = web.Request { max_body: max_page_bytes(page_size), truncate_body: true }
   attempt = tasks.within(@request_timeout, () => match bookmark.cursor {
