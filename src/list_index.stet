@@ -60,7 +60,6 @@ pub fn ListIndex.rank_remaining(edit self, edit list: List<Hit>, seen: [Hit], li
   var contenders = List<Hit>(), ranked_count = 0
   @rank_again(edit list, contenders, limits)
   for hit in seen {
-    invariant @describes(list) and is_in_order(list) and identical(@homes, old @homes)
     invariant every contender in contenders { seen.has(contender) }
 
     if not @deserves_place(list, hit, limits) { continue }

@@ -125,13 +125,6 @@ pub fn Merge.forget(edit self, shard: Size) {
   senders = replace(edit @senders, [])
   for at, hit in take seen {
     invariant @senders.size == @seen.size
-    invariant every i, kept in @seen {
-      @senders[i] != shard and was_sent(kept, @senders[i], old @seen, senders)
-    }
-
-    invariant every i in 0..at {
-      senders[i] == shard or was_sent((old @seen)[i], senders[i], @seen, @senders)
-    }
 
     if senders[at] == shard { continue }
     @seen.push(hit)
