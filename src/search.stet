@@ -284,6 +284,7 @@ fn read_shard(plan: Plan, query: Str, shard: Size, start: Bookmark, changed: tas
   }
 
   // Only a page that this shard has just sent is merged, and it's credited to this shard.
+  claim never uses Merge.add_page except [Search.add_new_page]
   claim before Search.add_new_page(to, given) {
     to == shard and last Shard.fetch returned reply and given == reply
   }
@@ -346,6 +347,8 @@ fn read_shard(plan: Plan, query: Str, shard: Size, start: Bookmark, changed: tas
 pub fn run<E>(plan: Plan, query: Str, publish: fn(Report) fails E) -> Bool {
   claim never uses network except [fetch_if_wanted, publish]
   claim never uses Merge.add_page except [merge_kept_pages, read_shard, publish]
+  claim never uses Progress.keep except [SearchState.add_new_page, publish]
+  claim never uses Merge.forget except [read_shard, publish]
 
   // Kept pages are discarded only if their shard breaks its order, or has to start over.
   claim never uses Progress.discard except [
