@@ -1,9 +1,7 @@
 # Notes
 
 ## Open questions about the spec
-- **Should the progress file survive a power cut too?** The ticket asks about a killed run, so nothing
-  waits for the disk. After a power cut the latest pages may be missing, or the file refused as damaged.
-- **Should the progress file ever shrink?** Discarded pages are never used again, but their bytes stay.
+None.
 
 ## Rules that must always hold
 1. A position that's marked certain is the one I'd get by reading every shard to its end, however runs
@@ -24,6 +22,8 @@
 10. However a run is killed, the next accepts the progress file, and has the pages behind every line
     that was written, apart from those discarded.
 11. A run that's refused asks no shard, and leaves the progress file as it was.
+12. Each score that's written is the shard's score plus its website's boost, added once.
+13. If there are no boosts, or all are 0, the lines and the requests are those of a plan without them.
 
 ## Other rules that a user would notice
 - Shards are HTTP services that answer with JSON pages and a cursor.
@@ -58,10 +58,15 @@
 - A request is abandoned as soon as its shard can't reach the list.
 - If a better copy of a listed document turns up on another website, the list can get shorter or
   weaker. A shard that was left alone is then asked again, if it can now reach the list.
-- Copies of a document with the same score go by website name.
+- Copies of a document with the same sum of score and boost go by website name.
 - Website names are compared and written in lower case (ASCII), without a final dot. Subdomains,
   including www, count as websites of their own.
-- Scores are compared exactly, as 64-bit floats.
+- Scores are compared exactly, as 64-bit floats. Two that differ can round to the same sum with a
+  boost, and then go by document number.
+- A shard's order and its bounds are about its own scores, without boosts.
+- An unread result may be on any website, so it's taken to have the largest boost that could get it
+  listed. A boost stops counting once its website's share is filled by sums that it couldn't match.
+- `"site_boosts": null` is refused, since it isn't an object.
 - Blank lines in the queries are skipped, and ASCII spaces around a query are dropped. A repeated
   query is run again.
 - With `--progress`, a repeated query that's waiting for its earlier search doesn't count toward
@@ -71,6 +76,10 @@
 - A kept cursor can expire until a new page of its shard has been merged, so also after retries. The
   shard's `error` is then that status, as after any failed request, until its first page is merged.
 - The results of a shard that breaks its order stay in that search's lines. Only the file loses them.
+- The progress file keeps the shards' own scores, so boosts may change from one run to the next.
+- The progress file needn't survive a power cut, so nothing waits for the disk.
+- The progress file needn't shrink, since each version of the index gets a new one. Discarded pages
+  are never used again, but their bytes stay.
 - The progress file's end is half-written if it has no final newline. Any whole line that was changed,
   moved or removed before another is damage, even the last.
 - Once the progress file can't be written, or a kept page can't be read back, that run keeps no more
