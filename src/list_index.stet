@@ -122,6 +122,11 @@ fn ListIndex.is_full(self, site: Str, limits: Limits) -> Bool {
   @last_of_full_site(site, limits) is not none
 }
 
+// Whether the website's share is filled by results that score more than this.
+pub fn ListIndex.shuts_out(self, site: Str, score: Int, limits: Limits) -> Bool {
+  @last_of_full_site(site, limits) is some(last) and last.score > score
+}
+
 fn ListIndex.deserves_place(self, list: [Hit], hit: Hit, limits: Limits) -> Bool {
   proved require @describes(list), is_in_order(list)
   claim result == not keeps_out(list, hit, limits)

@@ -1,7 +1,9 @@
 // One search's results so far, and what each shard may still hold. It says which positions are
 // certain, and which shards are worth asking.
+import ./boosts { Boosts }
 import ./list_index { ListIndex }
 import ./ranking { Hit, Limits }
+import ./scores
 
 part merge_soundness
 
@@ -32,9 +34,11 @@ pub data Page { hits: List<Hit>, rest: Bound }
 pub data OutOfOrder {}
 
 // Shards are known by their positions in `bounds`. `senders` has the shard of each result in
-// `seen`.
+// `seen`. The scores in `seen` and `list` include their boosts, while pages and `bounds` have the
+// shards' own.
 pub type Merge {
   pub readonly limits: Limits,
+  pub readonly boosts: Frozen<Boosts>,
   pub readonly seen: List<Hit>,
   pub readonly senders: List<Size>,
   pub readonly list: List<Hit>,
@@ -45,12 +49,16 @@ pub type Merge {
   claim ranking.is_ranking(@list, @seen, @limits)
   claim @index.describes(@list) and @index.knows_homes(@seen)
 
-pub fn Merge.new(shard_count: Size, limits: Limits) -> Merge {
-  claim result.limits == limits and result.seen.is_empty()
+pub fn Merge.new(
+  shard_count: Size,
+  limits: Limits,
+  boosts: Frozen<Boosts> = Frozen.of(Boosts.new(Map())),
+) -> Merge {
+  claim result.limits == limits and identical(result.boosts, boosts) and result.seen.is_empty()
   claim result.bounds.size == shard_count and every bound in result.bounds { bound is :unknown }
 
   bounds = List.filled(shard_count, Bound.unknown)
-  Merge { limits, seen: [], senders: [], list: [], bounds, index: ListIndex.new() }
+  Merge { limits, boosts, seen: [], senders: [], list: [], bounds, index: ListIndex.new() }
 }
 
 fn is_in_order(hits: [Hit], bound: Bound) -> Bool {
@@ -83,7 +91,8 @@ pub fn Merge.check_order(edit self, shard: Size, hits: [Hit]) {
 pub fn Merge.add_page(edit self, shard: Size, page: Page) {
   require shard < @bounds.size
   claim fails == not is_in_order(page.hits, old @bounds[shard])
-  claim @seen == if succeeds { old @seen + page.hits } else { old @seen }
+  claim @seen
+    == if succeeds { old @seen + page.hits.map(hit => @boosts.added_to(hit)) } else { old @seen }
   claim @senders[..old @senders.size] == old @senders
   claim every i in (old @senders.size)..@senders.size { @senders[i] == shard }
   claim if fails { @bounds[shard] is :unknown }
@@ -103,7 +112,8 @@ pub fn Merge.add_page(edit self, shard: Size, page: Page) {
   @check_order(shard, page.hits)
   if page.hits.last() is some(last) { @bounds[shard] = :at_most(last.score) }
   @bounds[shard] = @bounds[shard].tightened(page.rest)
-  @index.update(edit @list, edit @seen, page.hits, @limits)
+  boosted = page.hits.map(hit => @boosts.added_to(hit))
+  @index.update(edit @list, edit @seen, boosted, @limits)
   @senders.grow_by(page.hits.size, shard)
 }
 
@@ -135,10 +145,23 @@ pub fn Merge.forget(edit self, shard: Size) {
   @index.rank_remaining(edit @list, @seen, @limits)
 }
 
-// Whether any shard's unread results might have this score. A tie is enough to displace a result,
-// since the unread one may have a lower document number.
-pub fn Merge.is_within_reach(self, score: Int) -> Bool {
-  @bounds.any(bound => bound.reaches(score))
+// A bound on the boosted scores of the shard's unread results, leaving out those whose website's
+// share is filled by higher scores. Otherwise one large boost would have every shard read to its
+// end. There's always room for some website that isn't named, and its boost is 0.
+fn Merge.reach(self, shard: Size) -> Bound {
+  :at_most(highest) = @bounds[shard] else return @bounds[shard]
+  for site in @boosts.favored {
+    score = scores.add(highest, @boosts.of(site))
+    if not @index.shuts_out(site, score, @limits) { return :at_most(score) }
+  }
+
+  :at_most(highest)
+}
+
+// Whether any shard's unread results might be listed with this score. A tie is enough to displace a
+// result, since the unread one may have a lower document number.
+pub spec fn Merge.is_within_reach(self, score: Int) -> Bool {
+  any shard in 0..@bounds.size { @reach(shard).reaches(score) }
 }
 
 // How many positions, from the top, no unread result could displace.
@@ -147,16 +170,16 @@ pub fn Merge.certain_count(self) -> Size {
   claim every i in 0..result { not @is_within_reach(@list[i].score) }
   claim if result < @list.size { @is_within_reach(@list[result].score) }
 
-  @list.find_where(hit => @is_within_reach(hit.score)) else @list.size
+  reaches = List.filled_by(@bounds.size, shard => @reach(shard))
+  @list.find_where(hit => reaches.any(reach => reach.reaches(hit.score))) else @list.size
 }
 
 // Whether the shard's unread results could reach the list.
 pub fn Merge.needs(self, shard: Size) -> Bool {
   require shard < @bounds.size
 
-  bound = @bounds[shard]
-  if @list.size < @limits.top { return bound is not :exhausted }
-  bound.reaches(@list[@list.size - 1].score)
+  if @list.size < @limits.top { return @bounds[shard] is not :exhausted }
+  @reach(shard).reaches(@list[@list.size - 1].score)
 }
 
 // Whether the list is final, in its length as well as its positions.

@@ -146,3 +146,65 @@ test "a result that a forgetting passed over is listed if a later copy makes roo
   merge.forget(2)
   expect merge.list == [hit(1, "b", 9), hit(2, "a", 7)]
 }
+
+// ## Boosts
+
+fn scored(doc: Int, site: Str, score: F64) -> Hit { hit(doc, site, scores.to_key(score)) }
+fn up_to(bound: F64, hits: [Hit]) -> Page { Page { hits, rest: :at_most(scores.to_key(bound)) } }
+
+fn with_boosts(top: Int, boosts: [(Text, scores.Boost)]) -> Merge {
+  Merge.new(2, Limits { top, per_site: 1 }, Frozen.of(Boosts.new(Map.of_pairs(boosts))))
+}
+
+test "a shard's order and bound go by its own scores, and the list by the sums" {
+  var merge = with_boosts(3, [("up", 10.0), ("down", -10.0)])
+  merge.add_page(0, up_to(5.0, [scored(1, "down", 9.0), scored(2, "a", 8.0)]))
+  merge.add_page(0, more([scored(3, "up", 5.0)]))
+  expect merge.list == [scored(3, "up", 15.0), scored(2, "a", 8.0), scored(1, "down", -1.0)]
+  expect merge.add_page(0, last([scored(4, "down", 6.0)])) fails OutOfOrder {}
+}
+
+test "a position isn't certain while a boost could lift an unread result to it" {
+  var merge = with_boosts(2, [("slight", 1.0), ("up", 3.0), ("down", -9.0)])
+  merge.add_page(0, last([scored(1, "a", 9.0), scored(2, "b", 8.0)]))
+  for (bound, certain) in [(6.0, 0), (5.5, 1), (5.0, 1), (4.5, 2)] {
+    merge.add_page(1, up_to(bound, []))
+    expect merge.certain_count() == certain and merge.needs(1) == (certain < 2)
+  }
+}
+
+test "a boost stops counting once its website is full of sums that it can't match" {
+  var merge = with_boosts(2, [("up", 1000.0)])
+  merge.add_page(0, last([scored(1, "a", 9.0), scored(7, "up", 5.0)]))
+  merge.add_page(1, up_to(5.0, []))
+  expect merge.certain_count() == 0 and merge.needs(1)
+
+  merge.add_page(1, up_to(4.0, []))
+  expect merge.certain_count() == 2 and merge.is_settled()
+}
+
+test "a boost counts again if a copy on another website makes room in its own" {
+  var merge = with_boosts(2, [("up", 5.0)])
+  merge.add_page(0, up_to(4.0, [scored(1, "a", 8.0), scored(2, "b", 7.0), scored(3, "up", 5.0)]))
+  expect not merge.needs(0)
+
+  merge.add_page(1, last([scored(3, "c", 11.0)]))
+  expect merge.certain_count() == 1 and merge.needs(0)
+}
+
+test "a lower score that rounds to the same sum can still displace a result" {
+  var merge = with_boosts(1, [("up", 1_000_000.0)])
+  merge.add_page(0, last([scored(7, "up", 2e-12)]))
+  merge.add_page(1, up_to(1e-12, []))
+  expect merge.certain_count() == 0 and merge.needs(1)
+
+  merge.add_page(1, last([scored(3, "up", 1e-12)]))
+  expect merge.list == [scored(3, "up", 1_000_000.0)]
+}
+
+test "a forgetting doesn't boost the remaining results again" {
+  var merge = with_boosts(2, [("up", 1.5)])
+  merge.add_page(0, last([scored(1, "up", 2.0)]))
+  merge.forget(1)
+  expect merge.list == [scored(1, "up", 3.5)]
+}
