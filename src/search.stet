@@ -365,7 +365,7 @@ pub fn run<E>(plan: Plan, query: Str, publish: fn(Report) fails E) -> Bool {
   claim if succeeds { SearchState.report.calls.size == plan.deadlines_ms.size }
 
   changed = tasks.Notify.new()
-  merge = Merge.new(plan.shards.size, plan.limits)
+  merge = Merge.new(plan.shards.size, plan.limits, plan.boosts)
   contacts = plan.shards.map(shard => Contact { name: shard.name })
 
   with Search = SearchState {

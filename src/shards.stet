@@ -55,7 +55,7 @@ data WireHit is Json { doc: Int, site: Site, score: Score }
 data WirePage is Json { results: List<WireHit>, next: Text??, bound: Score? }
 
 // Website names are host names, so case and a final dot make no difference.
-fn site_key(site: Str) -> Text { site.trim_suffix(".").lower_ascii() }
+pub fn site_key(site: Str) -> Text { site.trim_suffix(".").lower_ascii() }
 
 // Whether a page leaves it open that a later result of its shard has this score.
 spec fn leaves_room_for(wire: WirePage, score: F64) -> Bool {
