@@ -1,7 +1,7 @@
 // These tests run the real main against fake shards, on a simulated network and clock.
 import json
 import sim
-import ./model { Sample, SampleShard, ShardPage, Small }
+import ./model { Sample, SampleBoost, SampleShard, ShardPage, Small }
 import ./ranking { Hit, Limits }
 import ./report { OpenShard, Report }
 import server/scenarios {
@@ -645,7 +645,9 @@ test "whatever a shard sends, no result that arrived could displace a certain po
   pages: [WildPage; 3],
   honest: List<Sample>,
   top: Small,
+  drawn_boosts: [SampleBoost; 3]?,
 ) {
+  boosts = drawn_boosts.map(drawn => model.boosts_of(drawn)) else Map()
   wild_hits = pages.map(wild => model.hits_of(wild.samples))
   responses =
     List.filled_by(3, i => page_ending(wild_hits[i], pages[i].ending.field, pages[i].bound))
@@ -654,10 +656,10 @@ test "whatever a shard sends, no result that arrived could displace a certain po
   // This one answers last, so every page that the other is asked for arrives.
   honest_hits = model.hits_of(honest).sorted_by(hit => -hit.score)
   script("honest", [page(honest_hits, delay: 1s)])
-  with_plan("\"top\":{top},\"deadlines_ms\":[60000]", () => {
+  with_plan("\"top\":{top},\"deadlines_ms\":[60000]" + boosts_field(boosts), () => {
     report = reports_in(run_command("plan queries").stdout)[0]
     arrived = honest_hits + wild_hits[..times_asked("wild")].flat_map(hits => copy hits)
-    expected = model.full_ranking(arrived, Limits { top, per_site: 2 })
+    expected = model.full_ranking(model.boosted(arrived, boosts), Limits { top, per_site: 2 })
     expect hits_in(report)[..report.certain] == expected.first_items(report.certain)
     if report.settled { expect hits_in(report) == expected }
   })
@@ -697,9 +699,14 @@ ShardsInTurn is Peers {
 // There's a deadline in the middle of each turn.
 fn turn_deadlines(turns: Int) -> List<Int> { List.filled_by(turns, i => turn_ms * i + turn_ms / 2) }
 
+fn boosts_field(boosts: Map<Text, Int>) -> Text {
+  if boosts.is_empty() { "" } else { ",\"site_boosts\":{json.encode(boosts)}" }
+}
+
 fn turn_fields(search: model.Search, turns: Int) -> Text {
   "\"top\":{search.limits.top},\"per_site\":{search.limits.per_site},"
     + "\"read_limit_bytes\":{search.read_limit},\"deadlines_ms\":{json.encode(turn_deadlines(turns))}"
+    + boosts_field(search.boosts)
 }
 
 // Runs a search of the three shards that a ShardsInTurn is serving, and takes the model through the
@@ -711,7 +718,7 @@ fn check_turns(command: Str, turns: Int, edit search: model.Search, edit expired
   expect reports.map(report => report.deadline_ms) == turn_deadlines(turns)
 
   everything = search.shards.flat_map(pages => pages.flat_map(page => copy page.hits))
-  final_list = model.full_ranking(everything, search.limits)
+  final_list = search.ranking_of(everything)
   var under_way = List<Int>(), requests = 0, errors = List<Text?>.filled(3, none)
   for turn, report in reports {
     open = [0, 1, 2].filter(shard => search.could_change(shard))
@@ -751,8 +758,14 @@ fn check_turns(command: Str, turns: Int, edit search: model.Search, edit expired
   expect run.stderr.lines().sorted() == messages.lines().sorted()
 }
 
-fn check_every_turn(shards: [List<ShardPage>], limits: Limits, read_limit: Int) {
-  var search = model.Search { shards, read: [0, 0, 0], limits, read_limit }, expired = List<Int>()
+fn check_every_turn(
+  shards: [List<ShardPage>],
+  limits: Limits,
+  read_limit: Int,
+  boosts: Map<Text, Int> = Map(),
+) {
+  var search = model.Search { shards, read: [0, 0, 0], limits, read_limit, boosts }
+  var expired = List<Int>()
 
   // That's enough turns to read every page.
   turns = 3 * shards.sum(pages => pages.size) + 1
@@ -770,6 +783,17 @@ test "after every page, the line is the model's, and just the shards that matter
   shards = samples.map(shard => model.pages_of(shard))
   Peers.shards = shards
   check_every_turn(shards, Limits { top, per_site }, Int.max_value())
+}
+
+test "with any boosts, every line and every request is the model's too" (
+  samples: [SampleShard; 3],
+  top: Small,
+  per_site: Small,
+  boosts: [SampleBoost; 3],
+) with Peers = ShardsInTurn {} {
+  shards = samples.map(shard => model.pages_of(shard))
+  Peers.shards = shards
+  check_every_turn(shards, Limits { top, per_site }, Int.max_value(), model.boosts_of(boosts))
 }
 
 test "no shard is read past the limit, and what it still holds stays in doubt" (
@@ -1299,9 +1323,16 @@ test "searches that share the file each keep their own pages, in any order of ta
 }
 
 // `room` sets a read limit, and `expiring` may name a shard whose cursors expire before the run.
-data DrawnRun { top: Small, per_site: Small, room: model.Few?, turns: Small, expiring: model.Few }
+data DrawnRun {
+  top: Small,
+  per_site: Small,
+  room: model.Few?,
+  turns: Small,
+  expiring: model.Few,
+  boosts: [SampleBoost; 3]?,
+}
 
-test "however runs are stopped, limited or expired, each line and request is the model's" (
+test "however runs are stopped, limited, boosted or expired, each line and request is the model's" (
   samples: [SampleShard; 3],
   runs: [DrawnRun; 4],
 ) with Peers = ShardsInTurn {} {
@@ -1319,7 +1350,8 @@ test "however runs are stopped, limited or expired, each line and request is the
       read_limit = run.room.map(room => 1 + 300 * room) else Int.max_value()
       used = List.filled_by(3, shard => model.usable_pages(shards[shard], kept[shard], read_limit))
       limits = Limits { top: run.top, per_site: run.per_site }
-      var search = model.Search { shards, read: used, limits, read_limit }
+      boosts = run.boosts.map(drawn => model.boosts_of(drawn)) else Map()
+      var search = model.Search { shards, read: used, limits, read_limit, boosts }
 
       turns = 2 * run.turns + 1
       fields = `"index_version":"v1",` + turn_fields(search, turns)

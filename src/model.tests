@@ -17,6 +17,27 @@ pub fn hits_of(samples: [Sample]) -> List<Hit> {
   samples.map(sample => Hit { doc: sample.doc, site: sample.site.host, score: sample.score })
 }
 
+// A website may have no boost, a small one either way, or one that outweighs any score.
+pub type SampleBoost = unnamed | up(Few) | down(Few) | far_up
+
+pub fn boosts_of(samples: [SampleBoost; 3]) -> Map<Text, Int> {
+  var boosts = Map<Text, Int>()
+  for i, site in Site.all {
+    match samples[i] {
+      :unnamed => {}
+      :up(amount) => boosts[site.host] = amount
+      :down(amount) => boosts[site.host] = -amount
+      :far_up => boosts[site.host] = 50
+    }
+  }
+
+  boosts
+}
+
+pub fn boosted(hits: [Hit], boosts: Map<Text, Int>) -> List<Hit> {
+  hits.map(hit => Hit { ..hit, score: hit.score + (boosts.get(hit.site) else 0) })
+}
+
 // Takes the best result that's left, and strikes out the ones that it makes ineligible.
 pub fn full_ranking(hits: [Hit], limits: Limits) -> List<Hit> {
   var left = copy hits, list = List<Hit>()
@@ -57,7 +78,13 @@ pub fn pages_of(shard: SampleShard) -> List<ShardPage> {
 }
 
 // `read` counts the pages that have been read from each shard.
-pub data Search { shards: List<List<ShardPage>>, read: List<Int>, limits: Limits, read_limit: Int }
+pub data Search {
+  shards: List<List<ShardPage>>,
+  read: List<Int>,
+  limits: Limits,
+  read_limit: Int,
+  boosts: Map<Text, Int>,
+}
 
 fn Search.seen(self) -> List<Hit> {
   var hits = List<Hit>()
@@ -68,11 +95,16 @@ fn Search.seen(self) -> List<Hit> {
   hits
 }
 
-pub fn Search.list(self) -> List<Hit> { full_ranking(@seen(), @limits) }
+pub fn Search.ranking_of(self, hits: [Hit]) -> List<Hit> {
+  full_ranking(boosted(hits, @boosts), @limits)
+}
 
-// The list if the shard turned out to hold the best result that it hasn't ruled out.
-fn Search.list_after_surprise(self, shard: Size) -> List<Hit> {
-  if @read[shard] == @shards[shard].size { return @list() }
+pub fn Search.list(self) -> List<Hit> { @ranking_of(@seen()) }
+
+// For each website, the list if the shard turned out to hold the best result from there that it
+// hasn't ruled out.
+fn Search.lists_after_surprise(self, shard: Size) -> List<List<Hit>> {
+  if @read[shard] == @shards[shard].size { return [] }
 
   var score = 100
   for page in @shards[shard][..@read[shard]] {
@@ -80,10 +112,14 @@ fn Search.list_after_surprise(self, shard: Size) -> List<Hit> {
     if page.bound is some(bound) { score = min(score, bound) }
   }
 
-  full_ranking(@seen() + [Hit { doc: -1, site: "new.example", score }], @limits)
+  var sites = @boosts.keys()
+  sites.push("new.example")
+  sites.map(site => @ranking_of(@seen() + [Hit { doc: -1, site, score }]))
 }
 
-pub fn Search.could_change(self, shard: Size) -> Bool { @list_after_surprise(shard) != @list() }
+pub fn Search.could_change(self, shard: Size) -> Bool {
+  @lists_after_surprise(shard).any(surprised => surprised != @list())
+}
 
 // A shard is dropped if the pages that were read come to the limit, and its last isn't among them.
 pub fn Search.is_dropped(self, shard: Size) -> Bool {
@@ -95,8 +131,9 @@ pub fn Search.is_dropped(self, shard: Size) -> Bool {
 pub fn Search.certain(self) -> Int {
   var certain = @list()
   for shard in 0..@shards.size {
-    surprised = @list_after_surprise(shard)
-    while surprised.first_items(certain.size) != certain { _ = certain.pop() }
+    for surprised in @lists_after_surprise(shard) {
+      while surprised.first_items(certain.size) != certain { _ = certain.pop() }
+    }
   }
 
   certain.size
