@@ -145,23 +145,30 @@ pub fn Merge.forget(edit self, shard: Size) {
   @index.rank_remaining(edit @list, @seen, @limits)
 }
 
-// A bound on the boosted scores of the shard's unread results, leaving out those whose website's
-// share is filled by higher scores. Otherwise one large boost would have every shard read to its
-// end. There's always room for some website that isn't named, and its boost is 0.
-fn Merge.reach(self, shard: Size) -> Bound {
-  :at_most(highest) = @bounds[shard] else return @bounds[shard]
+// Whether an unread result of the shard might be listed with this score, or a higher one. Some
+// website that isn't named always has room, and its boost is 0. A favored one only counts until its
+// share is filled by higher scores, or one large boost would have every shard read to its end.
+fn Merge.shard_reaches(self, shard: Size, score: Int) -> Bool {
+  if @bounds[shard].reaches(score) { return true }
+
+  :at_most(highest) = @bounds[shard] else return false
   for site in @boosts.favored {
-    score = scores.add(highest, @boosts.of(site))
-    if not @index.shuts_out(site, score, @limits) { return :at_most(score) }
+    boosted = scores.add(highest, @boosts.of(site))
+    if boosted < score { return false }
+    if not @index.shuts_out(site, boosted, @limits) { return true }
   }
 
-  :at_most(highest)
+  false
 }
 
 // Whether any shard's unread results might be listed with this score. A tie is enough to displace a
 // result, since the unread one may have a lower document number.
-pub spec fn Merge.is_within_reach(self, score: Int) -> Bool {
-  any shard in 0..@bounds.size { @reach(shard).reaches(score) }
+pub fn Merge.is_within_reach(self, score: Int) -> Bool {
+  for shard in 0..@bounds.size {
+    if @shard_reaches(shard, score) { return true }
+  }
+
+  false
 }
 
 // How many positions, from the top, no unread result could displace.
@@ -170,8 +177,7 @@ pub fn Merge.certain_count(self) -> Size {
   claim every i in 0..result { not @is_within_reach(@list[i].score) }
   claim if result < @list.size { @is_within_reach(@list[result].score) }
 
-  reaches = List.filled_by(@bounds.size, shard => @reach(shard))
-  @list.find_where(hit => reaches.any(reach => reach.reaches(hit.score))) else @list.size
+  @list.partition_point(hit => not @is_within_reach(hit.score))
 }
 
 // Whether the shard's unread results could reach the list.
@@ -179,7 +185,7 @@ pub fn Merge.needs(self, shard: Size) -> Bool {
   require shard < @bounds.size
 
   if @list.size < @limits.top { return @bounds[shard] is not :exhausted }
-  @reach(shard).reaches(@list[@list.size - 1].score)
+  @shard_reaches(shard, @list[@list.size - 1].score)
 }
 
 // Whether the list is final, in its length as well as its positions.

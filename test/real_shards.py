@@ -158,8 +158,12 @@ class Server(ThreadingHTTPServer):
     request_queue_size = 1024
 
 
-def full_ranking(shards, query, top, per_site):
-    hits = [hit for shard in shards for hit in contents(shard, query)]
+def full_ranking(shards, query, top, per_site, boosts):
+    hits = [
+        {**hit, "score": hit["score"] + boosts.get(hit["site"], 0)}
+        for shard in shards
+        for hit in contents(shard, query)
+    ]
     ranking, docs, sites = [], set(), collections.Counter()
     for hit in sorted(hits, key=lambda hit: (-hit["score"], hit["doc"], hit["site"])):
         if hit["doc"] not in docs and sites[hit["site"]] < per_site:
@@ -186,13 +190,14 @@ def start(shards, queries, stderr=None, progress=None, preexec_fn=None, **plan):
     )
 
 
-def check_batch(title, shard_count, queries, top, per_site, page_size, kind="s"):
+def check_batch(title, shard_count, queries, top, per_site, page_size, kind="s", boosts=None):
     shards = [f"{kind}{i}" for i in range(shard_count)]
-    expected = {query: full_ranking(shards, query, top, per_site) for query in queries}
+    expected = {query: full_ranking(shards, query, top, per_site, boosts or {}) for query in queries}
+    plan = {"top": top, "per_site": per_site, "page_size": page_size, "deadlines_ms": [60_000]}
+    if boosts:
+        plan["site_boosts"] = boosts
     began = time.monotonic()
-    process = start(
-        shards, queries, top=top, per_site=per_site, page_size=page_size, deadlines_ms=[60_000]
-    )
+    process = start(shards, queries, **plan)
     reports = [json.loads(line) for line in process.stdout]
     assert process.wait() == 0
     assert sorted(report["query"] for report in reports) == sorted(queries)
