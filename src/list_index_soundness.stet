@@ -142,3 +142,26 @@ proof fn swap_keeps_complete(
 
   prove every other in seen { keeps_out(after, other, limits) }
 }
+
+pub proof fn index_shuts_out_as_list_does(
+  index: ListIndex,
+  list: [Hit],
+  site: Str,
+  score: Int,
+  limits: Limits,
+) {
+  require index.describes(list)
+  claim index.shuts_out(site, score, limits) == ranking.shuts_out(list, site, score, limits)
+}
+
+pub proof fn deserving_result_changes_list(list: [Hit], seen: [Hit], hit: Hit, limits: Limits) {
+  require every entry in list { hit.doc < entry.doc }
+  require not list.is_empty(), hit.score >= list[list.size - 1].score
+  require not ranking.shuts_out(list, hit.site, hit.score, limits)
+  claim not ranking.is_ranking(list, seen + [hit], limits)
+
+  if ranking.is_ranking(list, seen + [hit], limits) {
+    ranking_keeps_out(list, seen + [hit], limits)
+    prove keeps_out(list, hit, limits)
+  }
+}

@@ -91,8 +91,7 @@ pub fn Merge.check_order(edit self, shard: Size, hits: [Hit]) {
 pub fn Merge.add_page(edit self, shard: Size, page: Page) {
   require shard < @bounds.size
   claim fails == not is_in_order(page.hits, old @bounds[shard])
-  claim @seen
-    == if succeeds { old @seen + page.hits.map(hit => @boosts.added_to(hit)) } else { old @seen }
+  claim @seen == if succeeds { old @seen + @boosts.added_to_all(page.hits) } else { old @seen }
   claim @senders[..old @senders.size] == old @senders
   claim every i in (old @senders.size)..@senders.size { @senders[i] == shard }
   claim if fails { @bounds[shard] is :unknown }
@@ -107,7 +106,8 @@ pub fn Merge.add_page(edit self, shard: Size, page: Page) {
     }
   }
 
-  claim @limits == old @limits and @bounds == (old @bounds).with_item_at(shard, @bounds[shard])
+  claim @limits == old @limits and identical(@boosts, old @boosts)
+  claim @bounds == (old @bounds).with_item_at(shard, @bounds[shard])
 
   @check_order(shard, page.hits)
   if page.hits.last() is some(last) { @bounds[shard] = :at_most(last.score) }
@@ -120,7 +120,8 @@ pub fn Merge.add_page(edit self, shard: Size, page: Page) {
 // Takes back a shard's results and its bound, as if it had sent nothing.
 pub fn Merge.forget(edit self, shard: Size) {
   require shard < @bounds.size
-  claim @limits == old @limits and @bounds == (old @bounds).with_item_at(shard, :unknown)
+  claim @limits == old @limits and identical(@boosts, old @boosts)
+  claim @bounds == (old @bounds).with_item_at(shard, :unknown)
 
   // All of this shard's results go, and no other shard's do.
   claim every i, hit in @seen {
@@ -145,16 +146,49 @@ pub fn Merge.forget(edit self, shard: Size) {
   @index.rank_remaining(edit @list, @seen, @limits)
 }
 
+// Whether a result from this website that a shard scores `highest` would come to at least `score`,
+// and find room in the website's share.
+spec fn Merge.could_lift(self, site: Text, highest: Int, score: Int) -> Bool {
+  boosted = scores.add(highest, @boosts.of(site))
+  boosted >= score and not ranking.shuts_out(@list, site, boosted, @limits)
+}
+
+spec fn Merge.could_list(self, bound: Bound, score: Int) -> Bool {
+  bound.reaches(score)
+    or (bound is :at_most(highest)
+      and any site in @boosts.favored { @could_lift(site, highest, score) })
+}
+
 // Whether an unread result of the shard might be listed with this score, or a higher one. Some
 // website that isn't named always has room, and its boost is 0. A favored one only counts until its
 // share is filled by higher scores, or one large boost would have every shard read to its end.
 fn Merge.shard_reaches(self, shard: Size, score: Int) -> Bool {
+  require shard < @bounds.size
+  claim result == @could_list(@bounds[shard], score)
+
   if @bounds[shard].reaches(score) { return true }
 
   :at_most(highest) = @bounds[shard] else return false
-  for site in @boosts.favored {
+  for at, site in @boosts.favored {
+    invariant every i in 0..at { not @could_lift(@boosts.favored[i], highest, score) }
+
     boosted = scores.add(highest, @boosts.of(site))
-    if boosted < score { return false }
+    proof list_index.index_shuts_out_as_list_does(@index, @list, site, boosted, @limits)
+    if boosted < score {
+      prove every i in at..@boosts.favored.size {
+        not @could_lift(@boosts.favored[i], highest, score)
+      } by {
+        scores.adding_keeps_order(
+          highest,
+          @boosts.of(@boosts.favored[i]),
+          highest,
+          @boosts.of(site),
+        )
+      }
+
+      return false
+    }
+
     if not @index.shuts_out(site, boosted, @limits) { return true }
   }
 
@@ -164,6 +198,8 @@ fn Merge.shard_reaches(self, shard: Size, score: Int) -> Bool {
 // Whether any shard's unread results might be listed with this score. A tie is enough to displace a
 // result, since the unread one may have a lower document number.
 pub fn Merge.is_within_reach(self, score: Int) -> Bool {
+  claim result == any bound in @bounds { @could_list(bound, score) }
+
   for shard in 0..@bounds.size {
     if @shard_reaches(shard, score) { return true }
   }
@@ -177,6 +213,7 @@ pub fn Merge.certain_count(self) -> Size {
   claim every i in 0..result { not @is_within_reach(@list[i].score) }
   claim if result < @list.size { @is_within_reach(@list[result].score) }
 
+  proof ranking.ranking_is_tidy(@list, @seen, @limits)
   @list.partition_point(hit => not @is_within_reach(hit.score))
 }
 
@@ -197,20 +234,88 @@ pub fn Merge.is_settled(self) -> Bool {
   true
 }
 
+// Whether the result's boost can't get it listed with this score.
+spec fn Merge.stays_below(self, hit: Hit, score: Int) -> Bool {
+  boosted = @boosts.added_to(hit).score
+  boosted < score or ranking.shuts_out(@list, hit.site, boosted, @limits)
+}
+
+// `could_list` only tries the highest score on the favored websites, and that covers every result.
+proof fn bound_covers_boosts(merge: Merge, bound: Bound, hit: Hit, score: Int) {
+  claim if bound.reaches(hit.score) and not merge.could_list(bound, score) {
+    merge.stays_below(hit, score)
+  }
+
+  if bound is :at_most(highest) and hit.score <= highest {
+    boost = merge.boosts.of(hit.site)
+    scores.adding_keeps_order(hit.score, boost, highest, if boost > 0.0 { boost } else { 0.0 })
+  }
+}
+
 // Whatever the shards still hold, reading all of it would leave the certain positions as they are.
 pub proof fn certain_positions_are_final(merge: Merge, unread: [Hit], final_list: [Hit]) {
-  require every hit in unread { merge.is_within_reach(hit.score) }
-  require ranking.is_ranking(final_list, merge.seen + unread, merge.limits)
+  require every hit in unread {
+    any bound in merge.bounds { bound.reaches(hit.score) }
+  }
+
+  require ranking.is_ranking(
+    final_list,
+    merge.seen + merge.boosts.added_to_all(unread),
+    merge.limits,
+  )
   claim merge.certain_count() <= final_list.size
   claim final_list[..merge.certain_count()] == merge.list[..merge.certain_count()]
 
+  count = merge.certain_count()
+  if count > 0 {
+    prove not merge.is_within_reach(merge.list[count - 1].score)
+    prefix_is_final(
+      merge,
+      unread,
+      merge.seen + merge.boosts.added_to_all(unread),
+      final_list,
+      count,
+    )
+  }
+}
+
+// The first `count` positions are final, if no unread result's bound could list it at the last.
+proof fn prefix_is_final(
+  merge: Merge,
+  unread: [Hit],
+  everything: [Hit],
+  final_list: [Hit],
+  count: Int,
+) {
+  require 0 < count <= merge.list.size
+  require every hit in unread {
+    any bound in merge.bounds {
+      bound.reaches(hit.score) and not merge.could_list(bound, merge.list[count - 1].score)
+    }
+  }
+
+  require ranking.is_ranking(final_list, everything, merge.limits)
+  require every hit in merge.seen { everything.has(hit) }
+  require every hit in everything {
+    merge.seen.has(hit) or any sent in unread { hit == merge.boosts.added_to(sent) }
+  }
+
+  claim count <= final_list.size and final_list[..count] == merge.list[..count]
+
+  ranking.ranking_is_tidy(merge.list, merge.seen, merge.limits)
+  score = merge.list[count - 1].score
+  prove every hit in unread {
+    every bound in merge.bounds {
+      if bound.reaches(hit.score) and not merge.could_list(bound, score) {
+        merge.stays_below(hit, score)
+      }
+    }
+  } by {
+    bound_covers_boosts(merge, bound, hit, score)
+  }
+
   ranking.lower_scores_keep_prefix(
-    merge.list,
-    merge.seen,
-    final_list,
-    merge.seen + unread,
-    merge.limits,
-    merge.certain_count(),
+    merge.list, merge.seen, final_list, everything, merge.limits, count,
   )
 }
 
@@ -222,43 +327,59 @@ pub proof fn unneeded_shards_change_nothing(merge: Merge, unread: [Hit], final_l
     }
   }
 
-  require ranking.is_ranking(final_list, merge.seen + unread, merge.limits)
+  require ranking.is_ranking(
+    final_list,
+    merge.seen + merge.boosts.added_to_all(unread),
+    merge.limits,
+  )
   claim final_list == merge.list
 
+  everything = merge.seen + merge.boosts.added_to_all(unread)
   ranking.ranking_is_tidy(merge.list, merge.seen, merge.limits)
-  ranking.lower_scores_keep_prefix(
-    merge.list,
-    merge.seen,
-    final_list,
-    merge.seen + unread,
-    merge.limits,
-    merge.list.size,
-  )
+  ranking.ranking_is_tidy(final_list, everything, merge.limits)
+  if merge.list.size < merge.limits.top {
+    // A short list needs every shard that has anything left.
+    prove unread.is_empty() by {
+      if not unread.is_empty() { prove unread.has(unread[0]) }
+    }
 
-  // Nothing can follow the list, since the first result that did would have fitted already.
-  if final_list.size > merge.list.size {
-    next = final_list[merge.list.size]
-    prove ranking.is_next(final_list[..merge.list.size], next, merge.seen + unread, merge.limits)
-    prove ranking.fits(merge.list, next, merge.limits)
-    prove unread.has(next)
+    ranking.lower_scores_keep_prefix(
+      merge.list, merge.seen, final_list, everything, merge.limits, merge.list.size,
+    )
+    ranking.lower_scores_keep_prefix(
+      final_list, everything, merge.list, merge.seen, merge.limits, final_list.size,
+    )
+  } else {
+    prefix_is_final(merge, unread, everything, final_list, merge.list.size)
   }
 }
 
 pub proof fn settled_list_is_final(merge: Merge, unread: [Hit], final_list: [Hit]) {
   require merge.is_settled()
-  require every hit in unread { merge.is_within_reach(hit.score) }
-  require ranking.is_ranking(final_list, merge.seen + unread, merge.limits)
+  require every hit in unread {
+    any bound in merge.bounds { bound.reaches(hit.score) }
+  }
+
+  require ranking.is_ranking(
+    final_list,
+    merge.seen + merge.boosts.added_to_all(unread),
+    merge.limits,
+  )
   claim final_list == merge.list and merge.certain_count() == merge.list.size
 
   ranking.ranking_is_tidy(merge.list, merge.seen, merge.limits)
   unneeded_shards_change_nothing(merge, unread, final_list)
 }
 
+spec fn Merge.is_changed_by(self, hit: Hit) -> Bool {
+  not ranking.is_ranking(@list, @seen + [@boosts.added_to(hit)], @limits)
+}
+
 // No request is pointless: a shard is needed only if its bound allows a result that would change
-// the list. `newcomer` is the best case, with the highest score allowed, a low document number and
-// a website of its own.
+// the list. `newcomer` is the best case, with the highest score allowed and a low document number,
+// on either a website of its own or one that's favored.
 pub proof fn needed_shard_could_matter(merge: Merge, shard: Size, newcomer: Hit) {
-  require shard < merge.bounds.size, merge.needs(shard)
+  require shard < merge.bounds.size, merge.needs(shard), merge.boosts.of(newcomer.site) == 0.0
   require every entry in merge.list { newcomer.doc < entry.doc and newcomer.site != entry.site }
   require match merge.bounds[shard] {
     :unknown => every entry in merge.list { newcomer.score >= entry.score }
@@ -267,5 +388,37 @@ pub proof fn needed_shard_could_matter(merge: Merge, shard: Size, newcomer: Hit)
   }
 
   claim merge.bounds[shard].reaches(newcomer.score)
-  claim not ranking.is_ranking(merge.list, merge.seen + [newcomer], merge.limits)
+  claim merge.is_changed_by(newcomer)
+    or any site in merge.boosts.favored { merge.is_changed_by(Hit { ..newcomer, site }) }
+
+  if merge.list.size < merge.limits.top {
+    prove merge.is_changed_by(newcomer)
+  } else {
+    score = merge.list[merge.list.size - 1].score
+    if newcomer.score >= score {
+      list_index.deserving_result_changes_list(merge.list, merge.seen, newcomer, merge.limits)
+    }
+
+    prove every site in merge.boosts.favored {
+      if merge.could_lift(site, newcomer.score, score) {
+        merge.is_changed_by(Hit { ..newcomer, site })
+      }
+    } by {
+      if merge.could_lift(site, newcomer.score, score) {
+        list_index.deserving_result_changes_list(
+          merge.list,
+          merge.seen,
+          merge.boosts.added_to(Hit { ..newcomer, site }),
+          merge.limits,
+        )
+      }
+    }
+  }
+}
+
+// Boosts of 0 change no score, and leave what's certain and what's needed to the bounds alone.
+pub proof fn zero_boosts_change_nothing(merge: Merge, shard: Size, hit: Hit, score: Int) {
+  require shard < merge.bounds.size, every site: Text { merge.boosts.of(site) == 0.0 }
+  claim merge.boosts.added_to(hit) == hit
+  claim merge.shard_reaches(shard, score) == merge.bounds[shard].reaches(score)
 }

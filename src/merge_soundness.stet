@@ -2,7 +2,7 @@
 // cover the unread results. These show that they always do, and judge that without `Bound.reaches`
 // or `Merge.is_within_reach`, so that a slip in those can't hide.
 //
-// `shards` has all that each shard holds, read or not.
+// `shards` has all that each shard holds, read or not, with its own scores.
 part of merge
 
 spec fn is_under(hit: Hit, bound: Bound) -> Bool {
@@ -17,16 +17,24 @@ spec fn was_sent(hit: Hit, shard: Int, seen: [Hit], senders: [Size]) -> Bool {
   any i in 0..min(seen.size, senders.size) { seen[i] == hit and senders[i] == shard }
 }
 
+// Whether `hit` is some shard's result, with its website's boost added once.
+spec fn comes_from(hit: Hit, shards: [List<Hit>], boosts: Frozen<Boosts>) -> Bool {
+  any held in shards {
+    any own in held {
+      hit == Hit { ..own, score: scores.add(own.score, boosts.of(own.site)) }
+    }
+  }
+}
+
 // Nothing was made up, and each result has either been read from its shard or is under its bound.
 // Another shard's copy wouldn't do, since that shard may be forgotten.
 spec fn accounts_for(merge: Merge, shards: [List<Hit>]) -> Bool {
   merge.bounds.size == shards.size
-    and (every hit in merge.seen {
-      any held in shards { held.has(hit) }
-    })
+    and (every hit in merge.seen { comes_from(hit, shards, merge.boosts) })
     and every shard in 0..shards.size {
       every hit in shards[shard] {
-        was_sent(hit, shard, merge.seen, merge.senders) or is_under(hit, merge.bounds[shard])
+        was_sent(merge.boosts.added_to(hit), shard, merge.seen, merge.senders)
+          or is_under(hit, merge.bounds[shard])
       }
     }
 }
@@ -34,7 +42,7 @@ spec fn accounts_for(merge: Merge, shards: [List<Hit>]) -> Bool {
 // The page comes from `held`, and whatever the shard has yet to send keeps the page's promises.
 spec fn is_honest(page: Page, held: [Hit], shard: Size, merge: Merge) -> Bool {
   (every hit in page.hits { held.has(hit) }) and every hit in held {
-    was_sent(hit, shard, merge.seen, merge.senders)
+    was_sent(merge.boosts.added_to(hit), shard, merge.seen, merge.senders)
       or page.hits.has(hit)
       or (is_under(hit, page.rest) and every sent in page.hits { hit.score <= sent.score })
   }
@@ -50,9 +58,14 @@ fn after_forgetting(take merge: Merge, shard: Size) -> Merge {
   merge
 }
 
-pub proof fn a_new_merge_accounts_for_everything(shards: [List<Hit>], count: Size, limits: Limits) {
+pub proof fn a_new_merge_accounts_for_everything(
+  shards: [List<Hit>],
+  count: Size,
+  limits: Limits,
+  boosts: Frozen<Boosts>,
+) {
   require count == shards.size
-  claim accounts_for(Merge.new(count, limits), shards)
+  claim accounts_for(Merge.new(count, limits, boosts), shards)
 }
 
 // This holds even for a page that's refused.
@@ -72,6 +85,11 @@ pub proof fn forgetting_keeps_the_account(merge: Merge, shards: [List<Hit>], sha
   claim if after_forgetting(merge, shard) returns later { accounts_for(later, shards) }
 }
 
+pub proof fn each_score_is_boosted_once(merge: Merge, shards: [List<Hit>]) {
+  require accounts_for(merge, shards)
+  claim every entry in merge.list { comes_from(entry, shards, merge.boosts) }
+}
+
 // `final_list` is what reading every shard to its end would give.
 pub proof fn what_is_certain_is_true(
   merge: Merge,
@@ -80,12 +98,9 @@ pub proof fn what_is_certain_is_true(
   final_list: [Hit],
 ) {
   require accounts_for(merge, shards)
-  require every hit in everything {
-    any held in shards { held.has(hit) }
-  }
-
+  require every hit in everything { comes_from(hit, shards, merge.boosts) }
   require every held in shards {
-    every hit in held { everything.has(hit) }
+    every hit in held { everything.has(merge.boosts.added_to(hit)) }
   }
 
   require ranking.is_ranking(final_list, everything, merge.limits)
@@ -94,6 +109,18 @@ pub proof fn what_is_certain_is_true(
   claim if merge.is_settled() { final_list == merge.list }
 
   ranking.ranking_is_tidy(merge.list, merge.seen, merge.limits)
+  if merge.certain_count() > 0 {
+    score = merge.list[merge.certain_count() - 1].score
+    prove not merge.is_within_reach(score)
+    prove every shard in 0..shards.size {
+      every own in shards[shard] {
+        if is_under(own, merge.bounds[shard]) { merge.stays_below(own, score) }
+      }
+    } by {
+      bound_covers_boosts(merge, merge.bounds[shard], own, score)
+    }
+  }
+
   ranking.lower_scores_keep_prefix(
     merge.list,
     merge.seen,

@@ -81,7 +81,14 @@ pub spec fn has_same_hits(a: [Hit], b: [Hit]) -> Bool {
   (every hit in a { b.has(hit) }) and every hit in b { a.has(hit) }
 }
 
-// Further results leave the first `count` positions alone, if they all score below those positions.
+// Whether the website's share of the list is filled by results that score more than this.
+pub spec fn shuts_out(list: [Hit], site: Str, score: Int, limits: Limits) -> Bool {
+  list.count(entry => entry.site == site) >= limits.per_site
+    and every entry in list { entry.site != site or entry.score > score }
+}
+
+// Further results leave the first `count` positions alone, if each scores below those positions, or
+// below all of a full website's.
 pub proof fn lower_scores_keep_prefix(
   list: [Hit],
   hits: [Hit],
@@ -94,7 +101,9 @@ pub proof fn lower_scores_keep_prefix(
   require 0 <= count <= list.size
   require every hit in hits { later_hits.has(hit) }
   require every hit in later_hits {
-    hits.has(hit) or every i in 0..count { hit.score < list[i].score }
+    hits.has(hit)
+      or shuts_out(list, hit.site, hit.score, limits)
+      or every i in 0..count { hit.score < list[i].score }
   }
 
   claim count <= later_list.size and later_list[..count] == list[..count]
@@ -103,6 +112,14 @@ pub proof fn lower_scores_keep_prefix(
     at = count - 1
     lower_scores_keep_prefix(list, hits, later_list, later_hits, limits, at)
     prove is_next(list[..at], list[at], hits, limits)
+    ranking_is_tidy(list, hits, limits)
+    prove at < later_list.size
+    rival = later_list[at]
+    prove is_next(list[..at], rival, later_hits, limits)
+    prove list.count(entry => entry.site == rival.site)
+      == list[..at].count(entry => entry.site == rival.site)
+        + list[at..].count(entry => entry.site == rival.site)
+    prove not shuts_out(list, rival.site, rival.score, limits)
   }
 }
 
