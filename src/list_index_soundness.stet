@@ -159,9 +159,4 @@ pub proof fn deserving_result_changes_list(list: [Hit], seen: [Hit], hit: Hit, l
   require not list.is_empty(), hit.score >= list[list.size - 1].score
   require not ranking.shuts_out(list, hit.site, hit.score, limits)
   claim not ranking.is_ranking(list, seen + [hit], limits)
-
-  if ranking.is_ranking(list, seen + [hit], limits) {
-    ranking_keeps_out(list, seen + [hit], limits)
-    prove keeps_out(list, hit, limits)
-  }
 }

@@ -335,19 +335,13 @@ pub proof fn unneeded_shards_change_nothing(merge: Merge, unread: [Hit], final_l
   claim final_list == merge.list
 
   everything = merge.seen + merge.boosts.added_to_all(unread)
-  ranking.ranking_is_tidy(merge.list, merge.seen, merge.limits)
   ranking.ranking_is_tidy(final_list, everything, merge.limits)
   if merge.list.size < merge.limits.top {
     // A short list needs every shard that has anything left.
-    prove unread.is_empty() by {
-      if not unread.is_empty() { prove unread.has(unread[0]) }
-    }
+    prove unread.is_empty()
 
     ranking.lower_scores_keep_prefix(
       merge.list, merge.seen, final_list, everything, merge.limits, merge.list.size,
-    )
-    ranking.lower_scores_keep_prefix(
-      final_list, everything, merge.list, merge.seen, merge.limits, final_list.size,
     )
   } else {
     prefix_is_final(merge, unread, everything, final_list, merge.list.size)
@@ -391,14 +385,8 @@ pub proof fn needed_shard_could_matter(merge: Merge, shard: Size, newcomer: Hit)
   claim merge.is_changed_by(newcomer)
     or any site in merge.boosts.favored { merge.is_changed_by(Hit { ..newcomer, site }) }
 
-  if merge.list.size < merge.limits.top {
-    prove merge.is_changed_by(newcomer)
-  } else {
+  if merge.list.size >= merge.limits.top {
     score = merge.list[merge.list.size - 1].score
-    if newcomer.score >= score {
-      list_index.deserving_result_changes_list(merge.list, merge.seen, newcomer, merge.limits)
-    }
-
     prove every site in merge.boosts.favored {
       if merge.could_lift(site, newcomer.score, score) {
         merge.is_changed_by(Hit { ..newcomer, site })

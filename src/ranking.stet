@@ -112,13 +112,10 @@ pub proof fn lower_scores_keep_prefix(
     at = count - 1
     lower_scores_keep_prefix(list, hits, later_list, later_hits, limits, at)
     prove is_next(list[..at], list[at], hits, limits)
+
+    // A website that's full of higher scores was already full above this position.
     ranking_is_tidy(list, hits, limits)
-    prove at < later_list.size
     rival = later_list[at]
-    prove is_next(list[..at], rival, later_hits, limits)
-    prove list.count(entry => entry.site == rival.site)
-      == list[..at].count(entry => entry.site == rival.site)
-        + list[at..].count(entry => entry.site == rival.site)
     prove not shuts_out(list, rival.site, rival.score, limits)
   }
 }

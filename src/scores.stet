@@ -47,7 +47,6 @@ proof fn sums_keep_order(score: F64, boost: Boost, higher_score: F64, larger_boo
   claim score + boost <= higher_score + larger_boost
 
   prove score + boost <= higher_score + boost
-  prove higher_score + boost <= higher_score + larger_boost
 }
 
 pub proof fn keys_keep_order(a: F64, b: F64) {
@@ -68,9 +67,6 @@ pub proof fn adding_keeps_order(key: Int, boost: Boost, higher_key: Int, larger_
 
   if -largest_key <= key and higher_key <= largest_key {
     sums_keep_order(from_key(key), boost, from_key(higher_key), larger_boost)
-    sum_is_finite(from_key(key), boost)
-    sum_is_finite(from_key(higher_key), larger_boost)
-    keys_keep_order(from_key(higher_key) + larger_boost, from_key(key) + boost)
   }
 }
 
