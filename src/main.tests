@@ -1083,6 +1083,10 @@ fn set_plan(fields: Str) {
 
 fn go_on(fields: Str, queries: Str = "q\n") -> Run {
   set_plan(fields)
+  run_again(queries)
+}
+
+fn run_again(queries: Str = "q\n") -> Run {
   earlier = Peers.asked.size
   result = run_command(progress_command, input: queries)
   asked = Peers.asked[earlier..].map(request => copy (request.cursor else "p1"))
@@ -1363,6 +1367,66 @@ test "however runs are stopped, limited, boosted or expired, each line and reque
         if used[shard] == kept[shard] { kept[shard] = search.read[shard] }
       }
     }
+  })
+}
+
+// ## A shard that was caught breaking its order
+
+const out_of_order = "bad page: its scores are out of order"
+
+fn rising_pages() -> List<FakeResponse> { [page([hit(1, "a", 5)], "p2"), page([hit(2, "a", 9)])] }
+
+fn falling_pages() -> List<FakeResponse> {
+  [page([hit(1, "a", 5)], "p2"), page([hit(2, "a", 4)], "p3"), page([hit(4, "a", 3)])]
+}
+
+// Shard "b" answers just once, and late, with a result that beats the first page of "a".
+fn with_late_rival(scene: fn()) {
+  script("a", rising_pages())
+  script("b", [page([hit(3, "b", 7)], delay: 300ms)])
+  with_plan(usual_fields + `,"top":1`, scene)
+}
+
+test "running again doesn't hide a shard that broke its order" {
+  with_late_rival(() => {
+    first = run_again()
+    expect first.result.exit_code == 1 and docs(first.last) == [3] and first.last.certain == 0
+    expect first.result.stderr == dropped_line("a", out_of_order, "q") + one_unsettled
+    for _ in 0..2 {
+      script("a", rising_pages())
+      later = run_again()
+      expect later.asked == ["p1", "p2"] and later.result == first.result
+    }
+  })
+}
+
+test "nor does repeating the query in one run" {
+  with_late_rival(() => {
+    Peers.scripts["a"].extend(rising_pages())
+    expect reports_in(run_again("q\nq\n").result.stdout).map(report => report.certain) == [0, 0]
+  })
+}
+
+test "a shard that broke its order is read to its end, and then the ranking settles" {
+  with_late_rival(() => {
+    _ = run_again()
+    script("a", falling_pages())
+    second = run_again()
+    expect second.asked == ["p1", "p2", "p3"] and second.settles([3]) and second.last.certain == 1
+    expect run_again().repeats(second)
+  })
+}
+
+test "until then nothing is certain, though its new pages are kept" {
+  with_late_rival(() => {
+    _ = run_again()
+    pages = falling_pages()
+    script("a", [pages[0], pages[1], refusal(403), pages[2]])
+    second = run_again()
+    expect second.last.certain == 0 and second.result.exit_code == 1
+
+    third = run_again()
+    expect third.asked == ["p3"] and third.settles([3])
   })
 }
 
