@@ -126,6 +126,7 @@ fn dropped_line(shard: Str, reason: Str, query: Str = "cats") -> Text {
   "topshards: query \"{query}\": dropped shard \"{shard}\": {reason}\n"
 }
 
+const out_of_order = "bad page: its scores are out of order"
 const one_unsettled = "topshards: 1 of 1 rankings aren't settled\n"
 
 // ## Tests
@@ -665,12 +666,19 @@ test "whatever a shard sends, no result that arrived could displace a certain po
   })
 }
 
+// How a shard behaves in one run. One that `breaks` sends rising scores after that many pages.
+type Conduct = honest | breaks(Depth)
+type Depth = Int where 0 <= it <= 2
+
+const all_honest: [Conduct; 3] = [:honest, :honest, :honest]
+
 // Shards named "0", "1" and so on, which answer in rotation, one at the end of each turn. So the
 // order in which the pages arrive is known, whenever they're asked for. A cursor names its shard's
 // generation, and expires with it.
 shared type ShardsInTurn {
   shards: List<List<ShardPage>> = [],
   generations: List<Int> = [0, 0, 0],
+  conduct: [Conduct; 3] = all_honest,
   started: Moment? = none,
 }
 
@@ -690,6 +698,10 @@ ShardsInTurn is Peers {
     cursor = request.query.get("cursor") else "{prefix}0"
     position = cursor.strip_prefix(prefix) else return refusal(410, delay)
     at = position.to_int() else panic("bad cursor")
+    if @conduct[shard] is :breaks(depth) and at >= depth {
+      return page(scored([1, 2]), delay: delay)
+    }
+
     next: Text? = if at + 1 < @shards[shard].size { "{prefix}{at + 1}" } else { none }
     served = @shards[shard][at]
     padded(page(served.hits, next, served.bound, delay), served.bytes)
@@ -710,8 +722,15 @@ fn turn_fields(search: model.Search, turns: Int) -> Text {
 }
 
 // Runs a search of the three shards that a ShardsInTurn is serving, and takes the model through the
-// same turns. `expired` has the shards whose next request gets a 410.
-fn check_turns(command: Str, turns: Int, edit search: model.Search, edit expired: List<Int>) {
+// same turns. `expired` has the shards whose next request gets a 410. Returns why each shard was
+// dropped, if it was.
+fn check_turns(
+  command: Str,
+  turns: Int,
+  edit search: model.Search,
+  edit expired: List<Int>,
+  conduct: [Conduct; 3] = all_honest,
+) -> List<Text?> {
   start = checkpoint()
   run = run_command(command)
   reports = reports_in(run.stdout)
@@ -720,18 +739,21 @@ fn check_turns(command: Str, turns: Int, edit search: model.Search, edit expired
   everything = search.shards.flat_map(pages => pages.flat_map(page => copy page.hits))
   final_list = search.ranking_of(everything)
   var under_way = List<Int>(), requests = 0, errors = List<Text?>.filled(3, none)
+  var drops = List<Text?>.filled(3, none)
   for turn, report in reports {
+    for shard in 0..3 {
+      if search.is_dropped(shard) { drops[shard] = "read limit reached" }
+    }
+
     open = [0, 1, 2].filter(shard => search.could_change(shard))
     expect hits_in(report) == search.list() and report.certain == search.certain()
     expect hits_in(report)[..report.certain] == final_list[..report.certain]
     expect report.settled == open.is_empty()
-    expect report.waiting_on == open.map(shard => {
-      error: Text? = if search.is_dropped(shard) { "read limit reached" } else { errors[shard] }
-      OpenShard { shard: "{shard}", error }
-    })
+    expect report.waiting_on
+      == open.map(shard => OpenShard { shard: "{shard}", error: drops[shard] else errors[shard] })
 
     // Each of these has one request under way, and one of them is answered in this turn.
-    asked = open.filter(shard => not search.is_dropped(shard))
+    asked = open.filter(shard => drops[shard] is none)
     requests += asked.count(shard => not under_way.has(shard))
     answered = turn % 3
     under_way = asked.filter(shard => shard != answered)
@@ -739,6 +761,9 @@ fn check_turns(command: Str, turns: Int, edit search: model.Search, edit expired
     if expired.has(answered) {
       expired.retain(shard => shard != answered)
       (search.read[answered], errors[answered]) = (0, "status 410")
+    } else if conduct[answered] is :breaks(depth) and search.read[answered] >= depth {
+      search.caught.push(answered)
+      drops[answered] = out_of_order
     } else {
       search.read[answered] += 1
       errors[answered] = none
@@ -746,8 +771,7 @@ fn check_turns(command: Str, turns: Int, edit search: model.Search, edit expired
   }
 
   expect start.outgoing_calls("GET /search").size == requests
-  dropped = [0, 1, 2].filter(shard => search.is_dropped(shard))
-  var messages = dropped.map(shard => dropped_line("{shard}", "read limit reached")).join("")
+  var messages = [0, 1, 2].filter_map(shard => dropped_line("{shard}", try drops[shard])).join("")
   if [0, 1, 2].any(shard => search.could_change(shard)) {
     expect run.exit_code == 1
     messages += one_unsettled
@@ -756,6 +780,7 @@ fn check_turns(command: Str, turns: Int, edit search: model.Search, edit expired
   }
 
   expect run.stderr.lines().sorted() == messages.lines().sorted()
+  drops
 }
 
 fn check_every_turn(
@@ -770,7 +795,7 @@ fn check_every_turn(
   // That's enough turns to read every page.
   turns = 3 * shards.sum(pages => pages.size) + 1
   with_shards(["0", "1", "2"], turn_fields(search, turns), () => {
-    check_turns("plan queries", turns, edit search, edit expired)
+    _ = check_turns("plan queries", turns, edit search, edit expired)
     expect [0, 1, 2].all(shard => search.is_dropped(shard) or not search.could_change(shard))
   })
 }
@@ -1339,13 +1364,16 @@ data DrawnRun {
 test "however runs are stopped, limited, boosted or expired, each line and request is the model's" (
   samples: [SampleShard; 3],
   runs: [DrawnRun; 4],
+  drawn_conducts: [[Conduct; 3]; 4],
 ) with Peers = ShardsInTurn {} {
+  conducts = each([all_honest; 4], drawn_conducts)
   shards = samples.map(shard => model.pages_of(shard))
   Peers.shards = shards
   with_shards(["0", "1", "2"], usual_fields, () => {
-    var kept: List<Int> = [0, 0, 0], expired = List<Int>()
-    for run in runs {
+    var kept: List<Int> = [0, 0, 0], expired = List<Int>(), caught = List<Int>()
+    for i, run in runs {
       Peers.started = none
+      Peers.conduct = conducts[i]
       if run.expiring < 3 {
         Peers.generations[run.expiring] += 1
         if kept[run.expiring] > 0 { expired.push(run.expiring) }
@@ -1355,24 +1383,25 @@ test "however runs are stopped, limited, boosted or expired, each line and reque
       used = List.filled_by(3, shard => model.usable_pages(shards[shard], kept[shard], read_limit))
       limits = Limits { top: run.top, per_site: run.per_site }
       boosts = run.boosts.map(drawn => model.boosts_of(drawn)) else Map()
-      var search = model.Search { shards, read: used, limits, read_limit, boosts }
+      var search = model.Search { shards, read: used, limits, read_limit, boosts, caught }
 
       turns = 2 * run.turns + 1
       fields = `"index_version":"v1",` + turn_fields(search, turns)
       write_file("plan", plan_of(["0", "1", "2"], fields))
-      check_turns("plan queries --progress kept", turns, edit search, edit expired)
+      command = "plan queries --progress kept"
+      drops = check_turns(command, turns, edit search, edit expired, conducts[i])
+      caught = search.caught
 
       // Pages beyond a lower limit stay kept.
       for shard in 0..3 {
         if used[shard] == kept[shard] { kept[shard] = search.read[shard] }
+        if drops[shard] == out_of_order { kept[shard] = 0 }
       }
     }
   })
 }
 
 // ## A shard that was caught breaking its order
-
-const out_of_order = "bad page: its scores are out of order"
 
 fn rising_pages() -> List<FakeResponse> { [page([hit(1, "a", 5)], "p2"), page([hit(2, "a", 9)])] }
 

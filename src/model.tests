@@ -77,13 +77,15 @@ pub fn pages_of(shard: SampleShard) -> List<ShardPage> {
   pages
 }
 
-// `read` counts the pages that have been read from each shard.
+// `read` counts the pages that have been read from each shard. `caught` has the shards that broke
+// their order, in this search or an earlier one.
 pub data Search {
   shards: List<List<ShardPage>>,
   read: List<Int>,
   limits: Limits,
   read_limit: Int,
   boosts: Map<Text, Int>,
+  caught: List<Int> = [],
 }
 
 fn Search.seen(self) -> List<Hit> {
@@ -102,12 +104,13 @@ pub fn Search.ranking_of(self, hits: [Hit]) -> List<Hit> {
 pub fn Search.list(self) -> List<Hit> { @ranking_of(@seen()) }
 
 // For each website, the list if the shard turned out to hold the best result from there that it
-// hasn't ruled out.
+// hasn't ruled out. One that was caught rules out nothing until it has ended.
 fn Search.lists_after_surprise(self, shard: Size) -> List<List<Hit>> {
   if @read[shard] == @shards[shard].size { return [] }
 
   var score = 100
   for page in @shards[shard][..@read[shard]] {
+    if @caught.has(shard) { break }
     for hit in page.hits { score = min(score, hit.score) }
     if page.bound is some(bound) { score = min(score, bound) }
   }
