@@ -1,7 +1,8 @@
 # Notes
 
 ## Open questions about the spec
-None.
+- Rule 14 can't hold from one run to the next if the break can't be written, as on a full disk. That run
+  remembers it, says that progress can't be kept, and exits with 3. Is that enough?
 
 ## Rules that must always hold
 1. A position that's marked certain is the one I'd get by reading every shard to its end, however runs
@@ -24,6 +25,9 @@ None.
 11. A run that's refused asks no shard, and leaves the progress file as it was.
 12. Each score that's written is the shard's score plus its website's boost, added once.
 13. If there are no boosts, or all are 0, the lines and the requests are those of a plan without them.
+14. Once a shard is caught breaking its order or its bound, no later search for that query with that
+    progress file marks anything certain while that shard has unread pages.
+15. Progress files that earlier versions wrote still open. Their discards don't count as breaks.
 
 ## Other rules that a user would notice
 - Shards are HTTP services that answer with JSON pages and a cursor.
@@ -83,5 +87,5 @@ None.
 - The progress file's end is half-written if it has no final newline. Any whole line that was changed,
   moved or removed before another is damage, even the last.
 - Once the progress file can't be written, or a kept page can't be read back, that run keeps no more
-  pages, and asks the shards for what it lacks. It still tries to record a discard. It exits with 3,
+  pages, and asks the shards for what it lacks. It still tries to record a break. It exits with 3,
   whether or not the rankings settle, and that includes a new file whose first lines can't be written.

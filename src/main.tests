@@ -1234,8 +1234,9 @@ test "a shard that breaks its order or a kept bound loses its pages, and starts 
     expect second.result.stderr
       == dropped_line("a", "bad page: its scores are out of order", "q") + one_unsettled
 
+    Peers.instead["p6"] = [numbered_page(6, is_last: true)]
     third = go_on(`"top":4`)
-    expect third.asked == ["p1", "p2", "p3", "p4", "p5"] and third.settles([1, 2, 3, 4])
+    expect third.asked == ["p1", "p2", "p3", "p4", "p5", "p6"] and third.settles([1, 2, 3, 4])
     expect go_on(`"top":4`).repeats(third)
   })
 }
@@ -1459,6 +1460,53 @@ test "until then nothing is certain, though its new pages are kept" {
   })
 }
 
+test "a break is remembered after a kill, and after an expired cursor" {
+  with_late_rival(() => {
+    first = start_command(progress_command, piped_input: "q\n")
+    wait(100ms)
+    first.signal(:kill)
+    expect first.stderr() == dropped_line("a", out_of_order, "q") and first.stdout() == ""
+
+    pages = falling_pages()
+    script("b", [page([hit(3, "b", 7)])])
+    scripts: List<List<FakeResponse>> = [
+      [pages[0], refusal(403)],
+      [refusal(410), pages[0], pages[1], refusal(403)],
+      [unanswered()],
+    ]
+
+    for responses in scripts {
+      script("a", responses)
+      run = run_again()
+      expect Peers.scripts["a"].is_empty() and docs(run.last) == [3] and run.last.certain == 0
+    }
+  })
+}
+
+test "a break counts for just its own query and shard" {
+  script("a", rising_pages() + rising_pages() + [page([hit(1, "a", 5)], "p2"), unanswered()])
+  Peers.contents["b"] = scored([7, 6, 5])
+  with_plan(usual_fields + `,"top":1,"concurrent_searches":1`, () => {
+    set_peer("b", :slow(100ms))
+    reports = reports_in(run_again("q\nq\nr\n").result.stdout)
+    expect reports.map(report => report.settled) == [false, false, true]
+
+    // Each query takes two of its three pages.
+    expect times_asked("b") == 4
+  })
+}
+
+// An earlier version wrote this, when it didn't say why pages were discarded.
+const file_with_discard: [u8] = embed "samples/discard.progress"
+
+test "a discard in an older file isn't taken for a break" {
+  with_shards(["a"], `"index_version":"v1","deadlines_ms":[1000],"top":3,"page_size":2`, () => {
+    write_file("kept", file_with_discard)
+    run = run_again()
+    expect run.asked.is_empty() and run.settles([1, 2, 3]) and run.last.certain == 3
+  })
+}
+
 // ## A progress file that's cut short, damaged or can't be written
 
 test "wherever the file was cut short, the next run uses its whole lines, and mends its end" {
@@ -1527,7 +1575,7 @@ test "if the disk fills, that's said once, the batch is finished, and no page fo
   })
 }
 
-test "a discard is recorded if there's room for it, even after a page couldn't be" {
+test "a break is recorded if there's room for it, even after a page couldn't be" {
   with_progress(() => {
     stop_at_third_page()
     Peers.instead["p4"] = [page([hit(4, "risen", 99)])]
@@ -1537,7 +1585,34 @@ test "a discard is recorded if there's room for it, even after a page couldn't b
     expect second.exit_code == 3 and second.stderr == disk_is_full + risen + one_unsettled
 
     set_free_bytes(100_000)
-    expect go_on(`"top":4`).asked == ["p1", "p2", "p3", "p4", "p5"]
+    Peers.instead["p6"] = [numbered_page(6, is_last: true)]
+    expect go_on(`"top":4`).asked == ["p1", "p2", "p3", "p4", "p5", "p6"]
+  })
+}
+
+test "a break is recorded even in a file whose first lines couldn't be written at first" {
+  script("a", [page(scored([1, 2]), delay: 1s)] + falling_pages())
+  with_plan(usual_fields + `,"top":1`, () => {
+    write_file("kept", "")
+    set_free_bytes(5)
+    process = start_command(progress_command, piped_input: "q\n")
+    wait(500ms)
+    set_free_bytes(100_000)
+    expect process.wait_for_exit(1s) == 3
+
+    next = run_again()
+    expect next.asked == ["p1", "p2", "p3"] and next.settles([1])
+  })
+}
+
+test "a break that can't be recorded still holds for the rest of its run" {
+  with_late_rival(() => {
+    _ = run_command(progress_command)
+    set_free_bytes(0)
+    Peers.scripts["a"].extend(rising_pages())
+    Peers.scripts["b"].push(page([hit(3, "b", 7)]))
+    run = run_again("q\nq\n")
+    expect run.result.exit_code == 3 and run.last.certain == 0
   })
 }
 

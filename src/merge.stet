@@ -35,7 +35,8 @@ pub data OutOfOrder {}
 
 // Shards are known by their positions in `bounds`. `senders` has the shard of each result in
 // `seen`. The scores in `seen` and `list` include their boosts, while pages and `bounds` have the
-// shards' own.
+// shards' own. A shard that `is_distrusted` broke its order in an earlier search. It's still held
+// to its bound, but nothing relies on that.
 pub type Merge {
   pub readonly limits: Limits,
   pub readonly boosts: Frozen<Boosts>,
@@ -43,9 +44,11 @@ pub type Merge {
   pub readonly senders: List<Size>,
   pub readonly list: List<Hit>,
   pub readonly bounds: List<Bound>,
+  pub readonly is_distrusted: List<Bool>,
   index: ListIndex,
 }
-  claim @senders.size == @seen.size
+  claim @senders.size == @seen.size and @is_distrusted.size == @bounds.size
+  claim every method { @is_distrusted == old @is_distrusted }
   claim ranking.is_ranking(@list, @seen, @limits)
   claim @index.describes(@list) and @index.knows_homes(@seen)
 
@@ -53,12 +56,23 @@ pub fn Merge.new(
   shard_count: Size,
   limits: Limits,
   boosts: Frozen<Boosts> = Frozen.of(Boosts.new(Map())),
+  distrusted: Set<Size> = Set(),
 ) -> Merge {
   claim result.limits == limits and identical(result.boosts, boosts) and result.seen.is_empty()
   claim result.bounds.size == shard_count and every bound in result.bounds { bound is :unknown }
+  claim every shard in 0..shard_count { result.is_distrusted[shard] == distrusted.has(shard) }
 
   bounds = List.filled(shard_count, Bound.unknown)
-  Merge { limits, boosts, seen: [], senders: [], list: [], bounds, index: ListIndex.new() }
+  is_distrusted = List.filled_by(shard_count, shard => distrusted.has(shard))
+  index = ListIndex.new()
+  Merge { limits, boosts, seen: [], senders: [], list: [], bounds, is_distrusted, index }
+}
+
+// What can be relied on about a shard's unread results.
+pub fn Merge.believed(self, shard: Size) -> Bound {
+  require shard < @bounds.size
+
+  if @is_distrusted[shard] and @bounds[shard] is not :exhausted { :unknown } else { @bounds[shard] }
 }
 
 fn is_in_order(hits: [Hit], bound: Bound) -> Bool {
@@ -164,11 +178,12 @@ spec fn Merge.could_list(self, bound: Bound, score: Int) -> Bool {
 // share is filled by higher scores, or one large boost would have every shard read to its end.
 fn Merge.shard_reaches(self, shard: Size, score: Int) -> Bool {
   require shard < @bounds.size
-  claim result == @could_list(@bounds[shard], score)
+  claim result == @could_list(@believed(shard), score)
 
-  if @bounds[shard].reaches(score) { return true }
+  bound = @believed(shard)
+  if bound.reaches(score) { return true }
 
-  :at_most(highest) = @bounds[shard] else return false
+  :at_most(highest) = bound else return false
   for at, site in @boosts.favored {
     invariant every i in 0..at { not @could_lift(@boosts.favored[i], highest, score) }
 
@@ -198,7 +213,7 @@ fn Merge.shard_reaches(self, shard: Size, score: Int) -> Bool {
 // Whether any shard's unread results might be listed with this score. A tie is enough to displace a
 // result, since the unread one may have a lower document number.
 pub fn Merge.is_within_reach(self, score: Int) -> Bool {
-  claim result == any bound in @bounds { @could_list(bound, score) }
+  claim result == any shard in 0..@bounds.size { @could_list(@believed(shard), score) }
 
   for shard in 0..@bounds.size {
     if @shard_reaches(shard, score) { return true }
@@ -252,10 +267,17 @@ proof fn bound_covers_boosts(merge: Merge, bound: Bound, hit: Hit, score: Int) {
   }
 }
 
+// A shard that once broke its order leaves everything in doubt until its last page.
+pub proof fn distrusted_shard_is_read_to_its_end(merge: Merge, shard: Size) {
+  require shard < merge.bounds.size, merge.is_distrusted[shard]
+  require merge.bounds[shard] is not :exhausted
+  claim merge.needs(shard) and merge.certain_count() == 0 and not merge.is_settled()
+}
+
 // Whatever the shards still hold, reading all of it would leave the certain positions as they are.
 pub proof fn certain_positions_are_final(merge: Merge, unread: [Hit], final_list: [Hit]) {
   require every hit in unread {
-    any bound in merge.bounds { bound.reaches(hit.score) }
+    any shard in 0..merge.bounds.size { merge.believed(shard).reaches(hit.score) }
   }
 
   require ranking.is_ranking(
@@ -289,8 +311,9 @@ proof fn prefix_is_final(
 ) {
   require 0 < count <= merge.list.size
   require every hit in unread {
-    any bound in merge.bounds {
-      bound.reaches(hit.score) and not merge.could_list(bound, merge.list[count - 1].score)
+    any shard in 0..merge.bounds.size {
+      merge.believed(shard).reaches(hit.score)
+        and not merge.could_list(merge.believed(shard), merge.list[count - 1].score)
     }
   }
 
@@ -305,13 +328,14 @@ proof fn prefix_is_final(
   ranking.ranking_is_tidy(merge.list, merge.seen, merge.limits)
   score = merge.list[count - 1].score
   prove every hit in unread {
-    every bound in merge.bounds {
-      if bound.reaches(hit.score) and not merge.could_list(bound, score) {
+    every shard in 0..merge.bounds.size {
+      if merge.believed(shard).reaches(hit.score)
+          and not merge.could_list(merge.believed(shard), score) {
         merge.stays_below(hit, score)
       }
     }
   } by {
-    bound_covers_boosts(merge, bound, hit, score)
+    bound_covers_boosts(merge, merge.believed(shard), hit, score)
   }
 
   ranking.lower_scores_keep_prefix(
@@ -323,7 +347,7 @@ proof fn prefix_is_final(
 pub proof fn unneeded_shards_change_nothing(merge: Merge, unread: [Hit], final_list: [Hit]) {
   require every hit in unread {
     any shard in 0..merge.bounds.size {
-      not merge.needs(shard) and merge.bounds[shard].reaches(hit.score)
+      not merge.needs(shard) and merge.believed(shard).reaches(hit.score)
     }
   }
 
@@ -351,7 +375,7 @@ pub proof fn unneeded_shards_change_nothing(merge: Merge, unread: [Hit], final_l
 pub proof fn settled_list_is_final(merge: Merge, unread: [Hit], final_list: [Hit]) {
   require merge.is_settled()
   require every hit in unread {
-    any bound in merge.bounds { bound.reaches(hit.score) }
+    any shard in 0..merge.bounds.size { merge.believed(shard).reaches(hit.score) }
   }
 
   require ranking.is_ranking(
@@ -375,13 +399,13 @@ spec fn Merge.is_changed_by(self, hit: Hit) -> Bool {
 pub proof fn needed_shard_could_matter(merge: Merge, shard: Size, newcomer: Hit) {
   require shard < merge.bounds.size, merge.needs(shard), merge.boosts.of(newcomer.site) == 0.0
   require every entry in merge.list { newcomer.doc < entry.doc and newcomer.site != entry.site }
-  require match merge.bounds[shard] {
+  require match merge.believed(shard) {
     :unknown => every entry in merge.list { newcomer.score >= entry.score }
     :at_most(highest) => newcomer.score == highest
     :exhausted => true
   }
 
-  claim merge.bounds[shard].reaches(newcomer.score)
+  claim merge.believed(shard).reaches(newcomer.score)
   claim merge.is_changed_by(newcomer)
     or any site in merge.boosts.favored { merge.is_changed_by(Hit { ..newcomer, site }) }
 
@@ -408,5 +432,5 @@ pub proof fn needed_shard_could_matter(merge: Merge, shard: Size, newcomer: Hit)
 pub proof fn zero_boosts_change_nothing(merge: Merge, shard: Size, hit: Hit, score: Int) {
   require shard < merge.bounds.size, every site: Text { merge.boosts.of(site) == 0.0 }
   claim merge.boosts.added_to(hit) == hit
-  claim merge.shard_reaches(shard, score) == merge.bounds[shard].reaches(score)
+  claim merge.shard_reaches(shard, score) == merge.believed(shard).reaches(score)
 }

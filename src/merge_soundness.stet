@@ -13,6 +13,11 @@ spec fn is_under(hit: Hit, bound: Bound) -> Bool {
   }
 }
 
+// A shard that's distrusted is only relied on to say where it ends.
+spec fn is_allowed(hit: Hit, bound: Bound, is_distrusted: Bool) -> Bool {
+  if is_distrusted { bound is not :exhausted } else { is_under(hit, bound) }
+}
+
 spec fn was_sent(hit: Hit, shard: Int, seen: [Hit], senders: [Size]) -> Bool {
   any i in 0..min(seen.size, senders.size) { seen[i] == hit and senders[i] == shard }
 }
@@ -34,16 +39,18 @@ spec fn accounts_for(merge: Merge, shards: [List<Hit>]) -> Bool {
     and every shard in 0..shards.size {
       every hit in shards[shard] {
         was_sent(merge.boosts.added_to(hit), shard, merge.seen, merge.senders)
-          or is_under(hit, merge.bounds[shard])
+          or is_allowed(hit, merge.bounds[shard], merge.is_distrusted[shard])
       }
     }
 }
 
-// The page comes from `held`, and whatever the shard has yet to send keeps the page's promises.
+// The page comes from `held`, and whatever the shard has yet to send keeps the page's promises. A
+// distrusted shard's page may promise anything, so long as it doesn't pass for the last.
 spec fn is_honest(page: Page, held: [Hit], shard: Size, merge: Merge) -> Bool {
   (every hit in page.hits { held.has(hit) }) and every hit in held {
     was_sent(merge.boosts.added_to(hit), shard, merge.seen, merge.senders)
       or page.hits.has(hit)
+      or (merge.is_distrusted[shard] and page.rest is not :exhausted)
       or (is_under(hit, page.rest) and every sent in page.hits { hit.score <= sent.score })
   }
 }
@@ -63,9 +70,10 @@ pub proof fn a_new_merge_accounts_for_everything(
   count: Size,
   limits: Limits,
   boosts: Frozen<Boosts>,
+  distrusted: Set<Size>,
 ) {
   require count == shards.size
-  claim accounts_for(Merge.new(count, limits, boosts), shards)
+  claim accounts_for(Merge.new(count, limits, boosts, distrusted), shards)
 }
 
 // This holds even for a page that's refused.
@@ -114,10 +122,12 @@ pub proof fn what_is_certain_is_true(
     prove not merge.is_within_reach(score)
     prove every shard in 0..shards.size {
       every own in shards[shard] {
-        if is_under(own, merge.bounds[shard]) { merge.stays_below(own, score) }
+        if is_allowed(own, merge.bounds[shard], merge.is_distrusted[shard]) {
+          merge.stays_below(own, score)
+        }
       }
     } by {
-      bound_covers_boosts(merge, merge.bounds[shard], own, score)
+      bound_covers_boosts(merge, merge.believed(shard), own, score)
     }
   }
 

@@ -9,12 +9,13 @@ pub data Place { shard: Size, at: Size, size: Size }
 
 // `file` is none if the run keeps nothing, and `end` is where its last whole line ends. The pages
 // stay on disk. `places` lists those that this batch can use, by query, in the order they were
-// merged.
+// merged. `broken` has each query's shards that were caught breaking their order or their bound.
 pub type ProgressFile {
   file: io.File? = none,
   header: Header? = none,
   shard_names: List<Text> = [],
   places: Map<Text, List<Place>> = Map(),
+  broken: Map<Text, Set<Size>> = Map(),
   end: Size = 0,
   is_failing: Bool = false,
 }
@@ -22,9 +23,11 @@ pub type ProgressFile {
 pub shared port Progress = ProgressFile {
   begin,
   places_of,
+  broken_shards,
   read_page,
   keep,
   discard,
+  note_break,
   has_file,
   has_failed,
 }
@@ -59,26 +62,29 @@ pub fn open(path: Path, header: Header, queries: [Text], shard_names: [Text]) ->
   if not first_line.bytes.starts_with(opening) { fail refusal(file, :not_progress) }
 
   var end: Size = 0, places = Map.of(queries, query => (query, List<Place>()))
+  var broken = Map<Text, Set<Size>>()
   each_whole_line(file, opening.size, (at, line) => {
     if at == first_line.size {
       saved = progress_format.header_in(at, line) else fail refusal(file, :damaged(at))
       if saved != header { fail refusal(file, :other_plan(differences(saved, header))) }
     } else {
       entry = progress_format.entry_in(at, line) else fail refusal(file, :damaged(at))
-      (:page(label) | :discard(label)) = entry
+      (:page(label) | :discard(label) | :broken(label)) = entry
       if edit places.get(label.query) is some(of_query)
           and shard_names.find(label.shard) is some(shard) {
         match entry {
           :page(_) => of_query.push(Place { shard, at, size: line.size })
-          :discard(_) => of_query.retain(place => place.shard != shard)
+          :discard(_) | :broken(_) => of_query.retain(place => place.shard != shard)
         }
+
+        if entry is :broken(_) { broken.get_or_insert(label.query, Set()).add(shard) }
       }
     }
 
     end = at + line.size + 1
   })
 
-  ProgressFile { file, header, shard_names, places, end }
+  ProgressFile { file, header, shard_names, places, broken, end }
 }
 
 fn refusal(file: io.File, reason: RefusalReason) -> Refusal { Refusal { file: file.name, reason } }
@@ -101,18 +107,23 @@ fn each_whole_line<E>(file: io.File, start: Size, handle: fn(Size, [u8]) fails E
 
 // Cuts off a half-written end, and starts a file that has no header yet.
 fn ProgressFile.begin(edit self) {
-  (some(file), some(header)) = (@file, @header) else return
+  file = @file else return
   {
     if file.size() > @end { file.resize(@end) }
-    if @end == 0 {
-      @append(first_line + progress_format.header_line(first_line.size, header))
-    }
+    @add_missing_header()
   } catch e {
     @note_failure(e)
   }
 }
 
+fn ProgressFile.add_missing_header(edit self) {
+  if @end == 0 and @header is some(header) {
+    @append(first_line + progress_format.header_line(first_line.size, header))
+  }
+}
+
 fn ProgressFile.places_of(self, query: Str) -> List<Place> { @places.get(query) else [] }
+fn ProgressFile.broken_shards(self, query: Str) -> Set<Size> { @broken.get(query) else Set() }
 
 // Returns none if the page can't be read back, since the disk or another program has spoiled it.
 fn ProgressFile.read_page(edit self, place: Place) -> Reply? {
@@ -136,7 +147,6 @@ fn ProgressFile.keep(edit self, query: Str, shard: Size, reply: Reply) {
   @places[query].push(place)
 }
 
-// This is tried even after a failure, or the next run would believe a bound that was broken.
 fn ProgressFile.discard(edit self, query: Str, shard: Size) {
   edit places = @places.get(query) else return
   if not places.any(place => place.shard == shard) { return }
@@ -144,6 +154,21 @@ fn ProgressFile.discard(edit self, query: Str, shard: Size) {
   places.retain(place => place.shard != shard)
   line = progress_format.discard_line(@end, Label { query, shard: @shard_names[shard] })
   @append(line) catch e { @note_failure(e) }
+}
+
+// Also discards the shard's pages. This is tried even after a failure, or the next run would
+// believe a bound that was broken.
+fn ProgressFile.note_break(edit self, query: Str, shard: Size) {
+  if @file is none { return }
+
+  @places[query].retain(place => place.shard != shard)
+  @broken.get_or_insert(query, Set()).add(shard)
+  {
+    @add_missing_header()
+    @append(progress_format.broken_line(@end, Label { query, shard: @shard_names[shard] }))
+  } catch e {
+    @note_failure(e)
+  }
 }
 
 // This doesn't wait or buffer, so once it returns, the line survives a kill.

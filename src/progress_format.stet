@@ -4,6 +4,10 @@
 //     CHECKSUM  HEADER
 //     CHECKSUM  LABEL  PAGE
 //     CHECKSUM  LABEL  discard
+//     CHECKSUM  LABEL  broken
+//
+// Both of the last two discard the label's earlier pages. `broken` also says, for good, that its
+// shard broke its order or its bound.
 //
 // The fields in capitals after the checksum are JSON, which never has a raw tab or newline. So a
 // line that was cut short is one without its newline, and a label can be read without its page.
@@ -25,9 +29,10 @@ Header is Json { is_saved = true }
 Label is Json { is_saved = true }
 SavedPage is Json { is_saved = true }
 
-pub type Entry = page(Label) | discard(Label)
+pub type Entry = page(Label) | discard(Label) | broken(Label)
 
 const discard_mark = "discard"
+const broken_mark = "broken"
 
 // It covers the line's offset too, so that a missing line can't go unnoticed and skip a page.
 fn checksum(at: Size, fields: [u8]) -> Text {
@@ -54,6 +59,10 @@ pub fn discard_line(at: Size, label: Label) -> Text {
   line_of(at, "{json.encode(label)}\t{discard_mark}")
 }
 
+pub fn broken_line(at: Size, label: Label) -> Text {
+  line_of(at, "{json.encode(label)}\t{broken_mark}")
+}
+
 // These take the line that was found at offset `at`, without its newline, and return none if it's
 // damaged.
 
@@ -64,7 +73,11 @@ pub fn header_in(at: Size, line: [u8]) -> Header? {
 pub fn entry_in(at: Size, line: [u8]) -> Entry? {
   (first, rest) = (try fields_in(at, line)).cut('\t')
   label = try json.try_decode<Label>(first)
-  if (try rest) == discard_mark { :discard(label) } else { :page(label) }
+  match try rest {
+    progress_format.discard_mark => :discard(label)
+    progress_format.broken_mark => :broken(label)
+    else => :page(label)
+  }
 }
 
 pub fn page_in(at: Size, line: [u8]) -> Reply? {

@@ -15,6 +15,7 @@ test "every line reads back as it was written" (
 ) {
   expect header_in(at, without_newline(header_line(at, header))) == header
   expect entry_in(at, without_newline(discard_line(at, label))) == :discard(label)
+  expect entry_in(at, without_newline(broken_line(at, label))) == :broken(label)
 
   line = without_newline(page_line(at, label, reply))
   expect entry_in(at, line) == :page(label) and page_in(at, line) == reply

@@ -109,9 +109,9 @@ fn SearchState.add_page(edit self, shard: Size, page: Page, body_bytes: Size) ->
     == (old @contacts[shard].is_given_up or @is_dropped_by(shard, page))
   claim changes_only(shard, @contacts, old @contacts)
 
-  // A shard that breaks its order loses its kept pages.
-  claim after Merge.add_page failed _ { Progress.discard(old @query, shard) called }
-  claim before Progress.discard(_, of) { of == shard and Merge.add_page failed }
+  // The progress file is told of a shard that breaks its order.
+  claim after Merge.add_page failed _ { Progress.note_break(old @query, shard) called }
+  claim before Progress.note_break(_, of) { of == shard and Merge.add_page failed }
 
   // Only a shard's own word ends it, and never the limit.
   claim if @merge.bounds[shard] is :exhausted { page.rest is :exhausted }
@@ -160,8 +160,8 @@ fn SearchState.refuse_page(edit self, shard: Size, hits: [Hit], reason: Str) {
   require @merge.bounds[shard] is not :exhausted
   claim Merge.check_order.calls.size == 1
   claim before Merge.check_order(_, of, given) { of == shard and given == hits }
-  claim after Merge.check_order failed _ { Progress.discard(old @query, shard) called }
-  claim before Progress.discard(_, of) { of == shard and Merge.check_order failed }
+  claim after Merge.check_order failed _ { Progress.note_break(old @query, shard) called }
+  claim before Progress.note_break(_, of) { of == shard and Merge.check_order failed }
   claim @contacts[shard].is_given_up and changes_only(shard, @contacts, old @contacts)
   claim if Merge.check_order failed {
     @merge.bounds == (old @merge.bounds).with_item_at(shard, :unknown)
@@ -173,9 +173,9 @@ fn SearchState.refuse_page(edit self, shard: Size, hits: [Hit], reason: Str) {
   @give_up(shard, reason)
 }
 
-// The bounds on a shard's kept pages mean nothing once it has broken its order.
+// A shard's bounds mean nothing once it has broken its order, in later searches too.
 fn SearchState.distrust(edit self, shard: Size) {
-  Progress.discard(@query, shard)
+  Progress.note_break(@query, shard)
   @give_up(shard, out_of_order)
 }
 
@@ -351,12 +351,18 @@ pub fn run<E>(plan: Plan, query: Str, publish: fn(Report) fails E) -> Bool {
   claim never uses Merge.forget except [read_shard, publish]
 
   // Kept pages are discarded only if their shard breaks its order, or has to start over.
-  claim never uses Progress.discard except [
+  claim never uses Progress.note_break except [
     SearchState.add_page,
     SearchState.refuse_page,
-    SearchState.start_over,
     publish,
   ]
+
+  claim never uses Progress.discard except [SearchState.start_over, publish]
+
+  // The shards that it distrusts are those that the progress file says have broken their order.
+  claim before Merge.new(_, _, _, distrusted) {
+    last Progress.broken_shards(query) returned broken and distrusted == broken
+  }
 
   claim if succeeds {
     last SearchState.report returned report and result == report.settled
@@ -365,7 +371,7 @@ pub fn run<E>(plan: Plan, query: Str, publish: fn(Report) fails E) -> Bool {
   claim if succeeds { SearchState.report.calls.size == plan.deadlines_ms.size }
 
   changed = tasks.Notify.new()
-  merge = Merge.new(plan.shards.size, plan.limits, plan.boosts)
+  merge = Merge.new(plan.shards.size, plan.limits, plan.boosts, Progress.broken_shards(query))
   contacts = plan.shards.map(shard => Contact { name: shard.name })
 
   with Search = SearchState {
