@@ -18,8 +18,9 @@ data Request { shard: Text, cursor: Text?, at: Moment }
 
 // `contents` has each shard's results, in falling score order, and `asked` has each request that a
 // shard got. A query that's a number adds that to each document number. A shard that has a script
-// gives those responses in turn, and fails the test if it's asked for more. With `is_numbered`, any
-// other gives `numbered_page`s, after what `instead` has for the cursor, where the first is "p1".
+// gives those responses in turn, and fails the test if it's asked for more. Any other first gives
+// what `instead` has for the cursor, where the first is "p1". With `is_numbered`, it then gives
+// `numbered_page`s.
 shared type FakeShards {
   contents: Map<Text, List<Hit>> = Map(),
   scripts: Map<Text, List<FakeResponse>> = Map(),
@@ -42,9 +43,9 @@ FakeShards is Peers {
       return responses.remove(0)
     }
 
+    cursor = request.query.get("cursor") else "p1"
+    if edit @instead.get(cursor) is some(left) and not left.is_empty() { return left.remove(0) }
     if @is_numbered {
-      cursor = request.query.get("cursor") else "p1"
-      if edit @instead.get(cursor) is some(left) and not left.is_empty() { return left.remove(0) }
       return numbered_page(cursor[1..].to_int() else panic("bad cursor"))
     }
 
@@ -1300,6 +1301,44 @@ test "a cursor can expire after a retry, and its results and bound go at once" {
     expect second.last.results.is_empty()
     expect second.last.waiting_on == [OpenShard { shard: "a", error: "status 410" }]
     expect go_on(`"top":4`).asked == ["p1", "p2", "p3", "p4", "p5"]
+  })
+}
+
+// Runs five queries, and returns how many requests they made.
+fn five_queries(top: Int) -> (Int, CommandResult) {
+  fields = `"index_version":"v1","deadlines_ms":[9000],"concurrent_searches":5,"top":` + "{top}"
+  write_file("plan", plan_of(["a"], fields))
+  since = checkpoint()
+  result = run_command(progress_command, input: "1\n2\n3\n4\n5\n")
+  (since.outgoing_calls("GET /search").size, result)
+}
+
+fn requests_to_settle(top: Int) -> Int {
+  (requests, result) = five_queries(top)
+  expect result.exit_code == 0 and result.stderr == ""
+  requests
+}
+
+test "a mistyped URL costs no kept page" {
+  Peers.contents["a"] = scored(List.filled_by(1000, i => 1000 - i))
+  with_plan(usual_fields, () => {
+    expect requests_to_settle(200) == 55
+
+    set_peer("a", :status(404))
+    (requests, mistyped) = five_queries(400)
+    expect requests == 10 and mistyped.exit_code == 1
+    expect mistyped.stderr.count(`dropped shard "a": status 404`) == 5
+
+    set_peer("a", :ok)
+    expect requests_to_settle(200) == 0
+    if each(false, true) {
+      Peers.instead["220"] = List.filled(5, refusal(410))
+      expect requests_to_settle(400) == 110
+    } else {
+      expect requests_to_settle(400) == 50
+    }
+
+    expect requests_to_settle(400) == 0
   })
 }
 
