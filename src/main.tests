@@ -667,8 +667,9 @@ test "whatever a shard sends, no result that arrived could displace a certain po
   })
 }
 
-// How a shard behaves in one run. One that `breaks` sends rising scores after that many pages.
-type Conduct = honest | breaks(Depth)
+// How a shard behaves in one run. One that `breaks` sends rising scores after that many pages,
+// and one that's `missing` gives a 404 for everything.
+type Conduct = honest | breaks(Depth) | missing
 type Depth = Int where 0 <= it <= 2
 
 const all_honest: [Conduct; 3] = [:honest, :honest, :honest]
@@ -694,6 +695,8 @@ ShardsInTurn is Peers {
     since_turn = ((request.at - started).ms() - turn_ms * (shard + 1)).floor_mod(round_ms)
 
     delay = Duration.from_ms(round_ms - since_turn)
+
+    if @conduct[shard] is :missing { return refusal(404, delay) }
 
     prefix = "{@generations[shard]}-"
     cursor = request.query.get("cursor") else "{prefix}0"
@@ -759,7 +762,10 @@ fn check_turns(
     answered = turn % 3
     under_way = asked.filter(shard => shard != answered)
     if not asked.has(answered) or turn == turns - 1 { continue }
-    if expired.has(answered) {
+    if conduct[answered] is :missing {
+      if search.read[answered] == 0 { drops[answered] = "status 404" }
+      (search.read[answered], errors[answered]) = (0, "status 404")
+    } else if expired.has(answered) {
       expired.retain(shard => shard != answered)
       (search.read[answered], errors[answered]) = (0, "status 410")
     } else if conduct[answered] is :breaks(depth) and search.read[answered] >= depth {
@@ -1429,13 +1435,17 @@ test "however runs are stopped, limited, boosted or expired, each line and reque
       fields = `"index_version":"v1",` + turn_fields(search, turns)
       write_file("plan", plan_of(["0", "1", "2"], fields))
       command = "plan queries --progress kept"
-      drops = check_turns(command, turns, edit search, edit expired, conducts[i])
+      var unnoticed = copy expired
+      drops = check_turns(command, turns, edit search, edit unnoticed, conducts[i])
       caught = search.caught
 
-      // Pages beyond a lower limit stay kept.
+      // Only a break or a new page changes what's kept. Pages beyond a lower limit stay too.
       for shard in 0..3 {
-        if used[shard] == kept[shard] { kept[shard] = search.read[shard] }
-        if drops[shard] == out_of_order { kept[shard] = 0 }
+        is_broken = drops[shard] == out_of_order
+        if is_broken or (used[shard] == kept[shard] and search.read[shard] > 0) {
+          kept[shard] = if is_broken { 0 } else { search.read[shard] }
+          if not unnoticed.has(shard) { expired.retain(other => other != shard) }
+        }
       }
     }
   })
