@@ -19,7 +19,7 @@
 8. No shard is dropped without my being told. So the program waits for a reader of standard error
    before it exits, however long that takes.
 9. A page that's kept is never asked for again, unless it was discarded because its shard broke its
-   order or its bound, or because the kept cursor expired.
+   order or its bound, or the shard is being read again because its kept cursor expired.
 10. However a run is killed, the next accepts the progress file, and has the pages behind every line
     that was written, apart from those discarded.
 11. A run that's refused asks no shard, and leaves the progress file as it was.
@@ -28,6 +28,7 @@
 14. Once a shard is caught breaking its order or its bound, no later search for that query with that
     progress file marks anything certain while that shard has unread pages.
 15. Progress files that earlier versions wrote still open. Their discards don't count as breaks.
+16. A shard that answers only with errors never costs me a kept page.
 
 ## Other rules that a user would notice
 - Shards are HTTP services that answer with JSON pages and a cursor.
@@ -79,6 +80,7 @@
   wouldn't have asked for.
 - A kept cursor can expire until a new page of its shard has been merged, so also after retries. The
   shard's `error` is then that status, as after any failed request, until its first page is merged.
+- If a shard's first page is merged again but can't be written, the file still has its old pages.
 - The results of a shard that breaks its order stay in that search's lines. Only the file loses them.
 - The progress file keeps the shards' own scores, so boosts may change from one run to the next.
 - The progress file needn't survive a power cut, so nothing waits for the disk.

@@ -1306,7 +1306,49 @@ test "a cursor can expire after a retry, and its results and bound go at once" {
     expect second.asked == ["p3", "p3", "p1"] and second.result.stderr == one_unsettled
     expect second.last.results.is_empty()
     expect second.last.waiting_on == [OpenShard { shard: "a", error: "status 410" }]
-    expect go_on(`"top":4`).asked == ["p1", "p2", "p3", "p4", "p5"]
+
+    // The file still has the old pages, since the first one never came.
+    expect go_on(`"top":4`).asked == ["p3", "p4", "p5"]
+  })
+}
+
+test "after an expired cursor, no failure of the first page costs a kept page, even in that run" {
+  with_progress(() => {
+    stop_at_third_page()
+    before = kept_bytes()
+    Peers.instead["p3"] = [refusal(410), unanswered()]
+    Peers.instead["p1"] = [
+      each(refusal(403), FakeResponse { body: "<html>" }, page_ending([], ""), unanswered()),
+    ]
+    run = go_on(`"top":4`, "q\nq\n")
+    expect run.asked == ["p3", "p1", "p3"] and docs(run.last) == [1, 2] and kept_bytes() == before
+  })
+}
+
+test "after an expired cursor, a first page that breaks its order does cost them" {
+  with_progress(() => {
+    stop_at_third_page()
+    Peers.instead["p3"] = [refusal(410)]
+    Peers.instead["p1"] = [page(scored([1, 2]), "p2"), refusal(403)]
+    expect go_on(`"top":4`).asked == ["p3", "p1"]
+    third = go_on(`"top":4`)
+    expect third.asked == ["p1"] and third.last.results.is_empty()
+  })
+}
+
+test "wherever the writing of a new first page stops, the file has either it or the old pages" {
+  with_progress(() => {
+    stop_at_third_page()
+    old_size = kept_bytes().size
+    Peers.instead["p3"] = [refusal(410)]
+    Peers.instead["p2"] = [refusal(403), refusal(403)]
+    expect go_on(`"top":4`, "q\nq\n").asked == ["p3", "p1", "p2", "p2"]
+
+    whole = kept_bytes()
+    for size in old_size..=whole.size {
+      write_file("kept", whole[..size])
+      expect go_on(`"top":1`).asked == if size < whole.size { [] } else { ["p2"] }
+    }
   })
 }
 

@@ -26,7 +26,6 @@ pub shared port Progress = ProgressFile {
   broken_shards,
   read_page,
   keep,
-  discard,
   note_break,
   has_file,
   has_failed,
@@ -69,14 +68,11 @@ pub fn open(path: Path, header: Header, queries: [Text], shard_names: [Text]) ->
       if saved != header { fail refusal(file, :other_plan(differences(saved, header))) }
     } else {
       entry = progress_format.entry_in(at, line) else fail refusal(file, :damaged(at))
-      (:page(label) | :discard(label) | :broken(label)) = entry
+      (:page(label) | :afresh(label) | :broken(label) | :discard(label)) = entry
       if edit places.get(label.query) is some(of_query)
           and shard_names.find(label.shard) is some(shard) {
-        match entry {
-          :page(_) => of_query.push(Place { shard, at, size: line.size })
-          :discard(_) | :broken(_) => of_query.retain(place => place.shard != shard)
-        }
-
+        if entry is not :page(_) { of_query.retain(place => place.shard != shard) }
+        if entry is :page(_) | :afresh(_) { of_query.push(Place { shard, at, size: line.size }) }
         if entry is :broken(_) { broken.get_or_insert(label.query, Set()).add(shard) }
       }
     }
@@ -137,23 +133,17 @@ fn ProgressFile.read_page(edit self, place: Place) -> Reply? {
   }
 }
 
-// No page is kept after a failure, since it could follow a gap.
-fn ProgressFile.keep(edit self, query: Str, shard: Size, reply: Reply) {
+// A page that `is_afresh` replaces its shard's earlier ones. No page is kept after a failure, since
+// it could follow a gap.
+fn ProgressFile.keep(edit self, query: Str, shard: Size, reply: Reply, is_afresh: Bool) {
   if @file is none or @is_failing { return }
 
-  line = progress_format.page_line(@end, Label { query, shard: @shard_names[shard] }, reply)
+  label = Label { query, shard: @shard_names[shard] }
+  line = progress_format.page_line(@end, label, reply, is_afresh)
   place = Place { shard, at: @end, size: line.size - 1 }
   @append(line) catch e { return @note_failure(e) }
+  if is_afresh { @places[query].retain(earlier => earlier.shard != shard) }
   @places[query].push(place)
-}
-
-fn ProgressFile.discard(edit self, query: Str, shard: Size) {
-  edit places = @places.get(query) else return
-  if not places.any(place => place.shard == shard) { return }
-
-  places.retain(place => place.shard != shard)
-  line = progress_format.discard_line(@end, Label { query, shard: @shard_names[shard] })
-  @append(line) catch e { @note_failure(e) }
 }
 
 // Also discards the shard's pages. This is tried even after a failure, or the next run would

@@ -3,11 +3,13 @@
 //
 //     CHECKSUM  HEADER
 //     CHECKSUM  LABEL  PAGE
-//     CHECKSUM  LABEL  discard
+//     CHECKSUM  LABEL  afresh  PAGE
 //     CHECKSUM  LABEL  broken
+//     CHECKSUM  LABEL  discard
 //
-// Both of the last two discard the label's earlier pages. `broken` also says, for good, that its
-// shard broke its order or its bound.
+// The last three discard the label's earlier pages. `afresh` has the first page that replaces them,
+// so that a kill leaves one or the other. `broken` says, for good, that the shard broke its order
+// or its bound. Only earlier versions wrote `discard`.
 //
 // The fields in capitals after the checksum are JSON, which never has a raw tab or newline. So a
 // line that was cut short is one without its newline, and a label can be read without its page.
@@ -29,10 +31,11 @@ Header is Json { is_saved = true }
 Label is Json { is_saved = true }
 SavedPage is Json { is_saved = true }
 
-pub type Entry = page(Label) | discard(Label) | broken(Label)
+pub type Entry = page(Label) | afresh(Label) | broken(Label) | discard(Label)
 
-const discard_mark = "discard"
+const afresh_mark = "afresh\t"
 const broken_mark = "broken"
+const discard_mark = "discard"
 
 // It covers the line's offset too, so that a missing line can't go unnoticed and skip a page.
 fn checksum(at: Size, fields: [u8]) -> Text {
@@ -51,12 +54,9 @@ fn fields_in(at: Size, line: [u8]) -> Str? {
 
 pub fn header_line(at: Size, header: Header) -> Text { line_of(at, json.encode(header)) }
 
-pub fn page_line(at: Size, label: Label, reply: Reply) -> Text {
-  line_of(at, "{json.encode(label)}\t{json.encode(SavedPage { reply })}")
-}
-
-pub fn discard_line(at: Size, label: Label) -> Text {
-  line_of(at, "{json.encode(label)}\t{discard_mark}")
+pub fn page_line(at: Size, label: Label, reply: Reply, is_afresh: Bool = false) -> Text {
+  mark = if is_afresh { afresh_mark } else { "" }
+  line_of(at, "{json.encode(label)}\t{mark}{json.encode(SavedPage { reply })}")
 }
 
 pub fn broken_line(at: Size, label: Label) -> Text {
@@ -73,14 +73,13 @@ pub fn header_in(at: Size, line: [u8]) -> Header? {
 pub fn entry_in(at: Size, line: [u8]) -> Entry? {
   (first, rest) = (try fields_in(at, line)).cut('\t')
   label = try json.try_decode<Label>(first)
-  match try rest {
-    progress_format.discard_mark => :discard(label)
-    progress_format.broken_mark => :broken(label)
-    else => :page(label)
-  }
+  contents = try rest
+  if contents == broken_mark { return :broken(label) }
+  if contents == discard_mark { return :discard(label) }
+  if contents.starts_with(afresh_mark) { :afresh(label) } else { :page(label) }
 }
 
 pub fn page_in(at: Size, line: [u8]) -> Reply? {
   (_, rest) = (try fields_in(at, line)).cut('\t')
-  (try json.try_decode<SavedPage>(try rest)).reply
+  (try json.try_decode<SavedPage>((try rest).trim_prefix(afresh_mark))).reply
 }

@@ -14,11 +14,15 @@ test "every line reads back as it was written" (
   reply: Reply,
 ) {
   expect header_in(at, without_newline(header_line(at, header))) == header
-  expect entry_in(at, without_newline(discard_line(at, label))) == :discard(label)
   expect entry_in(at, without_newline(broken_line(at, label))) == :broken(label)
+  expect entry_in(at, without_newline(line_of(at, json.encode(label) + "\tdiscard")))
+    == :discard(label)
 
   line = without_newline(page_line(at, label, reply))
   expect entry_in(at, line) == :page(label) and page_in(at, line) == reply
+
+  afresh = without_newline(page_line(at, label, reply, is_afresh: true))
+  expect entry_in(at, afresh) == :afresh(label) and page_in(at, afresh) == reply
 }
 
 fn awkward_line() -> List<u8> {

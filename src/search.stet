@@ -11,8 +11,15 @@ import ./shards { Bookmark, Fault, Reply, Shard }
 import ./warnings
 
 // `error` is why the latest request failed. A shard that's given up on keeps its last bound.
-// `bytes_read` adds up the bodies of the pages that were merged.
-type Contact { name: Text, error: Text? = none, is_given_up: Bool = false, bytes_read: Int = 0 }
+// `bytes_read` adds up the bodies of the pages that were merged. A shard `is_starting_over` from
+// when its kept cursor expires until its first page is merged again.
+type Contact {
+  name: Text,
+  error: Text? = none,
+  is_given_up: Bool = false,
+  bytes_read: Int = 0,
+  is_starting_over: Bool = false,
+}
 
 type SearchState {
   query: Text,
@@ -34,6 +41,15 @@ type SearchState {
       if contact.is_given_up and not (old @contacts)[shard].is_given_up {
         contact.error is some(reason)
           and warnings.shard_dropped(@query, contact.name, reason) called
+      }
+    }
+  }
+
+  // A shard is only starting over once this search has let go of its results.
+  claim every method {
+    every shard, contact in @contacts {
+      if contact.is_starting_over and not (old @contacts)[shard].is_starting_over {
+        Merge.forget(_, shard) called
       }
     }
   }
@@ -142,11 +158,20 @@ fn SearchState.add_new_page(edit self, shard: Size, reply: Reply) {
   // Every page that's merged is kept, once, as this query's and this shard's, and no other page is.
   claim SearchState.add_page.calls.size == 1
   claim Progress.keep.calls.size == if Merge.add_page returned _ { 1 } else { 0 }
-  claim before Progress.keep(query, of, kept) {
+  claim before Progress.keep(query, of, kept, _) {
     query == old @query and of == shard and kept == reply
   }
 
-  if @add_page(shard, reply.page, reply.body_bytes) { Progress.keep(@query, shard, reply) }
+  // Just the first page that's merged after starting over replaces the kept ones.
+  claim before Progress.keep(_, _, _, is_afresh) {
+    is_afresh == old @contacts[shard].is_starting_over
+  }
+
+  claim if Merge.add_page returned _ { not @contacts[shard].is_starting_over }
+
+  if not @add_page(shard, reply.page, reply.body_bytes) { return }
+  Progress.keep(@query, shard, reply, @contacts[shard].is_starting_over)
+  @contacts[shard].is_starting_over = false
 }
 
 // Whether the page that `add_page` has just been given ends its shard's part.
@@ -179,16 +204,18 @@ fn SearchState.distrust(edit self, shard: Size) {
   @give_up(shard, out_of_order)
 }
 
-// Discards all that the shard has sent, here and in the progress file. It isn't dropped.
+// Takes back all that the shard has sent, but doesn't drop it. The progress file holds on to its
+// pages for now, since a mistyped URL looks just like an expired cursor.
 fn SearchState.start_over(edit self, shard: Size, reason: Str) {
-  claim Progress.discard.calls.size == 1 and Progress.discard(@query, shard) called
+  claim never uses Progress
   claim Merge.forget.calls.size == 1 and Merge.forget(_, shard) called
-  claim @contacts[shard] == Contact { ..old @contacts[shard], error: reason, bytes_read: 0 }
+  claim @contacts[shard]
+    == Contact { ..old @contacts[shard], error: reason, bytes_read: 0, is_starting_over: true }
   claim changes_only(shard, @contacts, old @contacts) and warnings.shard_dropped never called
 
-  Progress.discard(@query, shard)
   @contacts[shard].error = reason
   @contacts[shard].bytes_read = 0
+  @contacts[shard].is_starting_over = true
   @merge.forget(shard)
   @changed.wake_all()
 }
@@ -350,14 +377,12 @@ pub fn run<E>(plan: Plan, query: Str, publish: fn(Report) fails E) -> Bool {
   claim never uses Progress.keep except [SearchState.add_new_page, publish]
   claim never uses Merge.forget except [read_shard, publish]
 
-  // Kept pages are discarded only if their shard breaks its order, or has to start over.
+  // Kept pages are lost only to a page that replaces them, or one that breaks its shard's order.
   claim never uses Progress.note_break except [
     SearchState.add_page,
     SearchState.refuse_page,
     publish,
   ]
-
-  claim never uses Progress.discard except [SearchState.start_over, publish]
 
   // The shards that it distrusts are those that the progress file says have broken their order.
   claim before Merge.new(_, _, _, distrusted) {
