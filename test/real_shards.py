@@ -19,11 +19,14 @@ hits_sent = collections.Counter()
 drips_begun = collections.Counter()
 refusals = []
 bottomless_sizes = []
+given = {}  # Each shard's results, for the queries whose results aren't drawn here.
 
 
 @functools.cache
 def contents(shard, query):
     """A query is "SEED SIZE SITES [SHAPE]": each shard has SIZE results, from SITES websites."""
+    if query in given:
+        return given[query][shard]
     _, size, sites, *shape = query.split()
     size, sites = int(size), int(sites)
     rng = random.Random(f"{shard} {query}")
@@ -86,6 +89,8 @@ class Shard(BaseHTTPRequestHandler):
         if args["q"] == "bottomless":
             self.send_bottomless_page(start)
             return
+        if shard.startswith("late") and start == 0:
+            time.sleep(1)
         if shard.startswith("restless"):
             page = restless_page(shard, start, end)
         else:
