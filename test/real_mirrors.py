@@ -66,6 +66,47 @@ def check_long_list_with_twins():
     assert twinned < 3 * plain, (twinned, plain)
 
 
+def drawn_shards(order, site_count, site_of_copy):
+    """A third of the documents have one to three copies, on the websites that the caller picks."""
+    rng, hits = random.Random(0), []
+    for doc in range(30_000, 0, -1):
+        site = f"site{rng.randrange(site_count)}"
+        other_sites = [f"site{rng.randrange(site_count)}" for _ in range(rng.randint(1, 3))]
+        copies = [site_of_copy(site, other) for other in other_sites if doc % 3 == 0]
+        hits += [{"doc": doc, "site": name, "score": 1} for name in [site, *copies]]
+    if order == "ties":
+        return {"s0": hits}
+
+    # The better half comes once the worse has been read, and some copies are in each.
+    for hit in hits:
+        hit["score"] = rng.random()
+    hits.sort(key=lambda hit: -hit["score"])
+    return {"late0": hits[:len(hits) // 2], "s0": hits[len(hits) // 2:]}
+
+
+def check_cost_of_copies():
+    """Wherever the copies are, they cost little more than on their documents' own websites."""
+    places = {
+        "a twin that ranks later": lambda site, _: f"www.{site}",
+        "a twin that ranks earlier": lambda site, _: f"m.{site}",
+        "one archive": lambda *_: "archive",
+        "any website": lambda _, other: other,
+    }
+    costs = {}
+    for order, top, site_count in [("ties", 10, 5), ("ties", 5000, 2500), ("late", 5000, 2500)]:
+        def cpu_for(place, site_of_copy):
+            shards = drawn_shards(order, site_count, site_of_copy)
+            return search(f"{order}, top {top}, copies on {place}", shards, top)[1]
+
+        plain = cpu_for("the same website", lambda site, _: site)
+        for place, site_of_copy in places.items():
+            costs[order, top, place] = cpu_for(place, site_of_copy) - 4 * plain
+
+    # The half second is for searches that are too quick to time.
+    assert max(costs.values()) < 0.5, [case for case, cost in costs.items() if cost >= 0.5]
+
+
+check_cost_of_copies()
 check_tied_mirrors()
 check_long_list_with_twins()
 finished.set()
