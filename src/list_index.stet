@@ -1,17 +1,23 @@
 // Keeps a ranking up to date as results arrive, without ranking all of them again.
 import ./ranking { Hit, Limits, outranks }
+import ./reserves { Group, Reserves }
 
 part list_index_soundness
 
 // `by_doc` and `by_site` have the list's entries, and each website's are in the list's order.
-// `homes` has every document that was seen, listed or not, with its website, or none if it has
-// several.
-pub type ListIndex { by_doc: Map<Int, Hit>, by_site: Map<Text, List<Hit>>, homes: Map<Int, Text?> }
+// `reserves` has the unlisted ones among the first `filed` results that were seen. The later ones
+// are only filed when the list next has to change.
+pub type ListIndex {
+  by_doc: Map<Int, Hit>,
+  by_site: Map<Text, List<Hit>>,
+  reserves: Reserves,
+  filed: Size,
+}
 
 pub fn ListIndex.new() -> ListIndex {
-  claim result.describes([]) and result.knows_homes([])
+  claim result.describes([]) and every limits: Limits { result.has_reserves([], [], limits) }
 
-  ListIndex { by_doc: Map(), by_site: Map(), homes: Map() }
+  ListIndex { by_doc: Map(), by_site: Map(), reserves: Reserves.new(), filed: 0 }
 }
 
 // Adds `hits` to `seen`, and makes `list` their ranking.
@@ -22,24 +28,18 @@ pub fn ListIndex.update(
   hits: [Hit],
   limits: Limits,
 ) {
-  proved require ranking.is_ranking(list, seen, limits), @describes(list), @knows_homes(seen)
+  proved require ranking.is_ranking(list, seen, limits), @describes(list)
+  proved require @has_reserves(list, seen, limits)
   claim seen == old seen + hits
-  claim ranking.is_ranking(list, seen, limits) and @describes(list) and @knows_homes(seen)
+  claim ranking.is_ranking(list, seen, limits)
+  claim @describes(list) and @has_reserves(list, seen, limits)
 
   proof ranking_keeps_out(list, seen, limits)
   newcomers = hits.count(hit => @deserves_place(list, hit, limits))
-  var is_up_to_date = is_quicker_to_insert(newcomers, list.size, seen.size + hits.size)
-  for at, hit in hits {
-    invariant seen == old seen + hits[..at] and @knows_homes(seen)
-    invariant if is_up_to_date { @describes(list) and is_complete(list, seen, limits) }
-
-    if is_up_to_date and @deserves_place(list, hit, limits) {
-      is_up_to_date = @place(edit list, hit, limits, seen)
-    }
-
-    @note_home(hit)
-    seen.push(hit)
-  }
+  seen.extend(hits)
+  is_up_to_date = newcomers == 0
+    or (is_quicker_to_insert(newcomers, list.size, seen.size)
+      and @catch_up(edit list, seen, limits))
 
   if is_up_to_date {
     proof complete_list_is_ranking(list, seen, limits)
@@ -49,13 +49,91 @@ pub fn ListIndex.update(
   @rank_again(edit list, seen, limits)
 }
 
+// Tries the candidates, best first, until none is above the list's end. A result that's displaced
+// becomes a candidate, and each that's tried calls up the next of its document and of its website.
+// So copies can set off a chain of changes. Returns false if that gets slower than sorting.
+fn ListIndex.catch_up(edit self, edit list: List<Hit>, seen: [Hit], limits: Limits) -> Bool {
+  proved require @describes(list), is_tidy(list, limits), @has_reserves(list, seen, limits)
+  claim if result {
+    @describes(list) and is_complete(list, seen, limits) and @has_reserves(list, seen, limits)
+  }
+
+  while @filed < seen.size {
+    invariant @describes(list) and @has_reserves(list, seen, limits)
+
+    @set_aside(list, seen[@filed], limits)
+    @filed += 1
+  }
+
+  size_before = list.size
+  var placed = 0
+  while @reserves.best_candidate() is some(best) and not is_past_end(list, best, limits) {
+    invariant @describes(list) and is_tidy(list, limits)
+    invariant @filed == seen.size and @has_reserves(list, seen, limits)
+
+    if not is_quicker_to_insert(placed, size_before, seen.size) { return false }
+    if @try_best_candidate(edit list, limits) { placed += 1 }
+  }
+
+  proof tried_list_is_complete(self, list, seen, limits)
+  true
+}
+
+// Returns whether it was listed.
+fn ListIndex.try_best_candidate(edit self, edit list: List<Hit>, limits: Limits) -> Bool {
+  proved require @describes(list), is_tidy(list, limits)
+  proved require every group: Group { @can_wait(list, group, limits) }
+  claim @describes(list) and is_tidy(list, limits) and @filed == old @filed
+  claim every group: Group { @can_wait(list, group, limits) }
+  claim every other: Hit { @holds(list, other) == (old self).holds(old list, other) }
+
+  hit = @reserves.take_best_candidate()
+  is_listed = @deserves_place(list, hit, limits)
+  if is_listed { @place(edit list, hit, limits) } else { @set_aside(list, hit, limits) }
+  @call_up(list, :doc(hit.doc), limits)
+  @call_up(list, :site(hit.site), limits)
+  is_listed
+}
+
+// Has a result wait for whichever group keeps it out, or else makes it a candidate.
+fn ListIndex.set_aside(edit self, list: [Hit], hit: Hit, limits: Limits) {
+  proved require @describes(list), is_tidy(list, limits)
+  claim identical(self, ListIndex { ..old self, reserves: @reserves })
+  claim @takes_in(list, old self, list, [hit], limits)
+
+  if is_past_end(list, hit, limits) { return @reserves.add_candidate(hit) }
+  if @by_doc.get(hit.doc) == hit { return }
+
+  if @blocks(list, :site(hit.site), hit, limits) {
+    @reserves.add_waiting(:site(hit.site), hit)
+  } else if @blocks(list, :doc(hit.doc), hit, limits) {
+    @reserves.add_waiting(:doc(hit.doc), hit)
+  } else {
+    @reserves.add_candidate(hit)
+  }
+}
+
+// If the group has room for its best waiting result, that becomes a candidate. The others can go on
+// waiting until it has been tried, so a large website's results aren't moved back and forth.
+fn ListIndex.call_up(edit self, list: [Hit], group: Group, limits: Limits) {
+  proved require @describes(list), is_tidy(list, limits)
+  claim identical(self, ListIndex { ..old self, reserves: @reserves })
+  claim @takes_in(list, old self, list, [], limits) and @can_wait(list, group, limits)
+
+  best = @reserves.best_waiting(group) else return
+  if @blocks(list, group, best, limits) { return }
+
+  hit = @reserves.take_best_waiting(group)
+  @reserves.add_candidate(hit)
+}
+
 // Makes `list` the ranking of `seen`, which has lost results. Sorting all of a deep search would
 // hold up other searches' deadlines, so this only sorts the results that beat a ranking of those
 // before them. That's enough unless a document has copies on two websites, which the last check
 // notices.
 pub fn ListIndex.rank_remaining(edit self, edit list: List<Hit>, seen: [Hit], limits: Limits) {
   claim ranking.is_ranking(list, seen, limits) and @describes(list)
-  claim if (old self).knows_homes(seen) { @knows_homes(seen) }
+  claim @has_reserves(list, seen, limits)
 
   var contenders = List<Hit>(), ranked_count = 0
   @rank_again(edit list, contenders, limits)
@@ -77,11 +155,12 @@ pub fn ListIndex.rank_remaining(edit self, edit list: List<Hit>, seen: [Hit], li
 
 fn ListIndex.rank_again(edit self, edit list: List<Hit>, seen: [Hit], limits: Limits) {
   claim ranking.is_ranking(list, seen, limits) and @describes(list)
-  claim is_complete(list, seen, limits) and identical(@homes, old @homes)
+  claim is_complete(list, seen, limits) and @filed == 0 and @has_reserves(list, seen, limits)
 
   list = ranking.rank(seen, limits)
   proof ranking_keeps_out(list, seen, limits)
   @index_again(list)
+  (@reserves, @filed) = (Reserves.new(), 0)
 }
 
 // Each insertion shifts the rest of the list, so a very large page can be quicker to sort with all
@@ -90,16 +169,9 @@ fn is_quicker_to_insert(newcomers: Int, list_size: Int, result_count: Int) -> Bo
   i128(newcomers) * (list_size + newcomers) <= i128(result_count) * 200
 }
 
-fn ListIndex.note_home(edit self, hit: Hit) {
-  claim identical(@by_doc, old @by_doc) and identical(@by_site, old @by_site)
-
-  edit home = @homes.get_or_insert(hit.doc, hit.site)
-  if home != hit.site { home = none }
-}
-
 fn ListIndex.index_again(edit self, list: [Hit]) {
   proved require is_in_order(list), has_each_doc_once(list)
-  claim @describes(list) and identical(@homes, old @homes)
+  claim @describes(list)
 
   @by_doc.clear()
   @by_site.clear()
@@ -118,66 +190,64 @@ fn ListIndex.last_of_full_site(self, site: Str, limits: Limits) -> read Hit? {
   entries.last()
 }
 
-fn ListIndex.is_full(self, site: Str, limits: Limits) -> Bool {
-  @last_of_full_site(site, limits) is not none
-}
-
 // Whether the website's share is filled by results that score more than this.
 pub fn ListIndex.shuts_out(self, site: Str, score: Int, limits: Limits) -> Bool {
   @last_of_full_site(site, limits) is some(last) and last.score > score
+}
+
+fn is_past_end(list: [Hit], hit: Hit, limits: Limits) -> Bool {
+  list.size >= limits.top and not outranks(hit, list[list.size - 1])
+}
+
+fn ListIndex.blocks(self, list: [Hit], group: Group, hit: Hit, limits: Limits) -> Bool {
+  proved require @describes(list), is_in_order(list)
+  claim result == has_no_room(list, group, hit, limits)
+
+  match group {
+    :doc(doc) => @by_doc.get(doc) is some(listed) and not outranks(hit, listed)
+    :site(site) => @last_of_full_site(site, limits) is some(last) and not outranks(hit, last)
+  }
 }
 
 fn ListIndex.deserves_place(self, list: [Hit], hit: Hit, limits: Limits) -> Bool {
   proved require @describes(list), is_in_order(list)
   claim result == not keeps_out(list, hit, limits)
 
-  if list.size >= limits.top and not outranks(hit, list[list.size - 1]) { return false }
+  if is_past_end(list, hit, limits) { return false }
   if @last_of_full_site(hit.site, limits) is some(last) and not outranks(hit, last) { return false }
   if @by_doc.get(hit.doc) is some(listed) and not outranks(hit, listed) { return false }
   true
 }
 
-// Lists `hit`, and drops the entry that it displaces, if any. Returns false if that may not be the
-// only change, which takes a document with copies on two websites.
-fn ListIndex.place(edit self, edit list: List<Hit>, hit: Hit, limits: Limits, seen: [Hit]) -> Bool {
-  proved require @describes(list), @knows_homes(seen), is_complete(list, seen, limits)
-  proved require not keeps_out(list, hit, limits)
-  claim identical(@homes, old @homes)
-  claim if result { @describes(list) and is_complete(list, seen + [hit], limits) }
+// Lists `hit`, in place of whichever entries are in its way.
+fn ListIndex.place(edit self, edit list: List<Hit>, hit: Hit, limits: Limits) {
+  proved require @describes(list), is_tidy(list, limits)
+  claim @describes(list) and is_tidy(list, limits) and @filed == old @filed
+  claim @takes_in(list, old self, old list, [hit], limits)
 
-  var displaced: Hit? = none
-  if @by_doc.get(hit.doc) is some(listed) {
-    // Moving a document could overfill its new website, or make room in its old one.
-    if listed.site != hit.site and (@is_full(hit.site, limits) or @is_full(listed.site, limits)) {
-      return false
-    }
-
-    displaced = listed
-  } else if @last_of_full_site(hit.site, limits) is some(last) {
-    // A copy on another website could stand in for it.
-    if @homes[last.doc] is none { return false }
-    displaced = last
-  } else if list.size >= limits.top {
-    displaced = list[list.size - 1]
-  }
+  if @by_doc.get(hit.doc) is some(listed) { @displace(edit list, listed, limits) }
+  if @last_of_full_site(hit.site, limits) is some(last) { @displace(edit list, last, limits) }
+  if list.size >= limits.top { @displace(edit list, list[list.size - 1], limits) }
 
   spec before = list
-  prove if displaced is some(entry) { can_give_way(list, entry, hit, seen, limits) }
-  if displaced is some(entry) { @remove(edit list, entry) }
-  spec between = list
   @insert(edit list, hit)
-  if displaced is some(entry) {
-    proof swap_keeps_complete(before, between, list, entry, hit, seen, limits)
-  } else {
-    proof insertion_keeps_complete(before, list, hit, seen, limits)
-  }
+  proof insertion_blocks_no_less(before, list, hit, limits)
+}
 
-  true
+fn ListIndex.displace(edit self, edit list: List<Hit>, take entry: Hit, limits: Limits) {
+  proved require @describes(list), is_tidy(list, limits), list.has(entry)
+  claim @describes(list) and is_tidy(list, limits) and @filed == old @filed
+  claim has_one_more(old list, list, entry) and @takes_in(list, old self, old list, [], limits)
+
+  spec before = list
+  @remove(edit list, entry)
+  proof removal_frees_only_worse(before, list, entry, limits)
+  @reserves.add_candidate(entry)
 }
 
 fn ListIndex.insert(edit self, edit list: List<Hit>, hit: Hit) {
   proved require @describes(list), is_in_order(list), every entry in list { entry.doc != hit.doc }
-  claim @describes(list) and identical(@homes, old @homes)
+  claim @describes(list) and identical(@reserves, old @reserves) and @filed == old @filed
   claim is_in_order(list) and has_one_more(list, old list, hit)
 
   insert_in_order(edit list, hit)
@@ -187,7 +257,7 @@ fn ListIndex.insert(edit self, edit list: List<Hit>, hit: Hit) {
 
 fn ListIndex.remove(edit self, edit list: List<Hit>, entry: Hit) {
   proved require @describes(list), is_in_order(list), list.has(entry)
-  claim @describes(list) and identical(@homes, old @homes)
+  claim @describes(list) and identical(@reserves, old @reserves) and @filed == old @filed
   claim is_in_order(list) and has_one_more(old list, list, entry)
 
   remove_in_order(edit list, entry)

@@ -1,3 +1,4 @@
+import random
 import ./model { Sample, Small }
 
 fn hit(doc: Int, site: Str, score: Int) -> Hit { Hit { doc, site, score } }
@@ -34,4 +35,33 @@ test "matches the model, whatever the pages" (
   pages = samples.map(page => model.hits_of(page))
   limits = Limits { top, per_site }
   expect list_after(pages, limits) == model.full_ranking(pages.flat_map(hits => copy hits), limits)
+}
+
+// Document d is on websites d and d + 1, so one newcomer moves every document along. The longer
+// chain is given up partway, and sorted.
+test "a chain of stand-ins is followed to its end, and back again" {
+  length = each(5, 2000)
+  chain = List.filled_by(2 * length, i => hit(i / 2, ((i + 1) / 2).zero_pad(4), 1))
+  limits = Limits { top: 5000, per_site: 1 }
+  newcomer = hit(-1, "0000", 2)
+  expect list_after([chain, [newcomer]], limits)
+    == [newcomer] + List.filled_by(length, doc => chain[2 * doc + 1])
+
+  moved = hit(-1, "elsewhere", 3)
+  expect list_after([chain, [newcomer], [moved]], limits)
+    == [moved] + List.filled_by(length, doc => chain[2 * doc])
+}
+
+test "matches the model after every page of a long search that's full of copies" (
+  seed: Int,
+  top: Small,
+  per_site: Small,
+) {
+  limits = Limits { top: 4 * top, per_site }
+  var rng = random.new(seed), index = ListIndex.new(), list = List<Hit>(), seen = List<Hit>()
+  for page in 0..40 {
+    hits = List.filled_by(3, _ => hit(rng.below(20), "site{rng.below(8)}", rng.below(page + 5)))
+    index.update(edit list, edit seen, hits, limits)
+    expect list == model.full_ranking(seen, limits)
+  }
 }

@@ -35,12 +35,16 @@ spec fn keeps_out(list: [Hit], hit: Hit, limits: Limits) -> Bool {
     or any entry in list { entry.doc == hit.doc and not outranks(hit, entry) }
 }
 
-// This says the same as `ranking.is_ranking`, but without positions, which an insertion shifts.
-spec fn is_complete(list: [Hit], seen: [Hit], limits: Limits) -> Bool {
+spec fn is_tidy(list: [Hit], limits: Limits) -> Bool {
   is_in_order(list)
     and has_each_doc_once(list)
     and list.size <= limits.top
-    and (every site: Text { site_count(list, site) <= limits.per_site })
+    and every site: Text { site_count(list, site) <= limits.per_site }
+}
+
+// This says the same as `ranking.is_ranking`, but without positions, which an insertion shifts.
+spec fn is_complete(list: [Hit], seen: [Hit], limits: Limits) -> Bool {
+  is_tidy(list, limits)
     and (every entry in list { seen.has(entry) })
     and every hit in seen { keeps_out(list, hit, limits) }
 }
@@ -63,10 +67,52 @@ pub spec fn ListIndex.describes(self, list: [Hit]) -> Bool {
     }
 }
 
-pub spec fn ListIndex.knows_homes(self, seen: [Hit]) -> Bool {
-  every hit in seen {
-    @homes.get(hit.doc) is some(home) and (home is none or home == hit.site)
+// Whether entries that are at least as good as `hit` fill the group's room.
+spec fn has_no_room(list: [Hit], group: Group, hit: Hit, limits: Limits) -> Bool {
+  match group {
+    :doc(doc) => any entry in list { entry.doc == doc and not outranks(hit, entry) }
+    :site(site) => site_count(list, site) >= limits.per_site
+      and every entry in list { entry.site != site or not outranks(hit, entry) }
   }
+}
+
+// Whether each result that waits in the group has no room there, or is no better than one of the
+// group's candidates, which will call it up.
+spec fn ListIndex.can_wait(self, list: [Hit], group: Group, limits: Limits) -> Bool {
+  every hit in @reserves.waiting_in(group) {
+    has_no_room(list, group, hit, limits)
+      or any other in @reserves.all_candidates() { group.has(other) and not outranks(hit, other) }
+  }
+}
+
+spec fn ListIndex.holds(self, list: [Hit], hit: Hit) -> Bool { list.has(hit) or @reserves.has(hit) }
+
+// Nothing was made up, nothing that was filed is lost, and nothing waits in vain.
+pub spec fn ListIndex.has_reserves(self, list: [Hit], seen: [Hit], limits: Limits) -> Bool {
+  @filed <= seen.size
+    and (every hit: Hit {
+      if @holds(list, hit) { seen.has(hit) }
+    })
+    and (every i in 0..@filed { @holds(list, seen[i]) })
+    and every group: Group { @can_wait(list, group, limits) }
+}
+
+// Whether a step has added just these results to what's held, and left none waiting in vain that
+// wasn't already.
+spec fn ListIndex.takes_in(
+  self,
+  list: [Hit],
+  before: ListIndex,
+  list_before: [Hit],
+  added: [Hit],
+  limits: Limits,
+) -> Bool {
+  (every hit: Hit {
+    @holds(list, hit) == (before.holds(list_before, hit) or added.has(hit))
+  })
+    and every group: Group {
+      if before.can_wait(list_before, group, limits) { @can_wait(list, group, limits) }
+    }
 }
 
 proof fn ranking_keeps_out(list: [Hit], seen: [Hit], limits: Limits) {
@@ -95,52 +141,34 @@ proof fn complete_list_is_ranking(list: [Hit], seen: [Hit], limits: Limits) {
   }
 }
 
-proof fn insertion_keeps_complete(
-  before: [Hit],
-  after: [Hit],
-  hit: Hit,
-  seen: [Hit],
-  limits: Limits,
-) {
-  require is_complete(before, seen, limits), has_one_more(after, before, hit), is_in_order(after)
-  require before.size < limits.top, site_count(before, hit.site) < limits.per_site
-  require every entry in before { entry.doc != hit.doc }
-  claim is_complete(after, seen + [hit], limits)
+proof fn insertion_blocks_no_less(before: [Hit], after: [Hit], hit: Hit, limits: Limits) {
+  require has_one_more(after, before, hit), site_count(before, hit.site) < limits.per_site
+  claim every group: Group {
+    every other: Hit {
+      if has_no_room(before, group, other, limits) { has_no_room(after, group, other, limits) }
+    }
+  }
 }
 
-// Whether `hit` fits in place of `gone`, and whatever `gone` kept out would still be kept out.
-spec fn can_give_way(list: [Hit], gone: Hit, hit: Hit, seen: [Hit], limits: Limits) -> Bool {
-  has_room = site_count(list, hit.site) < limits.per_site
-  is_new_doc = every entry in list { entry.doc != hit.doc }
-  list.has(gone)
-    and outranks(hit, gone)
-    and ((gone.doc == hit.doc and gone.site == hit.site)
-      or (gone.doc == hit.doc and has_room and site_count(list, gone.site) < limits.per_site)
-      or (is_new_doc
-        and gone.site == hit.site
-        and not has_room
-        and (every entry in list { entry.site != gone.site or not outranks(gone, entry) })
-        and every other in seen { other.doc != gone.doc or other.site == gone.site })
-      or (is_new_doc
-        and has_room
-        and list.size >= limits.top
-        and every entry in list { not outranks(gone, entry) }))
+proof fn removal_frees_only_worse(before: [Hit], after: [Hit], gone: Hit, limits: Limits) {
+  require has_one_more(before, after, gone)
+  claim every group: Group {
+    every other: Hit {
+      if has_no_room(before, group, other, limits) {
+        has_no_room(after, group, other, limits) or (group.has(gone) and not outranks(other, gone))
+      }
+    }
+  }
 }
 
-proof fn swap_keeps_complete(
-  before: [Hit],
-  between: [Hit],
-  after: [Hit],
-  gone: Hit,
-  hit: Hit,
-  seen: [Hit],
-  limits: Limits,
-) {
-  require is_complete(before, seen, limits), can_give_way(before, gone, hit, seen, limits)
-  require has_one_more(before, between, gone), has_one_more(after, between, hit), is_in_order(after)
-  claim is_complete(after, seen + [hit], limits)
+// Once no candidate is above the list's end, nothing that waits could be listed either.
+proof fn tried_list_is_complete(index: ListIndex, list: [Hit], seen: [Hit], limits: Limits) {
+  require is_tidy(list, limits), index.has_reserves(list, seen, limits), index.filed == seen.size
+  require every hit in index.reserves.all_candidates() {
+    list.size >= limits.top and not outranks(hit, list[list.size - 1])
+  }
 
-  prove every other in seen { keeps_out(after, other, limits) }
+  claim is_complete(list, seen, limits)
 }
 
 pub proof fn index_shuts_out_as_list_does(

@@ -50,7 +50,7 @@ pub type Merge {
   claim @senders.size == @seen.size and @is_distrusted.size == @bounds.size
   claim every method { @is_distrusted == old @is_distrusted }
   claim ranking.is_ranking(@list, @seen, @limits)
-  claim @index.describes(@list) and @index.knows_homes(@seen)
+  claim @index.describes(@list) and @index.has_reserves(@list, @seen, @limits)
 
 pub fn Merge.new(
   shard_count: Size,
