@@ -49,7 +49,8 @@
 - A shard can turn that off for a 5xx, with the header `x-should-retry: false`.
 - A line can be late while pages that have arrived are decoded, a few are merged, and other lines are
   written. That's some tenths of a second with pages of 10,000 results, or a list of 50,000.
-- If a response has no length and its JSON is broken, it's taken for a lost connection.
+- If a response has no length and its JSON is broken, it's taken for a lost connection. Whole JSON is a
+  page. That holds over HTTPS too, with or without TLS's closing message.
 - Any other status outside 2xx, a page that can't be read, or a cursor that the shard has given before
   ends its part in that search. Its last bound still counts, so the positions above it stay certain.
   The line on standard error is the warning that such a page may have broken that bound.

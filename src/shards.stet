@@ -145,7 +145,13 @@ pub fn Shard.fetch(self, query: Str, page_size: Count, bookmark: Bookmark) -> Re
       and response.status is 400 | 404 | 410)
 
   // Without `truncate_body`, a refusal whose body can't be read would lose its Retry-After.
-  call = web.Request { max_body: max_page_bytes(page_size), truncate_body: true }
+  // `parse_reply` notices if a body without a length was cut short, so TLS needn't vouch for it.
+  call = web.Request {
+    max_body: max_page_bytes(page_size),
+    truncate_body: true,
+    allow_close_delimited: true,
+  }
+
   attempt = tasks.within(@request_timeout, () => match bookmark.cursor {
     some(position) => @api.send("/search?q={query}&limit={page_size}&cursor={position}", call)
     none => @api.send("/search?q={query}&limit={page_size}", call)
