@@ -1858,3 +1858,57 @@ test "kept pages have the shard's own scores, so each run adds just its own boos
     expect deeper.asked == ["p4", "p5", "p6"] and deeper.settles([4, 1])
   })
 }
+
+// ## Website names
+
+test "case makes no difference to a website's name, outside ASCII too" {
+  script("a", [page([hit(1, "BÜCHER.example", 9), hit(2, "bücher.example", 8)])])
+  with_plan(`"deadlines_ms":[1000],"per_site":1,"site_boosts":{"bücher.example":1}`, () => {
+    expect hits_in(reports_in(run_command("plan queries").stdout)[0])
+      == [hit(1, "bücher.example", 10)]
+  })
+}
+
+test "boosts may not name a website in two cases, but nothing else is unified" {
+  (boosts, is_refused) = each(
+    (`{"bücher.example": 1, "BÜCHER.example.": 2}`, true),
+    (`{"пример.рф": 1, "ПРИМЕР.РФ": 1}`, true),
+    (
+      `{"straße.example": 1, "strasse.example": 2, "bücher.example": 3, "xn--bcher-kva.example": 4}`,
+      false,
+    ),
+  )
+  with_shards(["a"], `"deadlines_ms":[1000],"site_boosts":` + boosts, () => {
+    if is_refused {
+      expect refusal_of("plan").contains("site_boosts")
+    } else {
+      expect run_command("plan") == CommandResult {}
+    }
+  })
+}
+
+// An earlier version wrote this, when it only put ASCII in lower case.
+const file_with_capitals: [u8] = embed "samples/capitals.progress"
+
+test "names in an older file's pages are compared, boosted and written in lower case" {
+  (books, news) = ("bücher.example", "news.example")
+  shared_out: List<Hit> = [hit(1, books, 9), hit(3, news, 7)]
+  moved_down: List<Hit> = [hit(3, news, 7), hit(1, books, -1), hit(2, books, -2)]
+  (field, expected) =
+    each((`"per_site":1`, shared_out), (`"site_boosts":{"BÜCHER.example":-10}`, moved_down))
+  with_shards(["a"], `"deadlines_ms":[1000],"index_version":"v1",` + field, () => {
+    write_file("kept", file_with_capitals)
+    run = run_again()
+    expect run.result.exit_code == 0 and run.asked.is_empty() and hits_in(run.last) == expected
+    expect run.last.settled and run.last.certain == expected.size
+  })
+}
+
+test "a page with a result on \".\" is refused" {
+  script("a", [page([hit(1, ".", 9)])])
+  with_plan(`"deadlines_ms":[1000]`, () => {
+    run = run_command("plan queries")
+    expect run.exit_code == 1 and reports_in(run.stdout)[0].results.is_empty()
+    expect run.stderr.starts_with(`topshards: query "cats": dropped shard "a": bad page`)
+  })
+}
