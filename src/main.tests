@@ -1,9 +1,13 @@
 // These tests run the real main against fake shards, on a simulated network and clock.
 import json
 import sim
+import ./merge { Page }
 import ./model { Sample, SampleBoost, SampleShard, ShardPage, Small }
+import ./progress_format { Label, first_line }
 import ./ranking { Hit, Limits }
 import ./report { OpenShard, Report }
+import ./scores
+import ./shards { Reply }
 import server/scenarios {
   Behavior, checkpoint, PeerResponse, set_peer_behavior, CommandResult, FakeResponse, PeerRequest,
   Peers, peer_address, run_command, set_peer, start_command, wait, write_file, main_host, read_file,
@@ -1910,5 +1914,58 @@ test "a page with a result on \".\" is refused" {
     run = run_command("plan queries")
     expect run.exit_code == 1 and reports_in(run.stdout)[0].results.is_empty()
     expect run.stderr.starts_with(`topshards: query "cats": dropped shard "a": bad page`)
+  })
+}
+
+// Each has its simple lower case, from Unicode's tables. Several differ under full lower case, case
+// folding or normalization, and some change in length.
+table Letter      | written: Str | lower: Str {
+  dot             | "."          | "."
+  ascii           | "A"          | "a"
+  umlaut          | "Ü"          | "ü"
+  combining       | "U\u{308}"   | "u\u{308}"
+  dotted_i        | "İ"          | "i"
+  sigma           | "Σ"          | "σ"
+  final_sigma     | "ς"          | "ς"
+  sharp_s         | "ß"          | "ß"
+  capital_sharp_s | "ẞ"          | "ß"
+  long_s          | "ſ"          | "ſ"
+  kelvin          | "\u{212a}"   | "k"
+  stroked_a       | "\u{23a}"    | "\u{2c65}"
+  deseret         | "\u{10400}"  | "\u{10428}"
+}
+
+// The progress file of an earlier version, whose only page has document 1 on `site`.
+fn older_file(site: Str) -> Text {
+  header = progress_format.Header { index_version: "v1", page_size: 1 }
+  start = first_line + progress_format.header_line(first_line.size, header)
+  hits: List<Hit> = [hit(1, site.trim_suffix(".").lower_ascii(), scores.to_key(9.0))]
+  reply = Reply { page: Page { hits, rest: :exhausted }, next: none, body_bytes: 100 }
+  start + progress_format.page_line(start.size, Label { query: "q", shard: "a" }, reply)
+}
+
+test "any name is the same website in a result, a boost and a kept page, and is never empty" (
+  drawn: [Letter?; 3],
+) {
+  letters = drawn.filter_map(letter => letter)
+  ending = each("", ".")
+  name = letters.map(letter => letter.written).join("") + ending
+  lower = letters.map(letter => letter.lower).join("") + ending
+  site = lower.trim_suffix(".")
+  script("a", [page([hit(1, name, 9)])])
+  with_plan(usual_fields, () => {
+    if site.is_empty() {
+      run = run_again()
+      expect run.last.results.is_empty() and run.result.stderr.contains("bad page")
+      return
+    }
+
+    fields = "\"site_boosts\":\{{json.quote(name)}:1\}"
+    first = go_on(fields)
+    expect first.settles([1]) and hits_in(first.last) == [hit(1, site, 10)]
+    expect go_on(fields).repeats(first)
+
+    write_file("kept", older_file(name))
+    expect go_on(fields).repeats(first)
   })
 }
