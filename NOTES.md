@@ -65,8 +65,8 @@
 - If a better copy of a listed document turns up on another website, the list can get shorter or
   weaker. A shard that was left alone is then asked again, if it can now reach the list.
 - Copies of a document with the same sum of score and boost go by website name.
-- Website names are compared and written in lower case (ASCII), without a final dot. Subdomains,
-  including www, count as websites of their own.
+- Subdomains, including www, count as websites of their own.
+- A result with an empty site that an earlier version kept, for one on ".", is still listed.
 - Scores are compared exactly, as 64-bit floats. Two that differ can round to the same sum with a
   boost, and then go by document number.
 - A shard's order and its bounds are about its own scores, without boosts.

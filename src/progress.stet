@@ -1,5 +1,6 @@
 // The file that keeps merged pages from one run to the next.
 import io
+import unicode
 import ./progress_format { Header, Label, first_line }
 import ./shards { Reply }
 import ./warnings
@@ -126,7 +127,11 @@ fn ProgressFile.read_page(edit self, place: Place) -> Reply? {
   file = @file else panic("only a file has places")
   {
     line = file.read_exact(place.at, place.size) else fail file.error(:changed)
-    progress_format.page_in(place.at, line) else fail file.error(:changed)
+    var reply = progress_format.page_in(place.at, line) else fail file.error(:changed)
+
+    // Earlier versions dropped a name's final dot too, but only put ASCII in lower case.
+    for edit hit in reply.page.hits { hit.site = unicode.lower_simple(hit.site) }
+    reply
   } catch e {
     @note_failure(e)
     none

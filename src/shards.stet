@@ -1,6 +1,7 @@
 // Asks a shard for a page of results, by HTTP. README.md describes the exchange.
 import json { Json }
 import tasks
+import unicode
 import web
 import ./merge { Bound, Page }
 import ./ranking { Count, Hit }
@@ -46,7 +47,7 @@ pub type Fault =
   | canceled
 
 type Score = F64 where it.is_finite()
-type Site = Text where not it.is_empty(), "can't be empty"
+type Site = Text where not it.trim_suffix(".").is_empty(), "can't be empty"
 
 data WireHit is Json { doc: Int, site: Site, score: Score }
 
@@ -55,7 +56,7 @@ data WireHit is Json { doc: Int, site: Site, score: Score }
 data WirePage is Json { results: List<WireHit>, next: Text??, bound: Score? }
 
 // Website names are host names, so case and a final dot make no difference.
-pub fn site_key(site: Str) -> Text { site.trim_suffix(".").lower_ascii() }
+pub fn site_key(site: Str) -> Text { unicode.lower_simple(site.trim_suffix(".")) }
 
 // Whether a page leaves it open that a later result of its shard has this score.
 spec fn leaves_room_for(wire: WirePage, score: F64) -> Bool {

@@ -35,6 +35,7 @@ test "a page that can't be read is refused" {
     `{"results":null,"next":null}`,
     `{"results":[{"doc":1,"site":"a"}],"next":null}`,
     `{"results":[{"doc":1,"site":"","score":1}],"next":null}`,
+    `{"results":[{"doc":1,"site":".","score":1}],"next":null}`,
     `{"results":[{"doc":1.5,"site":"a","score":1}],"next":null}`,
     `{"results":[{"doc":1,"site":"a","score":1e999}],"next":null}`,
     `{"results":[],"next":"c","bound":1e999}`,
