@@ -68,8 +68,9 @@ fn ListIndex.catch_up(edit self, edit list: List<Hit>, seen: [Hit], limits: Limi
   size_before = list.size
   var placed = 0
   while @reserves.best_candidate() is some(best) and not is_past_end(list, best, limits) {
-    invariant @describes(list) and is_tidy(list, limits)
-    invariant @filed == seen.size and @has_reserves(list, seen, limits)
+    // The list may not be the ranking yet, but whatever it lacks is a candidate, or will be called
+    // up.
+    invariant @describes(list) and is_tidy(list, limits) and @has_reserves(list, seen, limits)
 
     if not is_quicker_to_insert(placed, size_before, seen.size) { return false }
     if @try_best_candidate(edit list, limits) { placed += 1 }

@@ -24,7 +24,6 @@ spec fn is_best_of(best: Hit?, hits: [Hit]) -> Bool {
 fn BestFirst.peek(self) -> read Hit? {
   claim is_best_of(result, @heap.items())
 
-  proof heap_root_is_minimum(@heap.items(), (a, b) => outranks(a, b))
   @heap.peek()
 }
 
