@@ -61,6 +61,8 @@
 - A shard that breaks its order or its bound is dropped from that search with that page, and its
   bounds are no longer believed. Later lines then mark nothing certain, even if earlier ones did.
   That holds too if the page repeats a cursor or has no `next`.
+- A shard that an earlier search caught has no last bound that counts. If it's dropped for any reason,
+  even the read limit, nothing is certain.
 - A request is abandoned as soon as its shard can't reach the list.
 - If a better copy of a listed document turns up on another website, the list can get shorter or
   weaker. A shard that was left alone is then asked again, if it can now reach the list.

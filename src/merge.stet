@@ -72,6 +72,9 @@ pub fn Merge.new(
 pub fn Merge.believed(self, shard: Size) -> Bound {
   require shard < @bounds.size
 
+  // One shard's break costs no other its bound, and every shard is believed about its end.
+  claim if not @is_distrusted[shard] or @bounds[shard] is :exhausted { result == @bounds[shard] }
+
   if @is_distrusted[shard] and @bounds[shard] is not :exhausted { :unknown } else { @bounds[shard] }
 }
 
