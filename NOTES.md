@@ -1,9 +1,5 @@
 # Notes
 
-## Open questions about the spec
-- Rule 14 can't hold from one run to the next if the break can't be written, as on a full disk. That run
-  remembers it, says that progress can't be kept, and exits with 3. Is that enough?
-
 ## Rules that must always hold
 1. A position that's marked certain is the one I'd get by reading every shard to its end, however runs
    are stopped, repeated or given other limits.
@@ -26,7 +22,8 @@
 12. Each score that's written is the shard's score plus its website's boost, added once.
 13. If there are no boosts, or all are 0, the lines and the requests are those of a plan without them.
 14. Once a shard is caught breaking its order or its bound, no later search for that query with that
-    progress file marks anything certain while that shard has unread pages.
+    progress file marks anything certain while that shard has unread pages. The exception is a break
+    that can't be written to the file. Only that run remembers it, and it warns me and exits with 3.
 15. Progress files that earlier versions wrote still open. Their discards don't count as breaks.
 16. A shard that answers only with errors never costs me a kept page.
 
