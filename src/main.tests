@@ -1602,6 +1602,78 @@ test "a discard in an older file isn't taken for a break" {
   })
 }
 
+// ## Files as this version writes them, which later ones have to read
+
+const file_of_two_shards: [u8] = embed "samples/two_shards.progress"
+const file_of_four_pages: [u8] = embed "samples/four_pages.progress"
+const file_with_break: [u8] = embed "samples/break.progress"
+
+// This one also has a half-written end.
+const file_that_started_over: [u8] = embed "samples/started_over.progress"
+
+test "a file that has every page gives all of the lines, with no shard to ask" {
+  fields = `"index_version":"v1","deadlines_ms":[500,1000],"per_site":1`
+  with_shards(["east", "west"], fields, () => {
+    write_file("kept", file_of_two_shards)
+    run = run_again("\n  red panda \n")
+    ending = `"settled":true,"certain":4,"results":[`
+      + `{"rank":1,"doc":41,"site":"zoo.example","score":9.5,"certain":true},`
+      + `{"rank":2,"doc":18,"site":"news.example","score":7.25,"certain":true},`
+      + `{"rank":3,"doc":30,"site":"wiki.example","score":7.25,"certain":true},`
+      + `{"rank":4,"doc":7,"site":"mirror.example","score":6,"certain":true}],"waiting_on":[]}`
+    expect run.asked.is_empty() and run.settles([41, 18, 30, 7])
+    expect run.result.stdout.lines() == [
+      `{"query":"red panda","deadline_ms":500,` + ending,
+      `{"query":"red panda","deadline_ms":1000,` + ending,
+    ]
+  })
+}
+
+test "a file's pages are used up to the read limit, and the rest once it's raised" {
+  with_progress(() => {
+    write_file("kept", file_of_four_pages)
+    first = go_on(`"read_limit_bytes":200`)
+    expect first.asked.is_empty() and first.result.exit_code == 1 and first.last.certain == 1
+    expect hits_in(first.last) == [hit(1, "w1.example", 9), hit(2, "w2.example", 8)]
+    expect first.result.stderr == dropped_line("a", "read limit reached", "q") + one_unsettled
+
+    second = go_on(`"top":10`, "q\nq\n")
+    expect second.asked.is_empty() and second.settles([1, 2, 3, 4]) and second.last.certain == 4
+    expect reports_in(second.result.stdout) == [second.last, second.last]
+  })
+}
+
+test "a file's break leaves nothing certain until the shard's last page is used" {
+  fields = usual_fields + `,"top":1`
+  with_shards(["a", "b"], fields + `,"read_limit_bytes":200`, () => {
+    write_file("kept", file_with_break)
+    first = run_again()
+    expect first.asked.is_empty() and first.result.exit_code == 1
+    expect hits_in(first.last) == [hit(3, "b.example", 7)] and first.last.certain == 0
+    expect first.last.waiting_on == [OpenShard { shard: "a", error: "read limit reached" }]
+
+    write_file("plan", plan_of(["a", "b"], fields))
+    second = run_again()
+    expect second.asked.is_empty() and second.settles([3]) and second.last.certain == 1
+  })
+}
+
+test "a file has only the pages since a shard started over" {
+  with_progress(() => {
+    write_file("kept", file_that_started_over)
+    run = run_again()
+    expect run.asked.is_empty() and run.settles([11]) and run.last.certain == 1
+    expect hits_in(run.last) == [hit(11, "new.example", 5)]
+  })
+}
+
+test "a file with one name changed is refused" {
+  with_progress(() => {
+    write_file("kept", file_of_four_pages.replace("w2.example", "w9.example"))
+    expect refusal_of(progress_command).contains("damaged")
+  })
+}
+
 // ## A progress file that's cut short, damaged or can't be written
 
 test "wherever the file was cut short, the next run uses its whole lines, and mends its end" {
