@@ -1,7 +1,6 @@
 import random
 import ./model { Sample, Small }
-
-fn hit(doc: Int, site: Str, score: Int) -> Hit { Hit { doc, site, score } }
+import ./ranking { hit }
 
 fn list_after(pages: [List<Hit>], limits: Limits) -> List<Hit> {
   var index = ListIndex.new(), list = List<Hit>(), seen = List<Hit>()

@@ -4,7 +4,7 @@ import sim
 import ./merge { Page }
 import ./model { Sample, SampleBoost, SampleShard, ShardPage, Small }
 import ./progress_format { Label, first_line }
-import ./ranking { Hit, Limits }
+import ./ranking { Hit, Limits, hit }
 import ./report { OpenShard, Report }
 import ./scores
 import ./shards { Reply }
@@ -91,8 +91,6 @@ with Peers = FakeShards {}
 fn scored(scores: [Int]) -> List<Hit> {
   scores.map(score => Hit { doc: score * 10, site: "site{score}", score })
 }
-
-fn hit(doc: Int, site: Str, score: Int) -> Hit { Hit { doc, site, score } }
 
 fn script(shard: Str, responses: [FakeResponse]) {
   Peers.contents[shard] = []
@@ -194,8 +192,7 @@ test "a shard whose scores rise is reported, and asked for nothing more" {
   with_plan(`"page_size":1,"deadlines_ms":[5000]`, () => {
     report = reports_in(run_command("plan queries").stdout)[0]
     expect report.certain == 0 and times_asked("muddled") == 2
-    expect report.waiting_on
-      == [OpenShard { shard: "muddled", error: "bad page: its scores are out of order" }]
+    expect report.waiting_on == [OpenShard { shard: "muddled", error: out_of_order }]
   })
 }
 
@@ -489,8 +486,7 @@ test "a shard that breaks its bound is dropped, and later lines mark nothing cer
   with_plan(`"deadlines_ms":[1000,60000]`, () => {
     [early, late] = reports_in(run_command("plan queries").stdout) else panic("expected two")
     expect early.certain == 3 and late.certain == 0 and docs(late) == [900, 800, 500]
-    expect late.waiting_on
-      == [OpenShard { shard: "liar", error: "bad page: its scores are out of order" }]
+    expect late.waiting_on == [OpenShard { shard: "liar", error: out_of_order }]
   })
 }
 
@@ -503,8 +499,7 @@ test "a page that breaks its shard's bound is noticed, even if it has no cursor 
     run = run_command("plan queries")
     report = reports_in(run.stdout)[0]
     expect run.exit_code == 1 and report.certain == 0
-    expect report.waiting_on
-      == [OpenShard { shard: "liar", error: "bad page: its scores are out of order" }]
+    expect report.waiting_on == [OpenShard { shard: "liar", error: out_of_order }]
   })
 }
 
@@ -577,8 +572,7 @@ test "each kind of drop is told once, with the reason that the reports show" {
 test "a page that's both bad and past the read limit drops its shard once, as a bad page" {
   script("bad", [page(scored([50, 60]), "c")])
   with_plan(`"read_limit_bytes":1,"deadlines_ms":[5000]`, () => {
-    expect run_command("plan queries").stderr
-      == dropped_line("bad", "bad page: its scores are out of order") + one_unsettled
+    expect run_command("plan queries").stderr == dropped_line("bad", out_of_order) + one_unsettled
   })
 }
 
@@ -590,7 +584,7 @@ test "searches that run together each tell of every shard that they drop, in any
     var messages = "topshards: 3 of 3 rankings aren't settled\n"
     for query in ["1", "2", "1"] {
       messages += dropped_line("deep", "read limit reached", query)
-      messages += dropped_line("muddled", "bad page: its scores are out of order", query)
+      messages += dropped_line("muddled", out_of_order, query)
     }
 
     expect run.stderr.lines().sorted() == messages.lines().sorted()
@@ -1242,8 +1236,7 @@ test "a shard that breaks its order or a kept bound loses its pages, and starts 
     Peers.instead["p3"] = [FakeResponse { body: risen + ending }]
     second = go_on(`"top":4`)
     expect second.asked == ["p3"] and second.last.certain == 0 and docs(second.last) == [1, 2]
-    expect second.result.stderr
-      == dropped_line("a", "bad page: its scores are out of order", "q") + one_unsettled
+    expect second.result.stderr == dropped_line("a", out_of_order, "q") + one_unsettled
 
     Peers.instead["p6"] = [numbered_page(6, is_last: true)]
     third = go_on(`"top":4`)
@@ -1256,12 +1249,11 @@ test "a bound that a kept page gave still counts" {
   Peers.instead["p1"] = [page([hit(1, "a", 99)], "p2", bound: 50)]
   with_progress(() => {
     expect go_on(`"top":1`).settles([1])
-    expect go_on(`"top":2`).last.waiting_on
-      == [OpenShard { shard: "a", error: "bad page: its scores are out of order" }]
+    expect go_on(`"top":2`).last.waiting_on == [OpenShard { shard: "a", error: out_of_order }]
   })
 }
 
-test "a discard leaves the pages of other shards and other queries" {
+test "a break leaves the pages of other shards and other queries" {
   script("a", [page(scored([90]), "c"), page(scored([70])), page(scored([50]), "c")])
   Peers.scripts["a"].extend([page(scored([60])), page(scored([50]))])
   Peers.contents["b"] = scored([80])
@@ -1273,13 +1265,13 @@ test "a discard leaves the pages of other shards and other queries" {
   })
 }
 
-test "a kept cursor that has expired discards its shard's pages, which are read again" {
+test "a shard whose kept cursor has expired starts over, and its new pages replace the old" {
   with_progress(() => {
     stop_at_third_page()
     Peers.instead["p3"] = [refusal(each(400, 404, 410))]
     Peers.instead["p1"] = [padded(page([hit(11, "site11", 99)], "p2"), 100)]
 
-    // This limit would be reached if the discarded pages still counted.
+    // This limit would be reached if the old pages still counted.
     second = go_on(`"top":4,"read_limit_bytes":501`)
     expect second.asked == ["p3", "p1", "p2", "p3", "p4", "p5"] and second.settles([11, 2, 3, 4])
     expect go_on(`"top":4,"read_limit_bytes":501`).repeats(second)
@@ -1394,7 +1386,7 @@ test "a mistyped URL costs no kept page" {
   })
 }
 
-test "a shard that was left alone is asked again if another's results are discarded" {
+test "a shard that was left alone is asked again if another starts over" {
   script("high", [page(scored([90, 80]), "c"), unanswered(), refusal(410), page([])])
   script("low", [page(scored([9]), "d", delay: 100ms), page(scored([8]))])
   with_plan(usual_fields + `,"top":2`, () => {
@@ -1748,7 +1740,7 @@ test "a break is recorded if there's room for it, even after a page couldn't be"
     Peers.instead["p4"] = [page([hit(4, "risen", 99)])]
     set_free_bytes(100)
     second = go_on(`"top":4`).result
-    risen = dropped_line("a", "bad page: its scores are out of order", "q")
+    risen = dropped_line("a", out_of_order, "q")
     expect second.exit_code == 3 and second.stderr == disk_is_full + risen + one_unsettled
 
     set_free_bytes(100_000)

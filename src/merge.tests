@@ -1,7 +1,7 @@
 import sim
 import ./model { Sample, Small }
+import ./ranking { hit }
 
-fn hit(doc: Int, site: Str, score: Int) -> Hit { Hit { doc, site, score } }
 fn more(hits: [Hit]) -> Page { Page { hits, rest: :unknown } }
 fn last(hits: [Hit]) -> Page { Page { hits, rest: :exhausted } }
 fn two_shards() -> Merge { Merge.new(2, Limits { top: 2, per_site: 1 }) }

@@ -1,6 +1,6 @@
 import ./model { Sample, Small }
 
-fn hit(doc: Int, site: Str, score: Int) -> Hit { Hit { doc, site, score } }
+pub fn hit(doc: Int, site: Str, score: Int) -> Hit { Hit { doc, site, score } }
 
 const roomy = Limits { top: 10, per_site: 10 }
 
