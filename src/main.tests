@@ -6,6 +6,11 @@ import ./model { Sample, SampleBoost, SampleShard, ShardPage, Small }
 import ./progress_format { Label, first_line }
 import ./ranking { Hit, Limits, hit }
 import ./report { OpenShard, Report }
+import ./scenes/fake_shards {
+  FakeShards, add_to_script, answer_instead, cursors_sent, first_cursor, hold, numbered_hits,
+  numbered_page, padded, page, page_ending, refusal, requests_to, scored, script, script_left,
+  times_asked, unanswered,
+}
 import ./scores
 import ./shards { Reply }
 import server/scenarios {
@@ -15,94 +20,7 @@ import server/scenarios {
 }
 
 with scenarios
-
-// ## The fake shards
-
-data Request { shard: Text, cursor: Text?, at: Moment }
-
-// `contents` has each shard's results, in falling score order, and `asked` has each request that a
-// shard got. A query that's a number adds that to each document number. A shard that has a script
-// gives those responses in turn, and fails the test if it's asked for more. Any other first gives
-// what `instead` has for the cursor, where the first is "p1". With `is_numbered`, it then gives
-// `numbered_page`s.
-shared type FakeShards {
-  contents: Map<Text, List<Hit>> = Map(),
-  scripts: Map<Text, List<FakeResponse>> = Map(),
-  is_numbered: Bool = false,
-  instead: Map<Text, List<FakeResponse>> = Map(),
-  asked: List<Request> = [],
-}
-
-FakeShards is Peers {
-  fn respond(edit self, request: PeerRequest) -> FakeResponse {
-    expect request.route == ["GET", "search"]
-    @asked.push(Request {
-      shard: request.peer,
-      cursor: request.query.get("cursor"),
-      at: request.at,
-    })
-
-    if edit @scripts.get(request.peer) is some(responses) {
-      expect not responses.is_empty()
-      return responses.remove(0)
-    }
-
-    cursor = request.query.get("cursor") else "p1"
-    if edit @instead.get(cursor) is some(left) and not left.is_empty() { return left.remove(0) }
-    if @is_numbered {
-      return numbered_page(cursor[1..].to_int() else panic("bad cursor"))
-    }
-
-    hits = @contents.get(request.peer) else panic("no such shard")
-    start = (request.query.get("cursor") else "0").to_int() else panic("bad cursor")
-    end = min(hits.size, start + (request.query["limit"].to_int() else panic("bad limit")))
-    shift = request.query["q"].to_int() else 0
-    next: Text? = if end < hits.size { "{end}" } else { none }
-    page(hits[start..end].map(hit => Hit { ..hit, doc: hit.doc + shift }), next)
-  }
-}
-
-fn page(hits: [Hit], next: Str? = none, bound: Int? = none, delay: Duration = 0s) -> FakeResponse {
-  next_text = next.map(cursor => json.quote(cursor)) else "null"
-  FakeResponse { ..page_ending(hits, ",\"next\":{next_text}", bound), delay_ms: delay.ms() }
-}
-
-// `ending` is the JSON that follows the results.
-fn page_ending(hits: [Hit], ending: Str, bound: Int? = none) -> FakeResponse {
-  results = hits.map(hit => {
-    json.object().put("doc", hit.doc).put("site", hit.site).put("score", hit.score).finish()
-  })
-
-  bound_text = bound.map(score => ",\"bound\":{score}") else ""
-  FakeResponse { body: "\{\"results\":[{results.join(",")}]{ending}{bound_text}\}" }
-}
-
-fn padded(response: FakeResponse, bytes: Int) -> FakeResponse {
-  FakeResponse { ..response, body: response.body + " ".repeat(bytes - response.body.size) }
-}
-
-fn refusal(status: Int, delay: Duration = 0s) -> FakeResponse {
-  FakeResponse { status, delay_ms: delay.ms() }
-}
-
 with Peers = FakeShards {}
-
-// Each result has a website of its own, and a document number that's ten times its score.
-fn scored(scores: [Int]) -> List<Hit> {
-  scores.map(score => Hit { doc: score * 10, site: "site{score}", score })
-}
-
-fn script(shard: Str, responses: [FakeResponse]) {
-  Peers.contents[shard] = []
-  Peers.scripts[shard] = responses
-}
-
-fn requests_to(shard: Str) -> List<Request> {
-  Peers.asked.filter(request => request.shard == shard)
-}
-
-fn times_asked(shard: Str) -> Int { requests_to(shard).size }
-fn cursors_sent(shard: Str) -> List<Text?> { requests_to(shard).map(request => request.cursor) }
 
 // ## Running the tool
 
@@ -120,7 +38,7 @@ fn with_shards(names: [Text], fields: Str, scene: fn()) {
   scenarios.run(main, autostart: false, files: [("plan", plan_text), ("queries", "cats\n")], scene)
 }
 
-fn with_plan(fields: Str, scene: fn()) { with_shards(Peers.contents.keys(), fields, scene) }
+fn with_plan(fields: Str, scene: fn()) { with_shards(Peers.shards.keys(), fields, scene) }
 
 fn reports_in(output: Str) -> List<Report> { output.lines().map(line => json.decode<Report>(line)) }
 fn docs(report: Report) -> List<Int> { report.results.map(position => position.doc) }
@@ -135,8 +53,8 @@ const one_unsettled = "topshards: 1 of 1 rankings aren't settled\n"
 // ## Tests
 
 test "it merges the shards, and stops asking one that can't reach the list" {
-  Peers.contents["high"] = scored([90, 80, 70, 60, 50, 40, 30, 20])
-  Peers.contents["low"] = scored([85, 8, 7, 6, 5, 4])
+  hold("high", scored([90, 80, 70, 60, 50, 40, 30, 20]))
+  hold("low", scored([85, 8, 7, 6, 5, 4]))
   with_plan(`"top":3,"page_size":2,"deadlines_ms":[60000]`, () => {
     run = run_command("plan", input: "cats\n")
     [report] = reports_in(run.stdout) else panic("expected one report")
@@ -147,8 +65,8 @@ test "it merges the shards, and stops asking one that can't reach the list" {
 }
 
 test "each deadline gets the ranking so far, while a slow shard catches up" {
-  Peers.contents["quick"] = scored([90, 50, 10])
-  Peers.contents["slow"] = scored([80, 70, 60, 5])
+  hold("quick", scored([90, 50, 10]))
+  hold("slow", scored([80, 70, 60, 5]))
   with_plan(`"top":4,"page_size":2,"deadlines_ms":[1000,3000,60000,90000]`, () => {
     set_peer("slow", :slow(2s))
     process = start_command("plan queries")
@@ -169,9 +87,9 @@ test "each deadline gets the ranking so far, while a slow shard catches up" {
 }
 
 test "a shard that never answers, or refuses, leaves the ranking uncertain" {
-  Peers.contents["good"] = scored([90])
-  Peers.contents["hung"] = []
-  Peers.contents["lost"] = []
+  hold("good", scored([90]))
+  hold("hung", [])
+  hold("lost", [])
   with_plan(`"deadlines_ms":[20000]`, () => {
     set_peer("hung", :stall)
     set_peer("lost", :status(404))
@@ -187,8 +105,8 @@ test "a shard that never answers, or refuses, leaves the ranking uncertain" {
 }
 
 test "a shard whose scores rise is reported, and asked for nothing more" {
-  Peers.contents["good"] = scored([90])
-  Peers.contents["muddled"] = scored([50, 95, 40])
+  hold("good", scored([90]))
+  hold("muddled", scored([50, 95, 40]))
   with_plan(`"page_size":1,"deadlines_ms":[5000]`, () => {
     report = reports_in(run_command("plan queries").stdout)[0]
     expect report.certain == 0 and times_asked("muddled") == 2
@@ -197,7 +115,7 @@ test "a shard whose scores rise is reported, and asked for nothing more" {
 }
 
 test "a shard that fails for a while is picked up where it left off" {
-  Peers.contents["shaky"] = scored([90, 80, 70])
+  hold("shaky", scored([90, 80, 70]))
   with_plan(`"page_size":1,"deadlines_ms":[5000,60000]`, () => {
     set_peer("shaky", :slow(1s))
     process = start_command("plan queries")
@@ -214,7 +132,7 @@ test "a shard that fails for a while is picked up where it left off" {
 }
 
 test "a shard is left alone for as long as it asks" {
-  Peers.contents["busy"] = []
+  hold("busy", [])
   with_plan(`"deadlines_ms":[15000]`, () => {
     set_peer_behavior("busy", Behavior { response: :status(429), headers: [("retry-after", "10")] })
     since = checkpoint()
@@ -224,7 +142,7 @@ test "a shard is left alone for as long as it asks" {
 }
 
 test "a short Retry-After doesn't shorten the pause" {
-  Peers.contents["busy"] = []
+  hold("busy", [])
   with_plan(`"deadlines_ms":[60000]`, () => {
     set_peer_behavior("busy", Behavior { response: :status(503), headers: [("retry-after", "1")] })
     since = checkpoint()
@@ -236,7 +154,7 @@ test "a short Retry-After doesn't shorten the pause" {
 }
 
 test "a lost or refused connection is tried again" {
-  Peers.contents["shaky"] = scored([90])
+  hold("shaky", scored([90]))
   with_plan(`"deadlines_ms":[5000,60000]`, () => {
     set_peer("shaky", each(PeerResponse.drop, :down))
     process = start_command("plan queries")
@@ -259,8 +177,7 @@ test "by default, only the last deadline times a request out" {
 }
 
 fn stall_on_second_page(shard: Str) {
-  stalled = page([], delay: 1h)
-  script(shard, [page([hit(1, "a", 5)], "p2"), stalled, page([hit(2, "b", 4)])])
+  script(shard, [page([hit(1, "a", 5)], "p2"), unanswered(), page([hit(2, "b", 4)])])
 }
 
 test "a request that times out is sent again, with the same cursor, after the usual pause" {
@@ -288,9 +205,9 @@ test "with no timeout, or a long one, the last deadline ends a stalled request" 
 }
 
 test "a request that timed out isn't sent again once its shard can't reach the list" {
-  script("low", [page(scored([9]), "c"), page([], delay: 1h)])
+  script("low", [page(scored([9]), "c"), unanswered()])
   script("high", [page([], "c", delay: 150ms), page(scored([90]), delay: 60ms)])
-  Peers.contents["hung"] = []  // This keeps the search going.
+  hold("hung", [])  // This keeps the search going.
   with_plan(`"top":1,"request_timeout_ms":200,"deadlines_ms":[5000]`, () => {
     set_peer("hung", :stall)
     expect reports_in(run_command("plan queries").stdout)[0].waiting_on
@@ -320,9 +237,9 @@ test "whichever requests time out, no page is skipped and no late answer is used
 }
 
 test "a failed request isn't tried again once its shard can't reach the list" {
-  Peers.contents["high"] = scored([90, 80])
-  Peers.contents["low"] = scored([9, 8, 7])
-  Peers.contents["hung"] = []  // This keeps the search going.
+  hold("high", scored([90, 80]))
+  hold("low", scored([9, 8, 7]))
+  hold("hung", [])  // This keeps the search going.
   with_plan(`"top":2,"page_size":2,"deadlines_ms":[30000]`, () => {
     set_peer("high", :slow(5s))
     set_peer("low", :slow(1s))
@@ -341,8 +258,8 @@ test "a failed request isn't tried again once its shard can't reach the list" {
 }
 
 test "a search doesn't wait for a page that can no longer matter" {
-  Peers.contents["high"] = scored([90, 80])
-  Peers.contents["low"] = scored([9, 8, 7])
+  hold("high", scored([90, 80]))
+  hold("low", scored([9, 8, 7]))
   with_plan(`"top":2,"page_size":2,"deadlines_ms":[60000]`, () => {
     set_peer("high", :slow(5s))
     set_peer("low", :slow(1s))
@@ -503,12 +420,6 @@ test "a page that breaks its shard's bound is noticed, even if it has no cursor 
   })
 }
 
-// Page k of a shard has just document k, and a body of 100 bytes.
-fn numbered_page(k: Int, is_last: Bool = false) -> FakeResponse {
-  next: Text? = if is_last { none } else { "p{k + 1}" }
-  padded(page([hit(k, "site{k}", 100 - k)], next), 100)
-}
-
 test "the page that reaches the read limit is merged, and its shard is asked for nothing more" {
   (limit, pages) = each((1, 1), (300, 3), (301, 4))
   script("a", List.filled_by(9, i => numbered_page(i + 1)))
@@ -577,8 +488,8 @@ test "a page that's both bad and past the read limit drops its shard once, as a 
 }
 
 test "searches that run together each tell of every shard that they drop, in any order of tasks" {
-  Peers.contents["deep"] = scored([90, 80, 70])
-  Peers.contents["muddled"] = scored([50, 60])
+  hold("deep", scored([90, 80, 70]))
+  hold("muddled", scored([50, 60]))
   with_plan(`"page_size":2,"read_limit_bytes":1,"deadlines_ms":[600000]`, () => {
     run = simulate(only: [], () => run_command("plan", input: "1\n2\n1\n"))
     var messages = "topshards: 3 of 3 rankings aren't settled\n"
@@ -604,7 +515,7 @@ test "a drop is told even if standard output is lost" {
 // Gives the fake shards these results, and returns all of them.
 fn fill_shards(contents: [List<Sample>]) -> List<Hit> {
   for i, samples in contents {
-    Peers.contents["shard{i}"] = model.hits_of(samples).sorted_by(hit => -hit.score)
+    hold("shard{i}", model.hits_of(samples).sorted_by(hit => -hit.score))
   }
 
   contents.flat_map(samples => model.hits_of(samples))
@@ -843,8 +754,8 @@ test "no shard is read past the limit, and what it still holds stays in doubt" (
 }
 
 test "whatever fails, each deadline has a line, and its certain positions are right" {
-  Peers.contents["a"] = scored([90, 70, 50, 30, 10])
-  Peers.contents["b"] = scored([80, 70, 60, 20])
+  hold("a", scored([90, 70, 50, 30, 10]))
+  hold("b", scored([80, 70, 60, 20]))
   expected = scored([90, 80, 70, 60, 50])
   with_plan(`"top":5,"page_size":1,"deadlines_ms":[20,100,1000,120000]`, () => {
     for shard in ["a", "b"] { set_peer(shard, :flaky(30)) }
@@ -859,7 +770,7 @@ test "whatever fails, each deadline has a line, and its certain positions are ri
 }
 
 test "searches run a few at a time, and each has its own clock" {
-  Peers.contents["slow"] = scored([90])
+  hold("slow", scored([90]))
   with_plan(`"concurrent_searches":2,"deadlines_ms":[3000]`, () => {
     set_peer("slow", :slow(2s))
     process = start_command("plan")
@@ -876,8 +787,8 @@ test "searches run a few at a time, and each has its own clock" {
 }
 
 test "searches that run together keep their own results, in any order of tasks" {
-  Peers.contents["a"] = scored([90, 70, 50, 30])
-  Peers.contents["b"] = scored([80, 70, 60, 20])
+  hold("a", scored([90, 70, 50, 30]))
+  hold("b", scored([80, 70, 60, 20]))
   with_plan(`"top":3,"page_size":1,"deadlines_ms":[600000]`, () => {
     run = simulate(only: [], () => run_command("plan", input: "1\n2\n3\n"))
     reports = reports_in(run.stdout).sorted_by(report => report.query[..])
@@ -900,7 +811,7 @@ test "one unsettled search makes the exit code 1, and a repeated query is run ag
 }
 
 test "by default, it lists 10 with 2 from a website, asks for 20, and runs 4 searches at once" {
-  Peers.contents["only"] = List.filled_by(30, i => hit(i, "site{i / 3}", 100 - i))
+  hold("only", List.filled_by(30, i => hit(i, "site{i / 3}", 100 - i)))
   with_plan(`"deadlines_ms":[60000]`, () => {
     set_peer("only", :slow(2s))
     since = checkpoint()
@@ -936,7 +847,7 @@ test "scores and document numbers keep all of their bits" {
 }
 
 test "blank lines are skipped, and an empty batch writes nothing" {
-  Peers.contents["only"] = []
+  hold("only", [])
   with_plan(`"deadlines_ms":[1000]`, () => {
     run = run_command("plan", input: "\n red panda \r\n \n")
     expect reports_in(run.stdout).map(report => report.query) == ["red panda"]
@@ -980,7 +891,7 @@ test "a plan may have the smallest read limit, and a timeout that's longer than 
 }
 
 test "bad arguments are refused before any shard is asked" {
-  Peers.contents["only"] = []
+  hold("only", [])
   arguments = each("", "plan queries extra", "plan --top 3")
   with_plan(`"deadlines_ms":[1000]`, () => {
     run = run_command(arguments, input: "cats\n")
@@ -989,7 +900,7 @@ test "bad arguments are refused before any shard is asked" {
 }
 
 test "queries that can't be read are refused before any shard is asked" {
-  Peers.contents["only"] = []
+  hold("only", [])
   with_plan(`"deadlines_ms":[1000]`, () => {
     write_file("binary", ['a', '\n', 255])
     expect run_command("plan binary").exit_code == 2
@@ -1000,7 +911,7 @@ test "queries that can't be read are refused before any shard is asked" {
 }
 
 test "a reader that goes away ends the batch" {
-  Peers.contents["only"] = []
+  hold("only", [])
   with_plan(`"deadlines_ms":[1000]`, () => {
     process = start_command("plan queries")
     process.close_output()
@@ -1014,8 +925,8 @@ const usual_fields = `"index_version":"v1","page_size":1,"deadlines_ms":[2000]`
 const progress_command = "plan --progress kept"
 
 fn with_progress(scene: fn()) {
-  Peers.is_numbered = true
-  with_shards(["a"], usual_fields, scene)
+  hold("a", numbered_hits())
+  with_plan(usual_fields, scene)
 }
 
 fn kept_bytes() -> List<u8> {
@@ -1080,7 +991,7 @@ test "a file that isn't a progress file, or can't be opened, is refused by name"
 
 test "a progress file is refused while another run is using it" {
   script("a", [page([], delay: 1s)])
-  with_progress(() => {
+  with_plan(usual_fields, () => {
     first = start_command(progress_command, piped_input: "q\n")
     wait(500ms)
     expect refusal_of(progress_command) == "topshards: \"kept\": another run is using it\n"
@@ -1090,7 +1001,7 @@ test "a progress file is refused while another run is using it" {
 
 test "if a new progress file can't be written, the batch still runs, and exits with 3" {
   script("a", [page(scored([90]))])
-  with_progress(() => {
+  with_plan(usual_fields, () => {
     write_file("kept", "")
     set_free_bytes(each(0, 5, 30))
     run = run_command(progress_command, input: "q\n")
@@ -1101,8 +1012,6 @@ test "if a new progress file can't be written, the batch still runs, and exits w
     expect run_command(progress_command) == CommandResult {}
   })
 }
-
-fn unanswered() -> FakeResponse { page([], delay: 1h) }
 
 // What a run did. `asked` has its requests' cursors, and `last` is its last line.
 data Run { result: CommandResult, asked: List<Text>, last: Report }
@@ -1119,7 +1028,7 @@ fn go_on(fields: Str, queries: Str = "q\n") -> Run {
 fn run_again(queries: Str = "q\n") -> Run {
   earlier = Peers.asked.size
   result = run_command(progress_command, input: queries)
-  asked = Peers.asked[earlier..].map(request => copy (request.cursor else "p1"))
+  asked = Peers.asked[earlier..].map(request => copy (request.cursor else first_cursor))
   Run { result, asked, last: reports_in(result.stdout).last() else panic("expected a report") }
 }
 
@@ -1145,7 +1054,7 @@ test "a settled search asks nothing again, and a larger top reads only further p
 
 // Leaves the first two pages in the file.
 fn stop_at_third_page() {
-  Peers.instead["p3"] = [unanswered()]
+  answer_instead("a", "p3", [unanswered()])
   first = go_on(`"top":4`)
   expect docs(first.last) == [1, 2] and first.last.certain == 1 and first.result.exit_code == 1
 }
@@ -1159,8 +1068,8 @@ test "a search that missed its deadline goes on from its kept cursor" {
 }
 
 test "a run that's killed has kept the pages behind its lines" {
-  Peers.instead["p3"] = [unanswered()]
   with_progress(() => {
+    answer_instead("a", "p3", [unanswered()])
     write_file("plan", plan_of(["a"], usual_fields.replace("[2000]", `[2000,9000],"top":4`)))
     first = start_command(progress_command, piped_input: "q\n")
     wait(2100ms)
@@ -1193,9 +1102,11 @@ test "kept pages count toward the read limit, and a lower one loses none of them
 }
 
 test "a shard that was dropped for a status or a bad page is tried again from the same cursor" {
-  stuck = page([hit(7, "late", 97)], "p2")
-  Peers.instead["p3"] = [each(refusal(403), refusal(404), FakeResponse { body: "<html>" }, stuck)]
   with_progress(() => {
+    stuck = page([hit(7, "late", 97)], "p2")
+    answer_instead("a", "p3", [
+      each(refusal(403), refusal(404), FakeResponse { body: "<html>" }, stuck),
+    ])
     expect go_on(`"top":4`).result.stderr.contains("dropped shard")
     second = go_on(`"top":4`)
     expect second.asked == ["p3", "p4", "p5"] and second.settles([1, 2, 3, 4])
@@ -1205,15 +1116,15 @@ test "a shard that was dropped for a status or a bad page is tried again from th
 test "a new page may not repeat a kept cursor" {
   with_progress(() => {
     stop_at_third_page()
-    Peers.instead["p3"] = [page([], each("p2", "p3"))]
+    answer_instead("a", "p3", [page([], each("p2", "p3"))])
     expect go_on(`"top":4`).last.waiting_on
       == [OpenShard { shard: "a", error: "bad page: its cursor doesn't advance" }]
   })
 }
 
 test "pages belong to a query and a shard's name, and stay when a run leaves those out" {
-  Peers.contents["a"] = scored([90])
-  Peers.contents["b"] = scored([80])
+  hold("a", scored([90]))
+  hold("b", scored([80]))
   with_plan(usual_fields, () => {
     first = run_command(progress_command, input: "1\n")
 
@@ -1233,12 +1144,12 @@ test "a shard that breaks its order or a kept bound loses its pages, and starts 
   with_progress(() => {
     stop_at_third_page()
     ending = each(`,"next":"p4"}`, `,"next":"p2"}`, "}")
-    Peers.instead["p3"] = [FakeResponse { body: risen + ending }]
+    answer_instead("a", "p3", [FakeResponse { body: risen + ending }])
     second = go_on(`"top":4`)
     expect second.asked == ["p3"] and second.last.certain == 0 and docs(second.last) == [1, 2]
     expect second.result.stderr == dropped_line("a", out_of_order, "q") + one_unsettled
 
-    Peers.instead["p6"] = [numbered_page(6, is_last: true)]
+    answer_instead("a", "p6", [numbered_page(6, is_last: true)])
     third = go_on(`"top":4`)
     expect third.asked == ["p1", "p2", "p3", "p4", "p5", "p6"] and third.settles([1, 2, 3, 4])
     expect go_on(`"top":4`).repeats(third)
@@ -1246,8 +1157,8 @@ test "a shard that breaks its order or a kept bound loses its pages, and starts 
 }
 
 test "a bound that a kept page gave still counts" {
-  Peers.instead["p1"] = [page([hit(1, "a", 99)], "p2", bound: 50)]
   with_progress(() => {
+    answer_instead("a", "p1", [page([hit(1, "a", 99)], "p2", bound: 50)])
     expect go_on(`"top":1`).settles([1])
     expect go_on(`"top":2`).last.waiting_on == [OpenShard { shard: "a", error: out_of_order }]
   })
@@ -1255,8 +1166,8 @@ test "a bound that a kept page gave still counts" {
 
 test "a break leaves the pages of other shards and other queries" {
   script("a", [page(scored([90]), "c"), page(scored([70])), page(scored([50]), "c")])
-  Peers.scripts["a"].extend([page(scored([60])), page(scored([50]))])
-  Peers.contents["b"] = scored([80])
+  add_to_script("a", [page(scored([60])), page(scored([50]))])
+  hold("b", scored([80]))
   with_plan(usual_fields + `,"concurrent_searches":1`, () => {
     expect run_command(progress_command, input: "1\n2\n").exit_code == 1
     run = run_command(progress_command, input: "1\n2\n")
@@ -1268,8 +1179,8 @@ test "a break leaves the pages of other shards and other queries" {
 test "a shard whose kept cursor has expired starts over, and its new pages replace the old" {
   with_progress(() => {
     stop_at_third_page()
-    Peers.instead["p3"] = [refusal(each(400, 404, 410))]
-    Peers.instead["p1"] = [padded(page([hit(11, "site11", 99)], "p2"), 100)]
+    answer_instead("a", "p3", [refusal(each(400, 404, 410))])
+    answer_instead("a", "p1", [padded(page([hit(11, "site11", 99)], "p2"), 100)])
 
     // This limit would be reached if the old pages still counted.
     second = go_on(`"top":4,"read_limit_bytes":501`)
@@ -1281,13 +1192,13 @@ test "a shard whose kept cursor has expired starts over, and its new pages repla
 test "only the cursor that a search starts from can expire, and only once" {
   with_progress(() => {
     stop_at_third_page()
-    Peers.instead["p3"] = [refusal(410), refusal(410)]
+    answer_instead("a", "p3", [refusal(410), refusal(410)])
     second = go_on(`"top":4`)
     expect second.asked == ["p3", "p1", "p2", "p3"] and second.last.certain == 1
     expect second.result.exit_code == 1
     expect second.result.stderr == dropped_line("a", "status 410", "q") + one_unsettled
 
-    Peers.instead["p4"] = [refusal(410)]
+    answer_instead("a", "p4", [refusal(410)])
     third = go_on(`"top":4`)
     expect third.asked == ["p3", "p4"] and third.result.stderr == second.result.stderr
   })
@@ -1296,8 +1207,8 @@ test "only the cursor that a search starts from can expire, and only once" {
 test "a cursor can expire after a retry, and its results and bound go at once" {
   with_progress(() => {
     stop_at_third_page()
-    Peers.instead["p3"] = [refusal(503), refusal(410)]
-    Peers.instead["p1"] = [unanswered()]
+    answer_instead("a", "p3", [refusal(503), refusal(410)])
+    answer_instead("a", "p1", [unanswered()])
     second = go_on(`"top":4`)
     expect second.asked == ["p3", "p3", "p1"] and second.result.stderr == one_unsettled
     expect second.last.results.is_empty()
@@ -1312,10 +1223,9 @@ test "after an expired cursor, no failure of the first page costs a kept page, e
   with_progress(() => {
     stop_at_third_page()
     before = kept_bytes()
-    Peers.instead["p3"] = [refusal(410), unanswered()]
-    Peers.instead["p1"] = [
-      each(refusal(403), FakeResponse { body: "<html>" }, page_ending([], ""), unanswered()),
-    ]
+    answer_instead("a", "p3", [refusal(410), unanswered()])
+    failure = each(refusal(403), FakeResponse { body: "<html>" }, page_ending([], ""), unanswered())
+    answer_instead("a", "p1", [failure])
     run = go_on(`"top":4`, "q\nq\n")
     expect run.asked == ["p3", "p1", "p3"] and docs(run.last) == [1, 2] and kept_bytes() == before
   })
@@ -1324,8 +1234,8 @@ test "after an expired cursor, no failure of the first page costs a kept page, e
 test "after an expired cursor, a first page that breaks its order does cost them" {
   with_progress(() => {
     stop_at_third_page()
-    Peers.instead["p3"] = [refusal(410)]
-    Peers.instead["p1"] = [page(scored([1, 2]), "p2"), refusal(403)]
+    answer_instead("a", "p3", [refusal(410)])
+    answer_instead("a", "p1", [page(scored([1, 2]), "p2"), refusal(403)])
     expect go_on(`"top":4`).asked == ["p3", "p1"]
     third = go_on(`"top":4`)
     expect third.asked == ["p1"] and third.last.results.is_empty()
@@ -1336,8 +1246,8 @@ test "wherever the writing of a new first page stops, the file has either it or 
   with_progress(() => {
     stop_at_third_page()
     old_size = kept_bytes().size
-    Peers.instead["p3"] = [refusal(410)]
-    Peers.instead["p2"] = [refusal(403), refusal(403)]
+    answer_instead("a", "p3", [refusal(410)])
+    answer_instead("a", "p2", [refusal(403), refusal(403)])
     expect go_on(`"top":4`, "q\nq\n").asked == ["p3", "p1", "p2", "p2"]
 
     whole = kept_bytes()
@@ -1364,7 +1274,7 @@ fn requests_to_settle(top: Int) -> Int {
 }
 
 test "a mistyped URL costs no kept page" {
-  Peers.contents["a"] = scored(List.filled_by(1000, i => 1000 - i))
+  hold("a", scored(List.filled_by(1000, i => 1000 - i)))
   with_plan(usual_fields, () => {
     expect requests_to_settle(200) == 55
 
@@ -1376,7 +1286,7 @@ test "a mistyped URL costs no kept page" {
     set_peer("a", :ok)
     expect requests_to_settle(200) == 0
     if each(false, true) {
-      Peers.instead["220"] = List.filled(5, refusal(410))
+      answer_instead("a", "p221", List.filled(5, refusal(410)))
       expect requests_to_settle(400) == 110
     } else {
       expect requests_to_settle(400) == 50
@@ -1398,9 +1308,9 @@ test "a shard that was left alone is asked again if another starts over" {
 }
 
 test "a repeated query waits for its earlier search, and goes on from there with a new clock" {
-  Peers.instead["p3"] = [unanswered()]
-  Peers.instead["p4"] = [FakeResponse { ..numbered_page(4), delay_ms: 1500 }]
   with_progress(() => {
+    answer_instead("a", "p3", [unanswered()])
+    answer_instead("a", "p4", [FakeResponse { ..numbered_page(4), delay_ms: 1500 }])
     run = go_on(`"top":4`, "q\nq\nq\n")
     expect run.asked == ["p1", "p2", "p3", "p3", "p4", "p5"]
     expect reports_in(run.result.stdout).map(report => report.certain) == [1, 4, 4]
@@ -1409,7 +1319,7 @@ test "a repeated query waits for its earlier search, and goes on from there with
 }
 
 test "a repeat that's waiting holds up no other query, and without the option none waits" {
-  Peers.contents["slow"] = scored([90])
+  hold("slow", scored([90]))
   with_plan(usual_fields + `,"concurrent_searches":2`, () => {
     set_peer("slow", :slow(1s))
     (command, queries) = each((progress_command, "1\n1\n1\n2\n"), ("plan", "1\n1\n"))
@@ -1420,8 +1330,8 @@ test "a repeat that's waiting holds up no other query, and without the option no
 }
 
 test "searches that share the file each keep their own pages, in any order of tasks" {
-  Peers.contents["a"] = scored([90, 70])
-  Peers.contents["b"] = scored([80, 60])
+  hold("a", scored([90, 70]))
+  hold("b", scored([80, 60]))
   with_plan(usual_fields.replace("2000", "600000"), () => {
     queries = "1\n2\n1\n3\n2\n"
     first = simulate(only: [], () => run_command(progress_command, input: queries))
@@ -1519,7 +1429,7 @@ test "running again doesn't hide a shard that broke its order" {
 
 test "nor does repeating the query in one run" {
   with_late_rival(() => {
-    Peers.scripts["a"].extend(rising_pages())
+    add_to_script("a", rising_pages())
     expect reports_in(run_again("q\nq\n").result.stdout).map(report => report.certain) == [0, 0]
   })
 }
@@ -1565,14 +1475,14 @@ test "a break is remembered after a kill, and after an expired cursor" {
     for responses in scripts {
       script("a", responses)
       run = run_again()
-      expect Peers.scripts["a"].is_empty() and docs(run.last) == [3] and run.last.certain == 0
+      expect script_left("a").is_empty() and docs(run.last) == [3] and run.last.certain == 0
     }
   })
 }
 
 test "a break counts for just its own query and shard" {
   script("a", rising_pages() + rising_pages() + [page([hit(1, "a", 5)], "p2"), unanswered()])
-  Peers.contents["b"] = scored([7, 6, 5])
+  hold("b", scored([7, 6, 5]))
   with_plan(usual_fields + `,"top":1,"concurrent_searches":1`, () => {
     set_peer("b", :slow(100ms))
     reports = reports_in(run_again("q\nq\nr\n").result.stdout)
@@ -1720,7 +1630,7 @@ fn set_free_bytes(bytes: Int) {
 test "if the disk fills, that's said once, the batch is finished, and no page follows the gap" {
   with_progress(() => {
     stop_at_third_page()
-    Peers.instead["p4"] = [FakeResponse { ..numbered_page(4), delay_ms: 1000 }]
+    answer_instead("a", "p4", [FakeResponse { ..numbered_page(4), delay_ms: 1000 }])
     set_free_bytes(20)
     process = start_command(progress_command, piped_input: "q\nr\nq\n")
     wait(500ms)
@@ -1737,14 +1647,14 @@ test "if the disk fills, that's said once, the batch is finished, and no page fo
 test "a break is recorded if there's room for it, even after a page couldn't be" {
   with_progress(() => {
     stop_at_third_page()
-    Peers.instead["p4"] = [page([hit(4, "risen", 99)])]
+    answer_instead("a", "p4", [page([hit(4, "risen", 99)])])
     set_free_bytes(100)
     second = go_on(`"top":4`).result
     risen = dropped_line("a", out_of_order, "q")
     expect second.exit_code == 3 and second.stderr == disk_is_full + risen + one_unsettled
 
     set_free_bytes(100_000)
-    Peers.instead["p6"] = [numbered_page(6, is_last: true)]
+    answer_instead("a", "p6", [numbered_page(6, is_last: true)])
     expect go_on(`"top":4`).asked == ["p1", "p2", "p3", "p4", "p5", "p6"]
   })
 }
@@ -1768,8 +1678,8 @@ test "a break that can't be recorded still holds for the rest of its run" {
   with_late_rival(() => {
     _ = run_command(progress_command)
     set_free_bytes(0)
-    Peers.scripts["a"].extend(rising_pages())
-    Peers.scripts["b"].push(page([hit(3, "b", 7)]))
+    add_to_script("a", rising_pages())
+    add_to_script("b", [page([hit(3, "b", 7)])])
     run = run_again("q\nq\n")
     expect run.result.exit_code == 3 and run.last.certain == 0
   })
@@ -1778,7 +1688,7 @@ test "a break that can't be recorded still holds for the rest of its run" {
 test "a kept page that's spoiled during a run is asked for again, and none is skipped" {
   with_progress(() => {
     _ = go_on(`"top":4`)
-    Peers.instead["p1"] = [FakeResponse { ..numbered_page(1), delay_ms: 1000 }]
+    answer_instead("a", "p1", [FakeResponse { ..numbered_page(1), delay_ms: 1000 }])
     set_plan(`"top":4,"concurrent_searches":1`)
     process = start_command(progress_command, piped_input: "other\nq\n")
     wait(500ms)
@@ -1792,8 +1702,8 @@ test "a kept page that's spoiled during a run is asked for again, and none is sk
 }
 
 test "after a kill or a disk fault at any moment, the next run has what was reported" {
-  Peers.contents["a"] = scored([90, 70, 50])
-  Peers.contents["b"] = scored([80, 60])
+  hold("a", scored([90, 70, 50]))
+  hold("b", scored([80, 60]))
   with_plan(usual_fields.replace("[2000]", "[150,250,3600000]"), () => {
     for shard in ["a", "b"] { set_peer(shard, :slow(100ms)) }
     fault = each(sim.FaultKind.crash, :error)
@@ -1897,7 +1807,7 @@ test "a boost of 0, or for a website that no shard has, leaves the ranking as it
 }
 
 test "a shard is read as deep as a boost could matter, and no deeper" {
-  Peers.is_numbered = true
+  hold("a", numbered_hits())
   (boosts, expected, pages) = each(
     (`{"site9":7.5}`, [1, 9], 10),
     (`{"site9":1000000}`, [9, 1], 10),
@@ -1905,11 +1815,14 @@ test "a shard is read as deep as a boost could matter, and no deeper" {
     (`{"site1":-1000000}`, [2, 3], 4),
     (`{"site1":0,"site9":-0.0}`, [1, 2], 3),
   )
-  with_shards(["a"], `"deadlines_ms":[1000],"top":2,"per_site":1,"site_boosts":` + boosts, () => {
-    run = run_command("plan queries")
-    expect run.exit_code == 0 and docs(reports_in(run.stdout)[0]) == expected
-    expect times_asked("a") == pages
-  })
+  with_plan(
+    `"deadlines_ms":[1000],"top":2,"per_site":1,"page_size":1,"site_boosts":` + boosts,
+    () => {
+      run = run_command("plan queries")
+      expect run.exit_code == 0 and docs(reports_in(run.stdout)[0]) == expected
+      expect times_asked("a") == pages
+    },
+  )
 }
 
 test "kept pages have the shard's own scores, so each run adds just its own boosts" {
