@@ -11,6 +11,7 @@ import ./scenes/fake_shards {
   numbered_page, padded, page, page_ending, refusal, requests_to, scored, script, script_left,
   times_asked, unanswered,
 }
+import ./scenes/plans { TestPlan, boosts_field, set_plan, with_plan }
 import ./scores
 import ./shards { Reply }
 import server/scenarios {
@@ -24,21 +25,10 @@ with Peers = FakeShards {}
 
 // ## Running the tool
 
-fn plan_of(names: [Text], fields: Str) -> Text {
-  entries = names.map(name => {
-    json.object().put("name", name).put("url", "{peer_address(name)}").finish()
-  })
-
-  "\{\"shards\":[{entries.join(",")}],{fields}\}"
-}
-
-// Runs a scene in which the file "plan" has these shards and these fields.
-fn with_shards(names: [Text], fields: Str, scene: fn()) {
-  plan_text = plan_of(names, fields)
+// Runs a scene that has this text in the file "plan", and one query in the file "queries".
+pub fn with_plan_file(plan_text: Str, scene: fn()) {
   scenarios.run(main, autostart: false, files: [("plan", plan_text), ("queries", "cats\n")], scene)
 }
-
-fn with_plan(fields: Str, scene: fn()) { with_shards(Peers.shards.keys(), fields, scene) }
 
 fn reports_in(output: Str) -> List<Report> { output.lines().map(line => json.decode<Report>(line)) }
 fn docs(report: Report) -> List<Int> { report.results.map(position => position.doc) }
@@ -55,7 +45,7 @@ const one_unsettled = "topshards: 1 of 1 rankings aren't settled\n"
 test "it merges the shards, and stops asking one that can't reach the list" {
   hold("high", scored([90, 80, 70, 60, 50, 40, 30, 20]))
   hold("low", scored([85, 8, 7, 6, 5, 4]))
-  with_plan(`"top":3,"page_size":2,"deadlines_ms":[60000]`, () => {
+  with_plan(TestPlan { top: 3, page_size: 2, deadlines_ms: [60000] }, () => {
     run = run_command("plan", input: "cats\n")
     [report] = reports_in(run.stdout) else panic("expected one report")
     expect run.exit_code == 0 and run.stderr == ""
@@ -67,7 +57,7 @@ test "it merges the shards, and stops asking one that can't reach the list" {
 test "each deadline gets the ranking so far, while a slow shard catches up" {
   hold("quick", scored([90, 50, 10]))
   hold("slow", scored([80, 70, 60, 5]))
-  with_plan(`"top":4,"page_size":2,"deadlines_ms":[1000,3000,60000,90000]`, () => {
+  with_plan(TestPlan { top: 4, page_size: 2, deadlines_ms: [1000, 3000, 60000, 90000] }, () => {
     set_peer("slow", :slow(2s))
     process = start_command("plan queries")
     for line_count in [0, 1, 1, 2] {
@@ -90,7 +80,7 @@ test "a shard that never answers, or refuses, leaves the ranking uncertain" {
   hold("good", scored([90]))
   hold("hung", [])
   hold("lost", [])
-  with_plan(`"deadlines_ms":[20000]`, () => {
+  with_plan(TestPlan { deadlines_ms: [20000] }, () => {
     set_peer("hung", :stall)
     set_peer("lost", :status(404))
     expect run_command("plan queries") == CommandResult {
@@ -107,7 +97,7 @@ test "a shard that never answers, or refuses, leaves the ranking uncertain" {
 test "a shard whose scores rise is reported, and asked for nothing more" {
   hold("good", scored([90]))
   hold("muddled", scored([50, 95, 40]))
-  with_plan(`"page_size":1,"deadlines_ms":[5000]`, () => {
+  with_plan(TestPlan { page_size: 1, deadlines_ms: [5000] }, () => {
     report = reports_in(run_command("plan queries").stdout)[0]
     expect report.certain == 0 and times_asked("muddled") == 2
     expect report.waiting_on == [OpenShard { shard: "muddled", error: out_of_order }]
@@ -116,7 +106,7 @@ test "a shard whose scores rise is reported, and asked for nothing more" {
 
 test "a shard that fails for a while is picked up where it left off" {
   hold("shaky", scored([90, 80, 70]))
-  with_plan(`"page_size":1,"deadlines_ms":[5000,60000]`, () => {
+  with_plan(TestPlan { page_size: 1, deadlines_ms: [5000, 60000] }, () => {
     set_peer("shaky", :slow(1s))
     process = start_command("plan queries")
     wait(500ms)
@@ -133,7 +123,7 @@ test "a shard that fails for a while is picked up where it left off" {
 
 test "a shard is left alone for as long as it asks" {
   hold("busy", [])
-  with_plan(`"deadlines_ms":[15000]`, () => {
+  with_plan(TestPlan { deadlines_ms: [15000] }, () => {
     set_peer_behavior("busy", Behavior { response: :status(429), headers: [("retry-after", "10")] })
     since = checkpoint()
     expect run_command("plan queries").exit_code == 1
@@ -143,7 +133,7 @@ test "a shard is left alone for as long as it asks" {
 
 test "a short Retry-After doesn't shorten the pause" {
   hold("busy", [])
-  with_plan(`"deadlines_ms":[60000]`, () => {
+  with_plan(TestPlan { deadlines_ms: [60000] }, () => {
     set_peer_behavior("busy", Behavior { response: :status(503), headers: [("retry-after", "1")] })
     since = checkpoint()
     expect run_command("plan queries").exit_code == 1
@@ -155,7 +145,7 @@ test "a short Retry-After doesn't shorten the pause" {
 
 test "a lost or refused connection is tried again" {
   hold("shaky", scored([90]))
-  with_plan(`"deadlines_ms":[5000,60000]`, () => {
+  with_plan(TestPlan { deadlines_ms: [5000, 60000] }, () => {
     set_peer("shaky", each(PeerResponse.drop, :down))
     process = start_command("plan queries")
     wait(6s)
@@ -170,7 +160,7 @@ test "a lost or refused connection is tried again" {
 
 test "by default, only the last deadline times a request out" {
   script("slow", [page(scored([90]), delay: 50m)])
-  with_plan(`"deadlines_ms":[1000,3600000]`, () => {
+  with_plan(TestPlan { deadlines_ms: [1000, 3600000] }, () => {
     process = start_command("plan queries")
     expect process.wait_for_exit(51m) == 0
   })
@@ -182,7 +172,7 @@ fn stall_on_second_page(shard: Str) {
 
 test "a request that times out is sent again, with the same cursor, after the usual pause" {
   stall_on_second_page("a")
-  with_plan(`"request_timeout_ms":200,"deadlines_ms":[210,5000]`, () => {
+  with_plan(TestPlan { request_timeout_ms: 200, deadlines_ms: [210, 5000] }, () => {
     process = start_command("plan queries")
     expect process.wait_for_exit(300ms) == 0 and process.stderr() == ""
     [early, late] = reports_in(process.stdout()) else panic("expected two reports")
@@ -194,8 +184,8 @@ test "a request that times out is sent again, with the same cursor, after the us
 
 test "with no timeout, or a long one, the last deadline ends a stalled request" {
   stall_on_second_page("a")
-  timeout = each("", `"request_timeout_ms":6000,`, `"request_timeout_ms":9223372036854775807,`)
-  with_plan(timeout + `"deadlines_ms":[5000]`, () => {
+  timeout: Int? = each(none, 6000, Int.max_value())
+  with_plan(TestPlan { request_timeout_ms: timeout, deadlines_ms: [5000] }, () => {
     process = start_command("plan queries")
     expect process.wait_for_exit(5100ms) == 1 and times_asked("a") == 2
     expect process.stderr() == one_unsettled
@@ -208,7 +198,7 @@ test "a request that timed out isn't sent again once its shard can't reach the l
   script("low", [page(scored([9]), "c"), unanswered()])
   script("high", [page([], "c", delay: 150ms), page(scored([90]), delay: 60ms)])
   hold("hung", [])  // This keeps the search going.
-  with_plan(`"top":1,"request_timeout_ms":200,"deadlines_ms":[5000]`, () => {
+  with_plan(TestPlan { top: 1, request_timeout_ms: 200, deadlines_ms: [5000] }, () => {
     set_peer("hung", :stall)
     expect reports_in(run_command("plan queries").stdout)[0].waiting_on
       == [OpenShard { shard: "hung", error: "timed out" }]
@@ -229,7 +219,8 @@ test "whichever requests time out, no page is skipped and no late answer is used
   }
 
   script("a", responses)
-  with_plan(`"request_timeout_ms":200,"read_limit_bytes":201,"deadlines_ms":[60000]`, () => {
+  plan = TestPlan { request_timeout_ms: 200, read_limit_bytes: 201, deadlines_ms: [60000] }
+  with_plan(plan, () => {
     run = run_command("plan queries")
     expect run.exit_code == 0 and run.stderr == "" and cursors_sent("a") == cursors
     expect docs(reports_in(run.stdout)[0]) == [1, 2, 3]
@@ -240,7 +231,7 @@ test "a failed request isn't tried again once its shard can't reach the list" {
   hold("high", scored([90, 80]))
   hold("low", scored([9, 8, 7]))
   hold("hung", [])  // This keeps the search going.
-  with_plan(`"top":2,"page_size":2,"deadlines_ms":[30000]`, () => {
+  with_plan(TestPlan { top: 2, page_size: 2, deadlines_ms: [30000] }, () => {
     set_peer("high", :slow(5s))
     set_peer("low", :slow(1s))
     set_peer("hung", :stall)
@@ -260,7 +251,7 @@ test "a failed request isn't tried again once its shard can't reach the list" {
 test "a search doesn't wait for a page that can no longer matter" {
   hold("high", scored([90, 80]))
   hold("low", scored([9, 8, 7]))
-  with_plan(`"top":2,"page_size":2,"deadlines_ms":[60000]`, () => {
+  with_plan(TestPlan { top: 2, page_size: 2, deadlines_ms: [60000] }, () => {
     set_peer("high", :slow(5s))
     set_peer("low", :slow(1s))
     process = start_command("plan queries")
@@ -276,7 +267,7 @@ test "a shard that was left alone is asked again if a copy on another website sh
     page([hit(4, "c", 4)]),
   ])
   script("late", [page([hit(1, "b", 9)], delay: 2s)])
-  with_plan(`"top":2,"per_site":1,"deadlines_ms":[1000,60000]`, () => {
+  with_plan(TestPlan { top: 2, per_site: 1, deadlines_ms: [1000, 60000] }, () => {
     process = start_command("plan queries")
     wait(1500ms)
     expect times_asked("early") == 1
@@ -293,7 +284,7 @@ test "a request that was abandoned is made again, for the same page, if it matte
   script("weak", [page([hit(3, "b", 5)], "more"), rest, rest])
   script("strong", [page([hit(1, "a", 8), hit(2, "b", 7)], delay: 1s)])
   script("late", [page([hit(1, "b", 9)], delay: 2s)])
-  with_plan(`"top":2,"per_site":1,"deadlines_ms":[3000,60000]`, () => {
+  with_plan(TestPlan { top: 2, per_site: 1, deadlines_ms: [3000, 60000] }, () => {
     run = run_command("plan queries")
     [early, late] = reports_in(run.stdout) else panic("expected two reports")
     expect run.exit_code == 0 and docs(late) == [1, 4]
@@ -307,7 +298,7 @@ test "a request that was abandoned is made again, for the same page, if it matte
 test "an empty page with a cursor isn't the shard's end" {
   script("quick", [page(scored([50]))])
   script("sparse", [page([], "c"), page(scored([90]), delay: 2s)])
-  with_plan(`"deadlines_ms":[1000,60000]`, () => {
+  with_plan(TestPlan { deadlines_ms: [1000, 60000] }, () => {
     [early, late] = reports_in(run_command("plan queries").stdout) else panic("expected two")
     expect early.certain == 0 and early.waiting_on == [OpenShard { shard: "sparse", error: none }]
     expect docs(late) == [900, 500] and late.settled and cursors_sent("sparse") == [none, "c"]
@@ -316,7 +307,7 @@ test "an empty page with a cursor isn't the shard's end" {
 
 test "a shard whose cursors go round in a circle is given up on" {
   script("lost", [page(scored([90]), ""), page([], "b"), page([], "")])
-  with_plan(`"deadlines_ms":[60000]`, () => {
+  with_plan(TestPlan { deadlines_ms: [60000] }, () => {
     expect reports_in(run_command("plan queries").stdout)[0].waiting_on
       == [OpenShard { shard: "lost", error: "bad page: its cursor doesn't advance" }]
     expect cursors_sent("lost") == [none, "", "b"]
@@ -335,7 +326,7 @@ test "giving up on the last open shard ends the search at once, and leaves it un
   straw = each(LastStraw.all)
   script("good", [page(scored([90, 50]))])
   script("bad", [page(scored([70]), "c"), FakeResponse { ..straw.response, delay_ms: 1000 }])
-  with_plan(`"deadlines_ms":[60000,90000]`, () => {
+  with_plan(TestPlan { deadlines_ms: [60000, 90000] }, () => {
     process = start_command("plan queries")
     expect process.wait_for_exit(2s) == 1
     reports = reports_in(process.stdout())
@@ -350,7 +341,7 @@ test "giving up on the last open shard ends the search at once, and leaves it un
 
 test "a shard that has recovered isn't blamed for its earlier failure" {
   script("shaky", [refusal(503), page(scored([90]), "c", delay: 2s), page(scored([80]), delay: 2s)])
-  with_plan(`"deadlines_ms":[1000,3000,60000]`, () => {
+  with_plan(TestPlan { deadlines_ms: [1000, 3000, 60000] }, () => {
     expect reports_in(run_command("plan queries").stdout).map(report => report.waiting_on) == [
       [OpenShard { shard: "shaky", error: "status 503" }],
       [OpenShard { shard: "shaky", error: none }],
@@ -362,7 +353,7 @@ test "a shard that has recovered isn't blamed for its earlier failure" {
 test "the pause between retries doubles from 50 ms to 2 s, and starts again after a good page" {
   outage = List.filled(8, refusal(503))
   script("shaky", outage + [page(scored([90]), "c")] + outage + [page(scored([80]))])
-  with_plan(`"deadlines_ms":[60000]`, () => {
+  with_plan(TestPlan { deadlines_ms: [60000] }, () => {
     expect run_command("plan queries").exit_code == 0
     requests = requests_to("shaky")
     expect cursors_sent("shaky") == List<Text?>.filled(9, none) + List<Text?>.filled(9, "c")
@@ -379,7 +370,7 @@ test "the pause between retries doubles from 50 ms to 2 s, and starts again afte
 test "a shard's bound settles the list a page sooner than its scores would" {
   script("high", [page(scored([90, 80]), "c", bound: 79)])
   script("low", [page([], "c", bound: 79)])
-  with_plan(`"top":2,"deadlines_ms":[60000]`, () => {
+  with_plan(TestPlan { top: 2, deadlines_ms: [60000] }, () => {
     run = run_command("plan queries")
     expect run.exit_code == 0 and reports_in(run.stdout)[0].certain == 2
   })
@@ -390,7 +381,7 @@ test "a bound that ties with a position leaves it open, for a lower document num
     page([hit(1, "a", 9), hit(7, "b", 5)], "c", bound: 5),
     page([hit(3, "c", 5)], "d", bound: 4, delay: 2s),
   ])
-  with_plan(`"top":2,"deadlines_ms":[1000,60000]`, () => {
+  with_plan(TestPlan { top: 2, deadlines_ms: [1000, 60000] }, () => {
     [early, late] = reports_in(run_command("plan queries").stdout) else panic("expected two")
     expect docs(early) == [1, 7] and early.certain == 1
     expect docs(late) == [1, 3] and late.settled
@@ -400,7 +391,7 @@ test "a bound that ties with a position leaves it open, for a lower document num
 test "a shard that breaks its bound is dropped, and later lines mark nothing certain" {
   script("good", [page(scored([90, 50]))])
   script("liar", [page(scored([80]), "c", bound: 20), page(scored([60]), delay: 2s)])
-  with_plan(`"deadlines_ms":[1000,60000]`, () => {
+  with_plan(TestPlan { deadlines_ms: [1000, 60000] }, () => {
     [early, late] = reports_in(run_command("plan queries").stdout) else panic("expected two")
     expect early.certain == 3 and late.certain == 0 and docs(late) == [900, 800, 500]
     expect late.waiting_on == [OpenShard { shard: "liar", error: out_of_order }]
@@ -412,7 +403,7 @@ test "a page that breaks its shard's bound is noticed, even if it has no cursor 
   without_next = page_ending(scored([99]), "")
   script("liar", [page(scored([50]), "c"), each(stuck, without_next)])
   script("good", [page(scored([90, 80]), delay: 1s)])
-  with_plan(`"top":2,"deadlines_ms":[60000]`, () => {
+  with_plan(TestPlan { top: 2, deadlines_ms: [60000] }, () => {
     run = run_command("plan queries")
     report = reports_in(run.stdout)[0]
     expect run.exit_code == 1 and report.certain == 0
@@ -423,7 +414,7 @@ test "a page that breaks its shard's bound is noticed, even if it has no cursor 
 test "the page that reaches the read limit is merged, and its shard is asked for nothing more" {
   (limit, pages) = each((1, 1), (300, 3), (301, 4))
   script("a", List.filled_by(9, i => numbered_page(i + 1)))
-  with_plan("\"read_limit_bytes\":{limit},\"deadlines_ms\":[5000]", () => {
+  with_plan(TestPlan { read_limit_bytes: limit, deadlines_ms: [5000] }, () => {
     process = start_command("plan", piped_input: "q\n")
     expect process.wait_for_exit(100ms) == 1 and times_asked("a") == pages
     [report] = reports_in(process.stdout()) else panic("expected one report")
@@ -436,7 +427,7 @@ test "the page that reaches the read limit is merged, and its shard is asked for
 
 test "a shard whose last page reaches the read limit ends as usual" {
   script("a", [numbered_page(1), numbered_page(2), numbered_page(3, is_last: true)])
-  with_plan(`"read_limit_bytes":300,"deadlines_ms":[5000]`, () => {
+  with_plan(TestPlan { read_limit_bytes: 300, deadlines_ms: [5000] }, () => {
     run = run_command("plan", input: "q\n")
     [report] = reports_in(run.stdout) else panic("expected one report")
     expect report.settled and report.certain == 3 and run.stderr == "" and run.exit_code == 0
@@ -451,7 +442,8 @@ test "neither a failed request nor another search counts toward the read limit" 
     numbered_page(3, is_last: true),
   ]
   script("a", responses[..] + responses)
-  with_plan(`"read_limit_bytes":201,"concurrent_searches":1,"deadlines_ms":[5000]`, () => {
+  plan = TestPlan { read_limit_bytes: 201, concurrent_searches: 1, deadlines_ms: [5000] }
+  with_plan(plan, () => {
     expect run_command("plan", input: "cats\ndogs\n").exit_code == 0 and times_asked("a") == 8
   })
 }
@@ -459,7 +451,7 @@ test "neither a failed request nor another search counts toward the read limit" 
 test "a dropped shard gets a line on standard error, even if the ranking settles" {
   script("a", [page([hit(1, "a", 5)], "c"), FakeResponse { body: "<html>" }])
   script("b", [page([hit(4, "b", 7)], delay: 1s)])
-  with_plan(`"top":1,"deadlines_ms":[5000]`, () => {
+  with_plan(TestPlan { top: 1, deadlines_ms: [5000] }, () => {
     process = start_command("plan", piped_input: "q\n")
     wait(500ms)
     expect process.stderr().starts_with(`topshards: query "q": dropped shard "a": bad page`)
@@ -473,7 +465,7 @@ test "a dropped shard gets a line on standard error, even if the ranking settles
 test "each kind of drop is told once, with the reason that the reports show" {
   straw = each(LastStraw.all)
   script("bad", [refusal(503), page(scored([70]), "c"), straw.response])
-  with_plan(`"deadlines_ms":[60000,90000]`, () => {
+  with_plan(TestPlan { deadlines_ms: [60000, 90000] }, () => {
     run = run_command("plan queries")
     reason = reports_in(run.stdout)[1].waiting_on[0].error else panic("expected an error")
     expect run.stderr == dropped_line("bad", reason) + one_unsettled
@@ -482,7 +474,7 @@ test "each kind of drop is told once, with the reason that the reports show" {
 
 test "a page that's both bad and past the read limit drops its shard once, as a bad page" {
   script("bad", [page(scored([50, 60]), "c")])
-  with_plan(`"read_limit_bytes":1,"deadlines_ms":[5000]`, () => {
+  with_plan(TestPlan { read_limit_bytes: 1, deadlines_ms: [5000] }, () => {
     expect run_command("plan queries").stderr == dropped_line("bad", out_of_order) + one_unsettled
   })
 }
@@ -490,7 +482,7 @@ test "a page that's both bad and past the read limit drops its shard once, as a 
 test "searches that run together each tell of every shard that they drop, in any order of tasks" {
   hold("deep", scored([90, 80, 70]))
   hold("muddled", scored([50, 60]))
-  with_plan(`"page_size":2,"read_limit_bytes":1,"deadlines_ms":[600000]`, () => {
+  with_plan(TestPlan { page_size: 2, read_limit_bytes: 1, deadlines_ms: [600000] }, () => {
     run = simulate(only: [], () => run_command("plan", input: "1\n2\n1\n"))
     var messages = "topshards: 3 of 3 rankings aren't settled\n"
     for query in ["1", "2", "1"] {
@@ -504,7 +496,7 @@ test "searches that run together each tell of every shard that they drop, in any
 
 test "a drop is told even if standard output is lost" {
   script("bad", [refusal(404)])
-  with_plan(`"deadlines_ms":[1000]`, () => {
+  with_plan(TestPlan {}, () => {
     process = start_command("plan queries")
     process.close_output()
     expect process.wait_for_exit(1m) == 3
@@ -533,13 +525,10 @@ fn hits_in(report: Report) -> List<Hit> {
 
 test "matches the model" (contents: [List<Sample>; 3], top: Small, per_site: Small, size: Small) {
   expected = model.full_ranking(fill_shards(contents), Limits { top, per_site })
-  with_plan(
-    `"deadlines_ms":[60000],` + "\"top\":{top},\"per_site\":{per_site},\"page_size\":{size}",
-    () => {
-      run = run_command("plan queries")
-      expect run.exit_code == 0 and hits_in(reports_in(run.stdout)[0]) == expected
-    },
-  )
+  with_plan(TestPlan { top, per_site, page_size: size, deadlines_ms: [60000] }, () => {
+    run = run_command("plan queries")
+    expect run.exit_code == 0 and hits_in(reports_in(run.stdout)[0]) == expected
+  })
 }
 
 table Ending | field: Str {
@@ -567,7 +556,7 @@ test "whatever a shard sends, no result that arrived could displace a certain po
   // This one answers last, so every page that the other is asked for arrives.
   honest_hits = model.hits_of(honest).sorted_by(hit => -hit.score)
   script("honest", [page(honest_hits, delay: 1s)])
-  with_plan("\"top\":{top},\"deadlines_ms\":[60000]" + boosts_field(boosts), () => {
+  with_plan(TestPlan { top, deadlines_ms: [60000], site_boosts: boosts_field(boosts) }, () => {
     report = reports_in(run_command("plan queries").stdout)[0]
     arrived = honest_hits + wild_hits[..times_asked("wild")].flat_map(hits => copy hits)
     expected = model.full_ranking(model.boosted(arrived, boosts), Limits { top, per_site: 2 })
@@ -594,6 +583,7 @@ shared type ShardsInTurn {
 }
 
 const turn_ms = 100
+const turn_shards: List<Text> = ["0", "1", "2"]
 
 ShardsInTurn is Peers {
   fn respond(edit self, request: PeerRequest) -> FakeResponse {
@@ -624,14 +614,14 @@ ShardsInTurn is Peers {
 // There's a deadline in the middle of each turn.
 fn turn_deadlines(turns: Int) -> List<Int> { List.filled_by(turns, i => turn_ms * i + turn_ms / 2) }
 
-fn boosts_field(boosts: Map<Text, Int>) -> Text {
-  if boosts.is_empty() { "" } else { ",\"site_boosts\":{json.encode(boosts)}" }
-}
-
-fn turn_fields(search: model.Search, turns: Int) -> Text {
-  "\"top\":{search.limits.top},\"per_site\":{search.limits.per_site},"
-    + "\"read_limit_bytes\":{search.read_limit},\"deadlines_ms\":{json.encode(turn_deadlines(turns))}"
-    + boosts_field(search.boosts)
+fn turn_plan(search: model.Search, turns: Int) -> TestPlan {
+  TestPlan {
+    deadlines_ms: turn_deadlines(turns),
+    top: search.limits.top,
+    per_site: search.limits.per_site,
+    read_limit_bytes: search.read_limit,
+    site_boosts: boosts_field(search.boosts),
+  }
 }
 
 // Runs a search of the three shards that a ShardsInTurn is serving, and takes the model through the
@@ -710,7 +700,7 @@ fn check_every_turn(
 
   // That's enough turns to read every page.
   turns = 3 * shards.sum(pages => pages.size) + 1
-  with_shards(["0", "1", "2"], turn_fields(search, turns), () => {
+  with_plan_file(turn_plan(search, turns).file_text(turn_shards), () => {
     _ = check_turns("plan queries", turns, edit search, edit expired)
     expect [0, 1, 2].all(shard => search.is_dropped(shard) or not search.could_change(shard))
   })
@@ -757,7 +747,7 @@ test "whatever fails, each deadline has a line, and its certain positions are ri
   hold("a", scored([90, 70, 50, 30, 10]))
   hold("b", scored([80, 70, 60, 20]))
   expected = scored([90, 80, 70, 60, 50])
-  with_plan(`"top":5,"page_size":1,"deadlines_ms":[20,100,1000,120000]`, () => {
+  with_plan(TestPlan { top: 5, page_size: 1, deadlines_ms: [20, 100, 1000, 120000] }, () => {
     for shard in ["a", "b"] { set_peer(shard, :flaky(30)) }
     run = simulate(only: [], () => run_command("plan queries"))
     reports = reports_in(run.stdout)
@@ -771,7 +761,7 @@ test "whatever fails, each deadline has a line, and its certain positions are ri
 
 test "searches run a few at a time, and each has its own clock" {
   hold("slow", scored([90]))
-  with_plan(`"concurrent_searches":2,"deadlines_ms":[3000]`, () => {
+  with_plan(TestPlan { concurrent_searches: 2, deadlines_ms: [3000] }, () => {
     set_peer("slow", :slow(2s))
     process = start_command("plan")
     process.type_text("1\n2\n3\n4\n5\n")
@@ -789,7 +779,7 @@ test "searches run a few at a time, and each has its own clock" {
 test "searches that run together keep their own results, in any order of tasks" {
   hold("a", scored([90, 70, 50, 30]))
   hold("b", scored([80, 70, 60, 20]))
-  with_plan(`"top":3,"page_size":1,"deadlines_ms":[600000]`, () => {
+  with_plan(TestPlan { top: 3, page_size: 1, deadlines_ms: [600000] }, () => {
     run = simulate(only: [], () => run_command("plan", input: "1\n2\n3\n"))
     reports = reports_in(run.stdout).sorted_by(report => report.query[..])
     expect run.exit_code == 0
@@ -800,7 +790,7 @@ test "searches that run together keep their own results, in any order of tasks" 
 
 test "one unsettled search makes the exit code 1, and a repeated query is run again" {
   script("only", [page(scored([90])), refusal(404), page(scored([80]))])
-  with_plan(`"concurrent_searches":1,"deadlines_ms":[1000]`, () => {
+  with_plan(TestPlan { concurrent_searches: 1 }, () => {
     run = run_command("plan", input: "cats\ndogs\ncats\n")
     expect run.exit_code == 1
     expect run.stderr
@@ -812,7 +802,7 @@ test "one unsettled search makes the exit code 1, and a repeated query is run ag
 
 test "by default, it lists 10 with 2 from a website, asks for 20, and runs 4 searches at once" {
   hold("only", List.filled_by(30, i => hit(i, "site{i / 3}", 100 - i)))
-  with_plan(`"deadlines_ms":[60000]`, () => {
+  with_plan(TestPlan { deadlines_ms: [60000] }, () => {
     set_peer("only", :slow(2s))
     since = checkpoint()
     process = start_command("plan", piped_input: "q\n".repeat(5))
@@ -828,7 +818,7 @@ test "by default, it lists 10 with 2 from a website, asks for 20, and runs 4 sea
 test "a website's spellings share one limit, and a subdomain has its own" {
   sites = ["A.example", "a.example.", "www.a.example"]
   script("only", [page(List.filled_by(3, i => hit(i, sites[i], 9 - i)))])
-  with_plan(`"per_site":1,"deadlines_ms":[1000]`, () => {
+  with_plan(TestPlan { per_site: 1 }, () => {
     expect hits_in(reports_in(run_command("plan queries").stdout)[0])
       == [hit(0, "a.example", 9), hit(2, "www.a.example", 7)]
   })
@@ -838,7 +828,7 @@ test "scores and document numbers keep all of their bits" {
   body = `{"results":[{"doc":9223372036854775807,"site":"a","score":0.30000000000000004},`
     + `{"doc":-9007199254740993,"site":"b","score":0.3}],"next":null}`
   script("only", [FakeResponse { body }])
-  with_plan(`"deadlines_ms":[1000]`, () => {
+  with_plan(TestPlan {}, () => {
     expect run_command("plan queries").stdout.contains(
       `[{"rank":1,"doc":9223372036854775807,"site":"a","score":0.30000000000000004,"certain":true},`
         + `{"rank":2,"doc":-9007199254740993,"site":"b","score":0.3,"certain":true}]`
@@ -848,7 +838,7 @@ test "scores and document numbers keep all of their bits" {
 
 test "blank lines are skipped, and an empty batch writes nothing" {
   hold("only", [])
-  with_plan(`"deadlines_ms":[1000]`, () => {
+  with_plan(TestPlan {}, () => {
     run = run_command("plan", input: "\n red panda \r\n \n")
     expect reports_in(run.stdout).map(report => report.query) == ["red panda"]
     expect run_command("plan") == CommandResult {}
@@ -869,7 +859,7 @@ table BadPlan   | fields: Str                      | message: Str {
 
 test "a bad plan is refused" {
   bad = each(BadPlan.all)
-  scenarios.run(main, autostart: false, files: [("plan", "\{{bad.fields}\}")], () => {
+  with_plan_file("\{{bad.fields}\}", () => {
     run = run_command("plan", input: "cats\n")
     expect run.exit_code == 2 and run.stdout == "" and run.stderr.contains(bad.message)
   })
@@ -878,14 +868,14 @@ test "a bad plan is refused" {
 test "the read limit and the timeout are whole numbers of 1 or more" {
   field = each("read_limit_bytes", "request_timeout_ms")
   value = each("0", "-1", "1.5", "1e30", `"100MB"`, `"100"`)
-  with_shards(["a"], "\"deadlines_ms\":[1000],\"{field}\":{value}", () => {
+  with_plan(TestPlan { shards: ["a"], raw_field: "\"{field}\":{value}" }, () => {
     run = run_command("plan")
     expect run.exit_code == 2 and run.stdout == "" and run.stderr.contains(field)
   })
 }
 
 test "a plan may have the smallest read limit, and a timeout that's longer than its deadline" {
-  with_shards(["a"], `"deadlines_ms":[1000],"request_timeout_ms":5000,"read_limit_bytes":1`, () => {
+  with_plan(TestPlan { shards: ["a"], request_timeout_ms: 5000, read_limit_bytes: 1 }, () => {
     expect run_command("plan") == CommandResult {}
   })
 }
@@ -893,7 +883,7 @@ test "a plan may have the smallest read limit, and a timeout that's longer than 
 test "bad arguments are refused before any shard is asked" {
   hold("only", [])
   arguments = each("", "plan queries extra", "plan --top 3")
-  with_plan(`"deadlines_ms":[1000]`, () => {
+  with_plan(TestPlan {}, () => {
     run = run_command(arguments, input: "cats\n")
     expect run.exit_code == 2 and run.stdout == "" and Peers.asked.is_empty()
   })
@@ -901,7 +891,7 @@ test "bad arguments are refused before any shard is asked" {
 
 test "queries that can't be read are refused before any shard is asked" {
   hold("only", [])
-  with_plan(`"deadlines_ms":[1000]`, () => {
+  with_plan(TestPlan {}, () => {
     write_file("binary", ['a', '\n', 255])
     expect run_command("plan binary").exit_code == 2
     expect run_command("plan missing")
@@ -912,7 +902,7 @@ test "queries that can't be read are refused before any shard is asked" {
 
 test "a reader that goes away ends the batch" {
   hold("only", [])
-  with_plan(`"deadlines_ms":[1000]`, () => {
+  with_plan(TestPlan {}, () => {
     process = start_command("plan queries")
     process.close_output()
     expect process.wait_for_exit(1m) == 3
@@ -921,12 +911,14 @@ test "a reader that goes away ends the batch" {
 
 // ## Going on from the last run
 
-const usual_fields = `"index_version":"v1","page_size":1,"deadlines_ms":[2000]`
+const resumable = TestPlan { index_version: "v1", page_size: 1, deadlines_ms: [2000] }
+const top_four = TestPlan { ..resumable, top: 4 }
 const progress_command = "plan --progress kept"
 
-fn with_progress(scene: fn()) {
+// Runs a scene whose one shard, "a", serves numbered pages.
+fn with_numbered_shard(scene: fn()) {
   hold("a", numbered_hits())
-  with_plan(usual_fields, scene)
+  with_plan(resumable, scene)
 }
 
 fn kept_bytes() -> List<u8> {
@@ -943,23 +935,23 @@ fn refusal_of(command: Str) -> Text {
 }
 
 test "the option needs an index version, and no plan may have an empty one" {
-  with_shards(["a"], `"deadlines_ms":[1000]`, () => {
+  with_plan(TestPlan { shards: ["a"] }, () => {
     expect refusal_of(progress_command).contains("index_version")
     for value in [`""`, "1"] {
-      write_file("plan", plan_of(["a"], "\"deadlines_ms\":[1000],\"index_version\":{value}"))
+      set_plan(TestPlan { shards: ["a"], raw_field: "\"index_version\":{value}" })
       expect refusal_of("plan").contains("index_version")
     }
   })
 }
 
 test "a run that's refused for its queries makes no progress file" {
-  with_progress(() => {
+  with_numbered_shard(() => {
     expect refusal_of("plan missing --progress kept").contains("missing")
   })
 }
 
 test "even an empty batch fixes the index version and the page size, and nothing else" {
-  with_progress(() => {
+  with_numbered_shard(() => {
     if each(false, true) { write_file("kept", "") }
     expect run_command(progress_command) == CommandResult {}
     for (version, size, fields) in [
@@ -967,20 +959,25 @@ test "even an empty batch fixes the index version and the page size, and nothing
       ("v1", 50, "page_size"),
       ("v2", 50, "index_version and page_size"),
     ] {
-      changed = "\"index_version\":\"{version}\",\"page_size\":{size},\"deadlines_ms\":[1]"
-      write_file("plan", plan_of(["a"], changed))
+      set_plan(TestPlan { index_version: version, page_size: size, deadlines_ms: [1] })
       expect refusal_of(progress_command)
         == "topshards: \"kept\": it was made with another {fields}\n"
     }
 
-    others = `"index_version":"v1","page_size":1,"deadlines_ms":[500,5000],"top":100,"per_site":1`
-    write_file("plan", plan_of(["b"], others))
+    set_plan(TestPlan {
+      ..resumable,
+      shards: ["b"],
+      deadlines_ms: [500, 5000],
+      top: 100,
+      per_site: 1,
+    })
+
     expect run_command(progress_command) == CommandResult {}
   })
 }
 
 test "a file that isn't a progress file, or can't be opened, is refused by name" {
-  with_progress(() => {
+  with_numbered_shard(() => {
     write_file("kept", each("red panda\ngiant panda\n", "x", "\n"))
     expect refusal_of(progress_command) == "topshards: \"kept\": it isn't a progress file\n"
     expect refusal_of("plan --progress plan").contains(`"plan"`)
@@ -991,7 +988,7 @@ test "a file that isn't a progress file, or can't be opened, is refused by name"
 
 test "a progress file is refused while another run is using it" {
   script("a", [page([], delay: 1s)])
-  with_plan(usual_fields, () => {
+  with_plan(resumable, () => {
     first = start_command(progress_command, piped_input: "q\n")
     wait(500ms)
     expect refusal_of(progress_command) == "topshards: \"kept\": another run is using it\n"
@@ -1001,7 +998,7 @@ test "a progress file is refused while another run is using it" {
 
 test "if a new progress file can't be written, the batch still runs, and exits with 3" {
   script("a", [page(scored([90]))])
-  with_plan(usual_fields, () => {
+  with_plan(resumable, () => {
     write_file("kept", "")
     set_free_bytes(each(0, 5, 30))
     run = run_command(progress_command, input: "q\n")
@@ -1016,12 +1013,8 @@ test "if a new progress file can't be written, the batch still runs, and exits w
 // What a run did. `asked` has its requests' cursors, and `last` is its last line.
 data Run { result: CommandResult, asked: List<Text>, last: Report }
 
-fn set_plan(fields: Str) {
-  write_file("plan", plan_of(["a"], "{usual_fields},{fields}"))
-}
-
-fn go_on(fields: Str, queries: Str = "q\n") -> Run {
-  set_plan(fields)
+fn go_on(plan: TestPlan, queries: Str = "q\n") -> Run {
+  set_plan(plan)
   run_again(queries)
 }
 
@@ -1040,59 +1033,59 @@ fn Run.settles(self, expected: [Int]) -> Bool {
 fn Run.repeats(self, earlier: Run) -> Bool { @asked.is_empty() and @result == earlier.result }
 
 test "a settled search asks nothing again, and a larger top reads only further pages" {
-  with_progress(() => {
-    first = go_on(`"top":2`)
+  with_numbered_shard(() => {
+    first = go_on(TestPlan { ..resumable, top: 2 })
     expect first.asked == ["p1", "p2", "p3"] and first.settles([1, 2])
-    expect go_on(`"top":2`).repeats(first)
+    expect go_on(TestPlan { ..resumable, top: 2 }).repeats(first)
     expect start_command(progress_command, piped_input: "q\n").wait_for_exit(50ms) == 0
 
-    third = go_on(`"top":4`)
+    third = go_on(top_four)
     expect third.asked == ["p4", "p5"] and third.settles([1, 2, 3, 4])
-    expect go_on(`"top":2`).repeats(first)
+    expect go_on(TestPlan { ..resumable, top: 2 }).repeats(first)
   })
 }
 
 // Leaves the first two pages in the file.
 fn stop_at_third_page() {
   answer_instead("a", "p3", [unanswered()])
-  first = go_on(`"top":4`)
+  first = go_on(top_four)
   expect docs(first.last) == [1, 2] and first.last.certain == 1 and first.result.exit_code == 1
 }
 
 test "a search that missed its deadline goes on from its kept cursor" {
-  with_progress(() => {
+  with_numbered_shard(() => {
     stop_at_third_page()
-    second = go_on(`"top":4`)
+    second = go_on(top_four)
     expect second.asked == ["p3", "p4", "p5"] and second.settles([1, 2, 3, 4])
   })
 }
 
 test "a run that's killed has kept the pages behind its lines" {
-  with_progress(() => {
+  with_numbered_shard(() => {
     answer_instead("a", "p3", [unanswered()])
-    write_file("plan", plan_of(["a"], usual_fields.replace("[2000]", `[2000,9000],"top":4`)))
+    set_plan(TestPlan { ..top_four, deadlines_ms: [2000, 9000] })
     first = start_command(progress_command, piped_input: "q\n")
     wait(2100ms)
     first.signal(:kill)
     expect reports_in(first.stdout()).map(report => docs(report)) == [[1, 2]]
 
-    second = go_on(`"top":4`)
+    second = go_on(top_four)
     expect second.asked == ["p3", "p4", "p5"] and second.settles([1, 2, 3, 4])
   })
 }
 
 test "kept pages count toward the read limit, and a lower one loses none of them" {
-  with_progress(() => {
-    first = go_on(`"read_limit_bytes":300`)
+  with_numbered_shard(() => {
+    first = go_on(TestPlan { ..resumable, read_limit_bytes: 300 })
     expect first.asked.size == 3 and first.last.certain == 2
-    expect go_on(`"read_limit_bytes":300`).repeats(first)
+    expect go_on(TestPlan { ..resumable, read_limit_bytes: 300 }).repeats(first)
 
-    higher = go_on(`"read_limit_bytes":500`)
+    higher = go_on(TestPlan { ..resumable, read_limit_bytes: 500 })
     expect higher.asked == ["p4", "p5"] and higher.last.certain == 4
 
-    lower = go_on(`"read_limit_bytes":200`)
+    lower = go_on(TestPlan { ..resumable, read_limit_bytes: 200 })
     expect lower.asked.is_empty() and docs(lower.last) == [1, 2] and lower.last.certain == 1
-    expect go_on(`"read_limit_bytes":500`).repeats(higher)
+    expect go_on(TestPlan { ..resumable, read_limit_bytes: 500 }).repeats(higher)
 
     for run in [first, higher, lower] {
       expect run.result.exit_code == 1
@@ -1102,22 +1095,22 @@ test "kept pages count toward the read limit, and a lower one loses none of them
 }
 
 test "a shard that was dropped for a status or a bad page is tried again from the same cursor" {
-  with_progress(() => {
+  with_numbered_shard(() => {
     stuck = page([hit(7, "late", 97)], "p2")
     answer_instead("a", "p3", [
       each(refusal(403), refusal(404), FakeResponse { body: "<html>" }, stuck),
     ])
-    expect go_on(`"top":4`).result.stderr.contains("dropped shard")
-    second = go_on(`"top":4`)
+    expect go_on(top_four).result.stderr.contains("dropped shard")
+    second = go_on(top_four)
     expect second.asked == ["p3", "p4", "p5"] and second.settles([1, 2, 3, 4])
   })
 }
 
 test "a new page may not repeat a kept cursor" {
-  with_progress(() => {
+  with_numbered_shard(() => {
     stop_at_third_page()
     answer_instead("a", "p3", [page([], each("p2", "p3"))])
-    expect go_on(`"top":4`).last.waiting_on
+    expect go_on(top_four).last.waiting_on
       == [OpenShard { shard: "a", error: "bad page: its cursor doesn't advance" }]
   })
 }
@@ -1125,42 +1118,42 @@ test "a new page may not repeat a kept cursor" {
 test "pages belong to a query and a shard's name, and stay when a run leaves those out" {
   hold("a", scored([90]))
   hold("b", scored([80]))
-  with_plan(usual_fields, () => {
+  with_plan(resumable, () => {
     first = run_command(progress_command, input: "1\n")
 
-    write_file("plan", plan_of(["b"], usual_fields))
+    set_plan(TestPlan { ..resumable, shards: ["b"] })
     reports = reports_in(run_command(progress_command, input: "1\n").stdout)
       + reports_in(run_command(progress_command, input: "2\n").stdout)
     expect reports.map(report => docs(report)) == [[801], [802]] and Peers.asked.size == 3
 
-    moved = plan_of(["b", "a"], usual_fields).replace("{peer_address("a")}", "{peer_address("c")}")
-    write_file("plan", moved)
+    set_plan(TestPlan { ..resumable, shards: ["b", "a"], moved_to: Map.of_pairs([("a", "c")]) })
     expect run_command(progress_command, input: " 1\n") == first and Peers.asked.size == 3
   })
 }
 
 test "a shard that breaks its order or a kept bound loses its pages, and starts again next time" {
   risen = `{"results":[{"doc":3,"site":"site3","score":98.5}]`
-  with_progress(() => {
+  with_numbered_shard(() => {
     stop_at_third_page()
     ending = each(`,"next":"p4"}`, `,"next":"p2"}`, "}")
     answer_instead("a", "p3", [FakeResponse { body: risen + ending }])
-    second = go_on(`"top":4`)
+    second = go_on(top_four)
     expect second.asked == ["p3"] and second.last.certain == 0 and docs(second.last) == [1, 2]
     expect second.result.stderr == dropped_line("a", out_of_order, "q") + one_unsettled
 
     answer_instead("a", "p6", [numbered_page(6, is_last: true)])
-    third = go_on(`"top":4`)
+    third = go_on(top_four)
     expect third.asked == ["p1", "p2", "p3", "p4", "p5", "p6"] and third.settles([1, 2, 3, 4])
-    expect go_on(`"top":4`).repeats(third)
+    expect go_on(top_four).repeats(third)
   })
 }
 
 test "a bound that a kept page gave still counts" {
-  with_progress(() => {
+  with_numbered_shard(() => {
     answer_instead("a", "p1", [page([hit(1, "a", 99)], "p2", bound: 50)])
-    expect go_on(`"top":1`).settles([1])
-    expect go_on(`"top":2`).last.waiting_on == [OpenShard { shard: "a", error: out_of_order }]
+    expect go_on(TestPlan { ..resumable, top: 1 }).settles([1])
+    expect go_on(TestPlan { ..resumable, top: 2 }).last.waiting_on
+      == [OpenShard { shard: "a", error: out_of_order }]
   })
 }
 
@@ -1168,7 +1161,7 @@ test "a break leaves the pages of other shards and other queries" {
   script("a", [page(scored([90]), "c"), page(scored([70])), page(scored([50]), "c")])
   add_to_script("a", [page(scored([60])), page(scored([50]))])
   hold("b", scored([80]))
-  with_plan(usual_fields + `,"concurrent_searches":1`, () => {
+  with_plan(TestPlan { ..resumable, concurrent_searches: 1 }, () => {
     expect run_command(progress_command, input: "1\n2\n").exit_code == 1
     run = run_command(progress_command, input: "1\n2\n")
     expect reports_in(run.stdout).map(report => docs(report)) == [[900, 801, 700], [802, 500]]
@@ -1177,129 +1170,131 @@ test "a break leaves the pages of other shards and other queries" {
 }
 
 test "a shard whose kept cursor has expired starts over, and its new pages replace the old" {
-  with_progress(() => {
+  with_numbered_shard(() => {
     stop_at_third_page()
     answer_instead("a", "p3", [refusal(each(400, 404, 410))])
     answer_instead("a", "p1", [padded(page([hit(11, "site11", 99)], "p2"), 100)])
 
     // This limit would be reached if the old pages still counted.
-    second = go_on(`"top":4,"read_limit_bytes":501`)
+    second = go_on(TestPlan { ..top_four, read_limit_bytes: 501 })
     expect second.asked == ["p3", "p1", "p2", "p3", "p4", "p5"] and second.settles([11, 2, 3, 4])
-    expect go_on(`"top":4,"read_limit_bytes":501`).repeats(second)
+    expect go_on(TestPlan { ..top_four, read_limit_bytes: 501 }).repeats(second)
   })
 }
 
 test "only the cursor that a search starts from can expire, and only once" {
-  with_progress(() => {
+  with_numbered_shard(() => {
     stop_at_third_page()
     answer_instead("a", "p3", [refusal(410), refusal(410)])
-    second = go_on(`"top":4`)
+    second = go_on(top_four)
     expect second.asked == ["p3", "p1", "p2", "p3"] and second.last.certain == 1
     expect second.result.exit_code == 1
     expect second.result.stderr == dropped_line("a", "status 410", "q") + one_unsettled
 
     answer_instead("a", "p4", [refusal(410)])
-    third = go_on(`"top":4`)
+    third = go_on(top_four)
     expect third.asked == ["p3", "p4"] and third.result.stderr == second.result.stderr
   })
 }
 
 test "a cursor can expire after a retry, and its results and bound go at once" {
-  with_progress(() => {
+  with_numbered_shard(() => {
     stop_at_third_page()
     answer_instead("a", "p3", [refusal(503), refusal(410)])
     answer_instead("a", "p1", [unanswered()])
-    second = go_on(`"top":4`)
+    second = go_on(top_four)
     expect second.asked == ["p3", "p3", "p1"] and second.result.stderr == one_unsettled
     expect second.last.results.is_empty()
     expect second.last.waiting_on == [OpenShard { shard: "a", error: "status 410" }]
 
     // The file still has the old pages, since the first one never came.
-    expect go_on(`"top":4`).asked == ["p3", "p4", "p5"]
+    expect go_on(top_four).asked == ["p3", "p4", "p5"]
   })
 }
 
 test "after an expired cursor, no failure of the first page costs a kept page, even in that run" {
-  with_progress(() => {
+  with_numbered_shard(() => {
     stop_at_third_page()
     before = kept_bytes()
     answer_instead("a", "p3", [refusal(410), unanswered()])
     failure = each(refusal(403), FakeResponse { body: "<html>" }, page_ending([], ""), unanswered())
     answer_instead("a", "p1", [failure])
-    run = go_on(`"top":4`, "q\nq\n")
+    run = go_on(top_four, "q\nq\n")
     expect run.asked == ["p3", "p1", "p3"] and docs(run.last) == [1, 2] and kept_bytes() == before
   })
 }
 
 test "after an expired cursor, a first page that breaks its order does cost them" {
-  with_progress(() => {
+  with_numbered_shard(() => {
     stop_at_third_page()
     answer_instead("a", "p3", [refusal(410)])
     answer_instead("a", "p1", [page(scored([1, 2]), "p2"), refusal(403)])
-    expect go_on(`"top":4`).asked == ["p3", "p1"]
-    third = go_on(`"top":4`)
+    expect go_on(top_four).asked == ["p3", "p1"]
+    third = go_on(top_four)
     expect third.asked == ["p1"] and third.last.results.is_empty()
   })
 }
 
 test "wherever the writing of a new first page stops, the file has either it or the old pages" {
-  with_progress(() => {
+  with_numbered_shard(() => {
     stop_at_third_page()
     old_size = kept_bytes().size
     answer_instead("a", "p3", [refusal(410)])
     answer_instead("a", "p2", [refusal(403), refusal(403)])
-    expect go_on(`"top":4`, "q\nq\n").asked == ["p3", "p1", "p2", "p2"]
+    expect go_on(top_four, "q\nq\n").asked == ["p3", "p1", "p2", "p2"]
 
     whole = kept_bytes()
     for size in old_size..=whole.size {
       write_file("kept", whole[..size])
-      expect go_on(`"top":1`).asked == if size < whole.size { [] } else { ["p2"] }
+      expect go_on(TestPlan { ..resumable, top: 1 }).asked
+        == if size < whole.size { [] } else { ["p2"] }
     }
   })
 }
 
 // Runs five queries, and returns how many requests they made.
-fn five_queries(top: Int) -> (Int, CommandResult) {
-  fields = `"index_version":"v1","deadlines_ms":[9000],"concurrent_searches":5,"top":` + "{top}"
-  write_file("plan", plan_of(["a"], fields))
+fn run_five_queries(plan: TestPlan) -> (Int, CommandResult) {
+  set_plan(plan)
   since = checkpoint()
   result = run_command(progress_command, input: "1\n2\n3\n4\n5\n")
   (since.outgoing_calls("GET /search").size, result)
 }
 
-fn requests_to_settle(top: Int) -> Int {
-  (requests, result) = five_queries(top)
+fn requests_to_settle(plan: TestPlan) -> Int {
+  (requests, result) = run_five_queries(plan)
   expect result.exit_code == 0 and result.stderr == ""
   requests
 }
 
 test "a mistyped URL costs no kept page" {
   hold("a", scored(List.filled_by(1000, i => 1000 - i)))
-  with_plan(usual_fields, () => {
-    expect requests_to_settle(200) == 55
+  shallow = TestPlan { index_version: "v1", deadlines_ms: [9000], concurrent_searches: 5, top: 200 }
+  deep = TestPlan { ..shallow, top: 400 }
+  with_plan(shallow, () => {
+    expect requests_to_settle(shallow) == 55
 
     set_peer("a", :status(404))
-    (requests, mistyped) = five_queries(400)
+    (requests, mistyped) = run_five_queries(deep)
     expect requests == 10 and mistyped.exit_code == 1
     expect mistyped.stderr.count(`dropped shard "a": status 404`) == 5
 
     set_peer("a", :ok)
-    expect requests_to_settle(200) == 0
+    expect requests_to_settle(shallow) == 0
     if each(false, true) {
       answer_instead("a", "p221", List.filled(5, refusal(410)))
-      expect requests_to_settle(400) == 110
+      expect requests_to_settle(deep) == 110
     } else {
-      expect requests_to_settle(400) == 50
+      expect requests_to_settle(deep) == 50
     }
 
-    expect requests_to_settle(400) == 0
+    expect requests_to_settle(deep) == 0
   })
 }
 
 test "a shard that was left alone is asked again if another starts over" {
   script("high", [page(scored([90, 80]), "c"), unanswered(), refusal(410), page([])])
   script("low", [page(scored([9]), "d", delay: 100ms), page(scored([8]))])
-  with_plan(usual_fields + `,"top":2`, () => {
+  with_plan(TestPlan { ..resumable, top: 2 }, () => {
     expect run_command(progress_command, input: "q\n").exit_code == 1
     run = run_command(progress_command, input: "q\n")
     expect run.exit_code == 0 and docs(reports_in(run.stdout)[0]) == [90, 80]
@@ -1308,10 +1303,10 @@ test "a shard that was left alone is asked again if another starts over" {
 }
 
 test "a repeated query waits for its earlier search, and goes on from there with a new clock" {
-  with_progress(() => {
+  with_numbered_shard(() => {
     answer_instead("a", "p3", [unanswered()])
     answer_instead("a", "p4", [FakeResponse { ..numbered_page(4), delay_ms: 1500 }])
-    run = go_on(`"top":4`, "q\nq\nq\n")
+    run = go_on(top_four, "q\nq\nq\n")
     expect run.asked == ["p1", "p2", "p3", "p3", "p4", "p5"]
     expect reports_in(run.result.stdout).map(report => report.certain) == [1, 4, 4]
     expect run.result.stderr == "topshards: 1 of 3 rankings aren't settled\n"
@@ -1320,7 +1315,7 @@ test "a repeated query waits for its earlier search, and goes on from there with
 
 test "a repeat that's waiting holds up no other query, and without the option none waits" {
   hold("slow", scored([90]))
-  with_plan(usual_fields + `,"concurrent_searches":2`, () => {
+  with_plan(TestPlan { ..resumable, concurrent_searches: 2 }, () => {
     set_peer("slow", :slow(1s))
     (command, queries) = each((progress_command, "1\n1\n1\n2\n"), ("plan", "1\n1\n"))
     process = start_command(command, piped_input: queries)
@@ -1332,7 +1327,7 @@ test "a repeat that's waiting holds up no other query, and without the option no
 test "searches that share the file each keep their own pages, in any order of tasks" {
   hold("a", scored([90, 70]))
   hold("b", scored([80, 60]))
-  with_plan(usual_fields.replace("2000", "600000"), () => {
+  with_plan(TestPlan { ..resumable, deadlines_ms: [600000] }, () => {
     queries = "1\n2\n1\n3\n2\n"
     first = simulate(only: [], () => run_command(progress_command, input: queries))
     second = run_command(progress_command, input: queries)
@@ -1363,7 +1358,7 @@ test "however runs are stopped, limited, boosted or expired, each line and reque
   conducts = each([all_honest; 4], drawn_conducts)
   shards = samples.map(shard => model.pages_of(shard))
   Peers.shards = shards
-  with_shards(["0", "1", "2"], usual_fields, () => {
+  with_plan_file("", () => {
     var kept: List<Int> = [0, 0, 0], expired = List<Int>(), caught = List<Int>()
     for i, run in runs {
       Peers.started = none
@@ -1380,8 +1375,8 @@ test "however runs are stopped, limited, boosted or expired, each line and reque
       var search = model.Search { shards, read: used, limits, read_limit, boosts, caught }
 
       turns = 2 * run.turns + 1
-      fields = `"index_version":"v1",` + turn_fields(search, turns)
-      write_file("plan", plan_of(["0", "1", "2"], fields))
+      plan = TestPlan { ..turn_plan(search, turns), index_version: "v1" }
+      write_file("plan", plan.file_text(turn_shards))
       command = "plan queries --progress kept"
       var unnoticed = copy expired
       drops = check_turns(command, turns, edit search, edit unnoticed, conducts[i])
@@ -1411,7 +1406,7 @@ fn falling_pages() -> List<FakeResponse> {
 fn with_late_rival(scene: fn()) {
   script("a", rising_pages())
   script("b", [page([hit(3, "b", 7)], delay: 300ms)])
-  with_plan(usual_fields + `,"top":1`, scene)
+  with_plan(TestPlan { ..resumable, top: 1 }, scene)
 }
 
 test "running again doesn't hide a shard that broke its order" {
@@ -1483,7 +1478,7 @@ test "a break is remembered after a kill, and after an expired cursor" {
 test "a break counts for just its own query and shard" {
   script("a", rising_pages() + rising_pages() + [page([hit(1, "a", 5)], "p2"), unanswered()])
   hold("b", scored([7, 6, 5]))
-  with_plan(usual_fields + `,"top":1,"concurrent_searches":1`, () => {
+  with_plan(TestPlan { ..resumable, top: 1, concurrent_searches: 1 }, () => {
     set_peer("b", :slow(100ms))
     reports = reports_in(run_again("q\nq\nr\n").result.stdout)
     expect reports.map(report => report.settled) == [false, false, true]
@@ -1497,7 +1492,7 @@ test "a break counts for just its own query and shard" {
 const file_with_discard: [u8] = embed "samples/discard.progress"
 
 test "a discard in an older file isn't taken for a break" {
-  with_shards(["a"], `"index_version":"v1","deadlines_ms":[1000],"top":3,"page_size":2`, () => {
+  with_plan(TestPlan { shards: ["a"], index_version: "v1", top: 3, page_size: 2 }, () => {
     write_file("kept", file_with_discard)
     run = run_again()
     expect run.asked.is_empty() and run.settles([1, 2, 3]) and run.last.certain == 3
@@ -1514,8 +1509,14 @@ const file_with_break: [u8] = embed "samples/break.progress"
 const file_that_started_over: [u8] = embed "samples/started_over.progress"
 
 test "a file that has every page gives all of the lines, with no shard to ask" {
-  fields = `"index_version":"v1","deadlines_ms":[500,1000],"per_site":1`
-  with_shards(["east", "west"], fields, () => {
+  plan = TestPlan {
+    shards: ["east", "west"],
+    index_version: "v1",
+    deadlines_ms: [500, 1000],
+    per_site: 1,
+  }
+
+  with_plan(plan, () => {
     write_file("kept", file_of_two_shards)
     run = run_again("\n  red panda \n")
     ending = `"settled":true,"certain":4,"results":[`
@@ -1532,36 +1533,35 @@ test "a file that has every page gives all of the lines, with no shard to ask" {
 }
 
 test "a file's pages are used up to the read limit, and the rest once it's raised" {
-  with_progress(() => {
+  with_numbered_shard(() => {
     write_file("kept", file_of_four_pages)
-    first = go_on(`"read_limit_bytes":200`)
+    first = go_on(TestPlan { ..resumable, read_limit_bytes: 200 })
     expect first.asked.is_empty() and first.result.exit_code == 1 and first.last.certain == 1
     expect hits_in(first.last) == [hit(1, "w1.example", 9), hit(2, "w2.example", 8)]
     expect first.result.stderr == dropped_line("a", "read limit reached", "q") + one_unsettled
 
-    second = go_on(`"top":10`, "q\nq\n")
+    second = go_on(resumable, "q\nq\n")
     expect second.asked.is_empty() and second.settles([1, 2, 3, 4]) and second.last.certain == 4
     expect reports_in(second.result.stdout) == [second.last, second.last]
   })
 }
 
 test "a file's break leaves nothing certain until the shard's last page is used" {
-  fields = usual_fields + `,"top":1`
-  with_shards(["a", "b"], fields + `,"read_limit_bytes":200`, () => {
+  plan = TestPlan { ..resumable, shards: ["a", "b"], top: 1 }
+  with_plan(TestPlan { ..plan, read_limit_bytes: 200 }, () => {
     write_file("kept", file_with_break)
     first = run_again()
     expect first.asked.is_empty() and first.result.exit_code == 1
     expect hits_in(first.last) == [hit(3, "b.example", 7)] and first.last.certain == 0
     expect first.last.waiting_on == [OpenShard { shard: "a", error: "read limit reached" }]
 
-    write_file("plan", plan_of(["a", "b"], fields))
-    second = run_again()
+    second = go_on(plan)
     expect second.asked.is_empty() and second.settles([3]) and second.last.certain == 1
   })
 }
 
 test "a file has only the pages since a shard started over" {
-  with_progress(() => {
+  with_numbered_shard(() => {
     write_file("kept", file_that_started_over)
     run = run_again()
     expect run.asked.is_empty() and run.settles([11]) and run.last.certain == 1
@@ -1570,7 +1570,7 @@ test "a file has only the pages since a shard started over" {
 }
 
 test "a file with one name changed is refused" {
-  with_progress(() => {
+  with_numbered_shard(() => {
     write_file("kept", file_of_four_pages.replace("w2.example", "w9.example"))
     expect refusal_of(progress_command).contains("damaged")
   })
@@ -1580,13 +1580,13 @@ test "a file with one name changed is refused" {
 
 test "wherever the file was cut short, the next run uses its whole lines, and mends its end" {
   set_time_limit(120s)
-  with_progress(() => {
-    first = go_on(`"top":1`)
+  with_numbered_shard(() => {
+    first = go_on(TestPlan { ..resumable, top: 1 })
     whole = kept_bytes()
     for size in 0..whole.size {
       write_file("kept", whole[..size])
       pages = max(whole[..size].count(byte => byte == '\n') - 2, 0)
-      run = go_on(`"top":1`)
+      run = go_on(TestPlan { ..resumable, top: 1 })
       expect run.asked == first.asked[pages..] and run.result == first.result
       expect kept_bytes() == whole
     }
@@ -1595,8 +1595,8 @@ test "wherever the file was cut short, the next run uses its whole lines, and me
 
 test "a file that's damaged anywhere before its end is refused, even in pages that aren't used" {
   set_time_limit(120s)
-  with_progress(() => {
-    _ = go_on(`"top":1`, "other\n")
+  with_numbered_shard(() => {
+    _ = go_on(TestPlan { ..resumable, top: 1 }, "other\n")
     whole = kept_bytes()
     for at in 0..whole.size - 1 {
       var damaged = copy whole
@@ -1613,10 +1613,10 @@ test "a file that's damaged anywhere before its end is refused, even in pages th
 }
 
 test "a refusal leaves even a half-written end alone" {
-  with_progress(() => {
+  with_numbered_shard(() => {
     stop_at_third_page()
     write_file("kept", concat([kept_bytes(), "half"]))
-    write_file("plan", plan_of(["a"], usual_fields.replace("v1", "v2")))
+    set_plan(TestPlan { ..resumable, index_version: "v2" })
     expect refusal_of(progress_command).contains("index_version")
   })
 }
@@ -1628,7 +1628,7 @@ fn set_free_bytes(bytes: Int) {
 }
 
 test "if the disk fills, that's said once, the batch is finished, and no page follows the gap" {
-  with_progress(() => {
+  with_numbered_shard(() => {
     stop_at_third_page()
     answer_instead("a", "p4", [FakeResponse { ..numbered_page(4), delay_ms: 1000 }])
     set_free_bytes(20)
@@ -1639,29 +1639,29 @@ test "if the disk fills, that's said once, the batch is finished, and no page fo
 
     expect process.wait_for_exit(2s) == 3 and process.stderr() == disk_is_full
     expect reports_in(process.stdout()).map(report => docs(report)) == List.filled(3, [1, 2, 3, 4])
-    next = go_on(`"top":4`)
+    next = go_on(top_four)
     expect next.asked == ["p3", "p4", "p5"] and next.settles([1, 2, 3, 4])
   })
 }
 
 test "a break is recorded if there's room for it, even after a page couldn't be" {
-  with_progress(() => {
+  with_numbered_shard(() => {
     stop_at_third_page()
     answer_instead("a", "p4", [page([hit(4, "risen", 99)])])
     set_free_bytes(100)
-    second = go_on(`"top":4`).result
+    second = go_on(top_four).result
     risen = dropped_line("a", out_of_order, "q")
     expect second.exit_code == 3 and second.stderr == disk_is_full + risen + one_unsettled
 
     set_free_bytes(100_000)
     answer_instead("a", "p6", [numbered_page(6, is_last: true)])
-    expect go_on(`"top":4`).asked == ["p1", "p2", "p3", "p4", "p5", "p6"]
+    expect go_on(top_four).asked == ["p1", "p2", "p3", "p4", "p5", "p6"]
   })
 }
 
 test "a break is recorded even in a file whose first lines couldn't be written at first" {
   script("a", [page(scored([1, 2]), delay: 1s)] + falling_pages())
-  with_plan(usual_fields + `,"top":1`, () => {
+  with_plan(TestPlan { ..resumable, top: 1 }, () => {
     write_file("kept", "")
     set_free_bytes(5)
     process = start_command(progress_command, piped_input: "q\n")
@@ -1686,10 +1686,10 @@ test "a break that can't be recorded still holds for the rest of its run" {
 }
 
 test "a kept page that's spoiled during a run is asked for again, and none is skipped" {
-  with_progress(() => {
-    _ = go_on(`"top":4`)
+  with_numbered_shard(() => {
+    _ = go_on(top_four)
     answer_instead("a", "p1", [FakeResponse { ..numbered_page(1), delay_ms: 1000 }])
-    set_plan(`"top":4,"concurrent_searches":1`)
+    set_plan(TestPlan { ..top_four, concurrent_searches: 1 })
     process = start_command(progress_command, piped_input: "other\nq\n")
     wait(500ms)
     spoiled = kept_bytes().replace("site3", "site9")
@@ -1704,7 +1704,7 @@ test "a kept page that's spoiled during a run is asked for again, and none is sk
 test "after a kill or a disk fault at any moment, the next run has what was reported" {
   hold("a", scored([90, 70, 50]))
   hold("b", scored([80, 60]))
-  with_plan(usual_fields.replace("[2000]", "[150,250,3600000]"), () => {
+  with_plan(TestPlan { ..resumable, deadlines_ms: [150, 250, 3600000] }, () => {
     for shard in ["a", "b"] { set_peer(shard, :slow(100ms)) }
     fault = each(sim.FaultKind.crash, :error)
     first = simulate(only: [fault], () => run_command(progress_command, input: "q\n"))
@@ -1731,7 +1731,7 @@ test "a plan may boost any websites, or none, by up to a million either way" {
     `{"wiki.example": 1.5, "www.wiki.example": 0, "best.example": 1000000, "farm.example": -1000000}`,
     "\{\}",
   )
-  with_shards(["a"], `"deadlines_ms":[1000],"site_boosts":` + boosts, () => {
+  with_plan(TestPlan { shards: ["a"], site_boosts: boosts }, () => {
     expect run_command("plan") == CommandResult {}
   })
 }
@@ -1755,7 +1755,7 @@ test "any other boosts are refused, by the field's name" {
     "null",
     "1.5",
   )
-  with_shards(["a"], `"deadlines_ms":[1000],"site_boosts":` + boosts, () => {
+  with_plan(TestPlan { shards: ["a"], site_boosts: boosts }, () => {
     expect refusal_of("plan").contains("site_boosts")
   })
 }
@@ -1766,10 +1766,10 @@ const mixed_page = `{"next":null,"results":[{"doc":1,"site":"farm.example","scor
   + `{"doc":2,"site":"wiki.example","score":5}]}`
 
 // The settled ranking of `mixed_page`, as each result's document, score and website.
-fn boosted_ranking(fields: Str) -> Text {
+fn boosted_ranking(plan: TestPlan) -> Text {
   script("a", [FakeResponse { body: mixed_page }])
   var ranking = ""
-  with_plan(`"deadlines_ms":[1000],` + fields, () => {
+  with_plan(plan, () => {
     run = run_command("plan queries")
     [report] = reports_in(run.stdout) else panic("expected one report")
     expect run.exit_code == 0 and report.settled and times_asked("a") == 1
@@ -1782,27 +1782,28 @@ fn boosted_ranking(fields: Str) -> Text {
 }
 
 test "a negative boost moves a website down, even below 0" {
-  expect boosted_ranking(`"site_boosts":{"farm.example":-10}`)
+  expect boosted_ranking(TestPlan { site_boosts: `{"farm.example":-10}` })
     == "2 (8) news, 3 (7) wiki, 5 (6) en.wiki, 1 (-1) farm, 4 (-2.5) farm"
 }
 
 test "a boost's name may be spelled any way, and equal sums go by document number" {
-  expect boosted_ranking(`"site_boosts":{"Wiki.Example.":1},"top":3`)
+  expect boosted_ranking(TestPlan { site_boosts: `{"Wiki.Example.":1}`, top: 3 })
     == "1 (9) farm, 2 (8) news, 3 (8) wiki"
 }
 
 test "a document's best copy has the best sum, and a subdomain isn't boosted" {
-  expect boosted_ranking(`"site_boosts":{"wiki.example":4}`)
+  expect boosted_ranking(TestPlan { site_boosts: `{"wiki.example":4}` })
     == "3 (11) wiki, 1 (9) farm, 2 (9) wiki, 4 (7.5) farm, 5 (6) en.wiki"
 }
 
 test "a boosted website has only its usual share" {
-  expect boosted_ranking(`"site_boosts":{"wiki.example":4},"per_site":1`)
+  expect boosted_ranking(TestPlan { site_boosts: `{"wiki.example":4}`, per_site: 1 })
     == "3 (11) wiki, 1 (9) farm, 2 (8) news, 5 (6) en.wiki"
 }
 
 test "a boost of 0, or for a website that no shard has, leaves the ranking as it is" {
-  expect boosted_ranking(each(`"site_boosts":{"wiki.example":0,"other.example":3}`, `"top":10`))
+  site_boosts: Text? = each(`{"wiki.example":0,"other.example":3}`, none)
+  expect boosted_ranking(TestPlan { site_boosts })
     == "1 (9) farm, 2 (8) news, 4 (7.5) farm, 3 (7) wiki, 5 (6) en.wiki"
 }
 
@@ -1815,27 +1816,24 @@ test "a shard is read as deep as a boost could matter, and no deeper" {
     (`{"site1":-1000000}`, [2, 3], 4),
     (`{"site1":0,"site9":-0.0}`, [1, 2], 3),
   )
-  with_plan(
-    `"deadlines_ms":[1000],"top":2,"per_site":1,"page_size":1,"site_boosts":` + boosts,
-    () => {
-      run = run_command("plan queries")
-      expect run.exit_code == 0 and docs(reports_in(run.stdout)[0]) == expected
-      expect times_asked("a") == pages
-    },
-  )
+  with_plan(TestPlan { top: 2, per_site: 1, page_size: 1, site_boosts: boosts }, () => {
+    run = run_command("plan queries")
+    expect run.exit_code == 0 and docs(reports_in(run.stdout)[0]) == expected
+    expect times_asked("a") == pages
+  })
 }
 
 test "kept pages have the shard's own scores, so each run adds just its own boosts" {
-  with_progress(() => {
-    fields = `"top":2,"site_boosts":{"site2":1.5}`
-    first = go_on(fields)
+  with_numbered_shard(() => {
+    plan = TestPlan { ..resumable, top: 2, site_boosts: `{"site2":1.5}` }
+    first = go_on(plan)
     expect first.asked == ["p1", "p2", "p3"] and first.settles([2, 1])
-    expect first.last.results[0].score == 99.5 and go_on(fields).repeats(first)
+    expect first.last.results[0].score == 99.5 and go_on(plan).repeats(first)
 
-    plain = go_on(`"top":2`)
+    plain = go_on(TestPlan { ..resumable, top: 2 })
     expect plain.asked.is_empty() and plain.last.results.map(result => result.score) == [99.0, 98.0]
 
-    deeper = go_on(`"top":2,"site_boosts":{"site4":4}`)
+    deeper = go_on(TestPlan { ..resumable, top: 2, site_boosts: `{"site4":4}` })
     expect deeper.asked == ["p4", "p5", "p6"] and deeper.settles([4, 1])
   })
 }
@@ -1844,7 +1842,7 @@ test "kept pages have the shard's own scores, so each run adds just its own boos
 
 test "case makes no difference to a website's name, outside ASCII too" {
   script("a", [page([hit(1, "BÜCHER.example", 9), hit(2, "bücher.example", 8)])])
-  with_plan(`"deadlines_ms":[1000],"per_site":1,"site_boosts":{"bücher.example":1}`, () => {
+  with_plan(TestPlan { per_site: 1, site_boosts: `{"bücher.example":1}` }, () => {
     expect hits_in(reports_in(run_command("plan queries").stdout)[0])
       == [hit(1, "bücher.example", 10)]
   })
@@ -1859,7 +1857,7 @@ test "boosts may not name a website in two cases, but nothing else is unified" {
       false,
     ),
   )
-  with_shards(["a"], `"deadlines_ms":[1000],"site_boosts":` + boosts, () => {
+  with_plan(TestPlan { shards: ["a"], site_boosts: boosts }, () => {
     if is_refused {
       expect refusal_of("plan").contains("site_boosts")
     } else {
@@ -1875,9 +1873,12 @@ test "names in an older file's pages are compared, boosted and written in lower 
   (books, news) = ("bücher.example", "news.example")
   shared_out: List<Hit> = [hit(1, books, 9), hit(3, news, 7)]
   moved_down: List<Hit> = [hit(3, news, 7), hit(1, books, -1), hit(2, books, -2)]
-  (field, expected) =
-    each((`"per_site":1`, shared_out), (`"site_boosts":{"BÜCHER.example":-10}`, moved_down))
-  with_shards(["a"], `"deadlines_ms":[1000],"index_version":"v1",` + field, () => {
+  plain = TestPlan { shards: ["a"], index_version: "v1" }
+  (plan, expected) = each(
+    (TestPlan { ..plain, per_site: 1 }, shared_out),
+    (TestPlan { ..plain, site_boosts: `{"BÜCHER.example":-10}` }, moved_down),
+  )
+  with_plan(plan, () => {
     write_file("kept", file_with_capitals)
     run = run_again()
     expect run.result.exit_code == 0 and run.asked.is_empty() and hits_in(run.last) == expected
@@ -1887,7 +1888,7 @@ test "names in an older file's pages are compared, boosted and written in lower 
 
 test "a page with a result on \".\" is refused" {
   script("a", [page([hit(1, ".", 9)])])
-  with_plan(`"deadlines_ms":[1000]`, () => {
+  with_plan(TestPlan {}, () => {
     run = run_command("plan queries")
     expect run.exit_code == 1 and reports_in(run.stdout)[0].results.is_empty()
     expect run.stderr.starts_with(`topshards: query "cats": dropped shard "a": bad page`)
@@ -1930,19 +1931,19 @@ test "any name is the same website in a result, a boost and a kept page, and is 
   lower = letters.map(letter => letter.lower).join("") + ending
   site = lower.trim_suffix(".")
   script("a", [page([hit(1, name, 9)])])
-  with_plan(usual_fields, () => {
+  with_plan(resumable, () => {
     if site.is_empty() {
       run = run_again()
       expect run.last.results.is_empty() and run.result.stderr.contains("bad page")
       return
     }
 
-    fields = "\"site_boosts\":\{{json.quote(name)}:1\}"
-    first = go_on(fields)
+    plan = TestPlan { ..resumable, site_boosts: "\{{json.quote(name)}:1\}" }
+    first = go_on(plan)
     expect first.settles([1]) and hits_in(first.last) == [hit(1, site, 10)]
-    expect go_on(fields).repeats(first)
+    expect go_on(plan).repeats(first)
 
     write_file("kept", older_file(name))
-    expect go_on(fields).repeats(first)
+    expect go_on(plan).repeats(first)
   })
 }
