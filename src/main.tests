@@ -1,23 +1,26 @@
 // These tests run the real main against fake shards, on a simulated network and clock.
 import json
 import sim
+import server/scenarios {
+  Behavior, CommandResult, FakeResponse, PeerRequest, PeerResponse, Peers, checkpoint, main_host,
+  run_command, set_peer, set_peer_behavior, start_command, wait, write_file,
+}
 import ./merge { Page }
 import ./model { Sample, SampleBoost, SampleShard, ShardPage, Small }
 import ./progress_format { Label, first_line }
 import ./ranking { Hit, Limits, hit }
-import ./report { OpenShard, Report }
-import ./scenes/fake_shards {
-  FakeShards, add_to_script, answer_instead, cursors_sent, first_cursor, hold, numbered_hits,
-  numbered_page, padded, page, page_ending, refusal, requests_to, scored, script, script_left,
-  times_asked, unanswered,
-}
-import ./scenes/plans { TestPlan, boosts_field, set_plan, with_plan }
+import ./report { OpenShard }
 import ./scores
 import ./shards { Reply }
-import server/scenarios {
-  Behavior, checkpoint, PeerResponse, set_peer_behavior, CommandResult, FakeResponse, PeerRequest,
-  Peers, peer_address, run_command, set_peer, start_command, wait, write_file, main_host, read_file,
-  read_file_bytes,
+import ./scenes/fake_shards {
+  FakeShards, add_to_script, answer_instead, cursors_sent, hold, numbered_hits, numbered_page,
+  padded, page, page_ending, refusal, requests_to, scored, script, script_left, times_asked,
+  unanswered,
+}
+import ./scenes/plans { TestPlan, boosts_field, set_plan, with_plan }
+import ./scenes/runs {
+  docs, dropped_line, go_on, hits_in, kept_bytes, one_unsettled, out_of_order, progress_command,
+  refusal_of, reports_in, resumable, run_again, stop_at_third_page, top_four, with_numbered_shard,
 }
 
 with scenarios
@@ -29,16 +32,6 @@ with Peers = FakeShards {}
 pub fn with_plan_file(plan_text: Str, scene: fn()) {
   scenarios.run(main, autostart: false, files: [("plan", plan_text), ("queries", "cats\n")], scene)
 }
-
-fn reports_in(output: Str) -> List<Report> { output.lines().map(line => json.decode<Report>(line)) }
-fn docs(report: Report) -> List<Int> { report.results.map(position => position.doc) }
-
-fn dropped_line(shard: Str, reason: Str, query: Str = "cats") -> Text {
-  "topshards: query \"{query}\": dropped shard \"{shard}\": {reason}\n"
-}
-
-const out_of_order = "bad page: its scores are out of order"
-const one_unsettled = "topshards: 1 of 1 rankings aren't settled\n"
 
 // ## Tests
 
@@ -513,16 +506,6 @@ fn fill_shards(contents: [List<Sample>]) -> List<Hit> {
   contents.flat_map(samples => model.hits_of(samples))
 }
 
-fn hits_in(report: Report) -> List<Hit> {
-  report.results.map(position => {
-    Hit {
-      doc: position.doc,
-      site: position.site,
-      score: position.score.to_int() else panic("whole"),
-    }
-  })
-}
-
 test "matches the model" (contents: [List<Sample>; 3], top: Small, per_site: Small, size: Small) {
   expected = model.full_ranking(fill_shards(contents), Limits { top, per_site })
   with_plan(TestPlan { top, per_site, page_size: size, deadlines_ms: [60000] }, () => {
@@ -568,6 +551,7 @@ test "whatever a shard sends, no result that arrived could displace a certain po
 // How a shard behaves in one run. One that `breaks` sends rising scores after that many pages,
 // and one that's `missing` gives a 404 for everything.
 type Conduct = honest | breaks(Depth) | missing
+
 type Depth = Int where 0 <= it <= 2
 
 const all_honest: [Conduct; 3] = [:honest, :honest, :honest]
@@ -911,29 +895,6 @@ test "a reader that goes away ends the batch" {
 
 // ## Going on from the last run
 
-const resumable = TestPlan { index_version: "v1", page_size: 1, deadlines_ms: [2000] }
-const top_four = TestPlan { ..resumable, top: 4 }
-const progress_command = "plan --progress kept"
-
-// Runs a scene whose one shard, "a", serves numbered pages.
-fn with_numbered_shard(scene: fn()) {
-  hold("a", numbered_hits())
-  with_plan(resumable, scene)
-}
-
-fn kept_bytes() -> List<u8> {
-  read_file_bytes("kept") else panic("there's no progress file")
-}
-
-// Checks that the command is refused, asks no shard and leaves the file alone.
-fn refusal_of(command: Str) -> Text {
-  (before, asked) = (read_file_bytes("kept"), Peers.asked.size)
-  run = run_command(command, input: "q\n")
-  expect run.exit_code == 2 and run.stdout == ""
-  expect read_file_bytes("kept") == before and Peers.asked.size == asked
-  run.stderr
-}
-
 test "the option needs an index version, and no plan may have an empty one" {
   with_plan(TestPlan { shards: ["a"] }, () => {
     expect refusal_of(progress_command).contains("index_version")
@@ -1010,28 +971,6 @@ test "if a new progress file can't be written, the batch still runs, and exits w
   })
 }
 
-// What a run did. `asked` has its requests' cursors, and `last` is its last line.
-data Run { result: CommandResult, asked: List<Text>, last: Report }
-
-fn go_on(plan: TestPlan, queries: Str = "q\n") -> Run {
-  set_plan(plan)
-  run_again(queries)
-}
-
-fn run_again(queries: Str = "q\n") -> Run {
-  earlier = Peers.asked.size
-  result = run_command(progress_command, input: queries)
-  asked = Peers.asked[earlier..].map(request => copy (request.cursor else first_cursor))
-  Run { result, asked, last: reports_in(result.stdout).last() else panic("expected a report") }
-}
-
-fn Run.settles(self, expected: [Int]) -> Bool {
-  @result.exit_code == 0 and @result.stderr == "" and @last.settled and docs(@last) == expected
-}
-
-// Whether this run asked nothing, and wrote just what `earlier` did.
-fn Run.repeats(self, earlier: Run) -> Bool { @asked.is_empty() and @result == earlier.result }
-
 test "a settled search asks nothing again, and a larger top reads only further pages" {
   with_numbered_shard(() => {
     first = go_on(TestPlan { ..resumable, top: 2 })
@@ -1043,13 +982,6 @@ test "a settled search asks nothing again, and a larger top reads only further p
     expect third.asked == ["p4", "p5"] and third.settles([1, 2, 3, 4])
     expect go_on(TestPlan { ..resumable, top: 2 }).repeats(first)
   })
-}
-
-// Leaves the first two pages in the file.
-fn stop_at_third_page() {
-  answer_instead("a", "p3", [unanswered()])
-  first = go_on(top_four)
-  expect docs(first.last) == [1, 2] and first.last.certain == 1 and first.result.exit_code == 1
 }
 
 test "a search that missed its deadline goes on from its kept cursor" {
