@@ -9,7 +9,7 @@ import ./merge { Page }
 import ./model { Sample, SampleBoost, SampleShard, ShardPage, Small }
 import ./progress_format { Label, first_line }
 import ./ranking { Hit, Limits, hit }
-import ./report { OpenShard }
+import ./report { OpenShard, Report }
 import ./scores
 import ./shards { Reply }
 import ./scenes/fake_shards {
@@ -22,6 +22,7 @@ import ./scenes/runs {
   docs, dropped_line, go_on, hits_in, kept_bytes, one_unsettled, out_of_order, progress_command,
   refusal_of, reports_in, resumable, run_again, stop_at_third_page, top_four, with_numbered_shard,
 }
+import ./scenes/turn_model { Conduct, FileModel, RunModel, all_honest }
 
 with scenarios
 with Peers = FakeShards {}
@@ -548,14 +549,6 @@ test "whatever a shard sends, no result that arrived could displace a certain po
   })
 }
 
-// How a shard behaves in one run. One that `breaks` sends rising scores after that many pages,
-// and one that's `missing` gives a 404 for everything.
-type Conduct = honest | breaks(Depth) | missing
-
-type Depth = Int where 0 <= it <= 2
-
-const all_honest: [Conduct; 3] = [:honest, :honest, :honest]
-
 // Shards named "0", "1" and so on, which answer in rotation, one at the end of each turn. So the
 // order in which the pages arrive is known, whenever they're asked for. A cursor names its shard's
 // generation, and expires with it.
@@ -608,69 +601,50 @@ fn turn_plan(search: model.Search, turns: Int) -> TestPlan {
   }
 }
 
-// Runs a search of the three shards that a ShardsInTurn is serving, and takes the model through the
-// same turns. `expired` has the shards whose next request gets a 410. Returns why each shard was
-// dropped, if it was.
-fn check_turns(
-  command: Str,
-  turns: Int,
-  edit search: model.Search,
-  edit expired: List<Int>,
-  conduct: [Conduct; 3] = all_honest,
-) -> List<Text?> {
+// The ranking that reading every shard to its end would give.
+fn final_list(search: model.Search) -> List<Hit> {
+  search.ranking_of(search.shards.flat_map(pages => pages.flat_map(page => copy page.hits)))
+}
+
+fn check_line(report: Report, expected: RunModel) {
+  expect hits_in(report) == expected.search.list() and report.certain == expected.search.certain()
+  expect hits_in(report)[..report.certain] == final_list(expected.search)[..report.certain]
+
+  needed = expected.needed_shards()
+  expect report.settled == needed.is_empty()
+  expect report.waiting_on
+    == needed.map(shard => OpenShard { shard: "{shard}", error: expected.shown_error(shard) })
+}
+
+fn check_ending(run: CommandResult, expected: RunModel) {
+  var messages =
+    [0, 1, 2].filter_map(shard => dropped_line("{shard}", try expected.drop_reason(shard))).join("")
+  if expected.needed_shards().is_empty() {
+    expect run.exit_code == 0 and expected.search.list() == final_list(expected.search)
+  } else {
+    expect run.exit_code == 1
+    messages += one_unsettled
+  }
+
+  expect run.stderr.lines().sorted() == messages.lines().sorted()
+}
+
+// Runs a search of the shards that a ShardsInTurn is serving, and takes the model through the same
+// turns. The last deadline comes before the last turn's answer.
+fn check_turns(command: Str, turns: Int, edit expected: RunModel) {
   start = checkpoint()
   run = run_command(command)
   reports = reports_in(run.stdout)
   expect reports.map(report => report.deadline_ms) == turn_deadlines(turns)
 
-  everything = search.shards.flat_map(pages => pages.flat_map(page => copy page.hits))
-  final_list = search.ranking_of(everything)
-  var under_way = List<Int>(), requests = 0, errors = List<Text?>.filled(3, none)
-  var drops = List<Text?>.filled(3, none)
   for turn, report in reports {
-    for shard in 0..3 {
-      if search.is_dropped(shard) { drops[shard] = "read limit reached" }
-    }
-
-    open = [0, 1, 2].filter(shard => search.could_change(shard))
-    expect hits_in(report) == search.list() and report.certain == search.certain()
-    expect hits_in(report)[..report.certain] == final_list[..report.certain]
-    expect report.settled == open.is_empty()
-    expect report.waiting_on
-      == open.map(shard => OpenShard { shard: "{shard}", error: drops[shard] else errors[shard] })
-
-    // Each of these has one request under way, and one of them is answered in this turn.
-    asked = open.filter(shard => drops[shard] is none)
-    requests += asked.count(shard => not under_way.has(shard))
-    answered = turn % 3
-    under_way = asked.filter(shard => shard != answered)
-    if not asked.has(answered) or turn == turns - 1 { continue }
-    if conduct[answered] is :missing {
-      if search.read[answered] == 0 { drops[answered] = "status 404" }
-      (search.read[answered], errors[answered]) = (0, "status 404")
-    } else if expired.has(answered) {
-      expired.retain(shard => shard != answered)
-      (search.read[answered], errors[answered]) = (0, "status 410")
-    } else if conduct[answered] is :breaks(depth) and search.read[answered] >= depth {
-      search.caught.push(answered)
-      drops[answered] = out_of_order
-    } else {
-      search.read[answered] += 1
-      errors[answered] = none
-    }
+    expected.ask()
+    check_line(report, expected)
+    if turn < turns - 1 { expected.answer(turn % 3) }
   }
 
-  expect start.outgoing_calls("GET /search").size == requests
-  var messages = [0, 1, 2].filter_map(shard => dropped_line("{shard}", try drops[shard])).join("")
-  if [0, 1, 2].any(shard => search.could_change(shard)) {
-    expect run.exit_code == 1
-    messages += one_unsettled
-  } else {
-    expect run.exit_code == 0 and search.list() == final_list
-  }
-
-  expect run.stderr.lines().sorted() == messages.lines().sorted()
-  drops
+  expect start.outgoing_calls("GET /search").size == expected.request_count
+  check_ending(run, expected)
 }
 
 fn check_every_turn(
@@ -679,14 +653,14 @@ fn check_every_turn(
   read_limit: Int,
   boosts: Map<Text, Int> = Map(),
 ) {
-  var search = model.Search { shards, read: [0, 0, 0], limits, read_limit, boosts }
-  var expired = List<Int>()
+  search = model.Search { shards, read: [0, 0, 0], limits, read_limit, boosts }
 
   // That's enough turns to read every page.
   turns = 3 * shards.sum(pages => pages.size) + 1
   with_plan_file(turn_plan(search, turns).file_text(turn_shards), () => {
-    _ = check_turns("plan queries", turns, edit search, edit expired)
-    expect [0, 1, 2].all(shard => search.is_dropped(shard) or not search.could_change(shard))
+    var expected = RunModel { search }
+    check_turns("plan queries", turns, edit expected)
+    expect expected.needed_shards().all(shard => expected.search.is_dropped(shard))
   })
 }
 
@@ -1282,6 +1256,18 @@ data DrawnRun {
   boosts: [SampleBoost; 3]?,
 }
 
+fn DrawnRun.search_from(self, file: FileModel, shards: [List<ShardPage>]) -> model.Search {
+  read_limit = @room.map(room => 1 + 300 * room) else Int.max_value()
+  model.Search {
+    shards,
+    read: file.used_pages(shards, read_limit),
+    limits: Limits { top: @top, per_site: @per_site },
+    read_limit,
+    boosts: @boosts.map(drawn => model.boosts_of(drawn)) else Map(),
+    caught: file.caught,
+  }
+}
+
 test "however runs are stopped, limited, boosted or expired, each line and request is the model's" (
   samples: [SampleShard; 3],
   runs: [DrawnRun; 4],
@@ -1291,37 +1277,23 @@ test "however runs are stopped, limited, boosted or expired, each line and reque
   shards = samples.map(shard => model.pages_of(shard))
   Peers.shards = shards
   with_plan_file("", () => {
-    var kept: List<Int> = [0, 0, 0], expired = List<Int>(), caught = List<Int>()
+    var file = FileModel {}
     for i, run in runs {
       Peers.started = none
       Peers.conduct = conducts[i]
       if run.expiring < 3 {
         Peers.generations[run.expiring] += 1
-        if kept[run.expiring] > 0 { expired.push(run.expiring) }
+        file.expire(run.expiring)
       }
 
-      read_limit = run.room.map(room => 1 + 300 * room) else Int.max_value()
-      used = List.filled_by(3, shard => model.usable_pages(shards[shard], kept[shard], read_limit))
-      limits = Limits { top: run.top, per_site: run.per_site }
-      boosts = run.boosts.map(drawn => model.boosts_of(drawn)) else Map()
-      var search = model.Search { shards, read: used, limits, read_limit, boosts, caught }
-
+      search = run.search_from(file, shards)
       turns = 2 * run.turns + 1
       plan = TestPlan { ..turn_plan(search, turns), index_version: "v1" }
       write_file("plan", plan.file_text(turn_shards))
-      command = "plan queries --progress kept"
-      var unnoticed = copy expired
-      drops = check_turns(command, turns, edit search, edit unnoticed, conducts[i])
-      caught = search.caught
 
-      // Only a break or a new page changes what's kept. Pages beyond a lower limit stay too.
-      for shard in 0..3 {
-        is_broken = drops[shard] == out_of_order
-        if is_broken or (used[shard] == kept[shard] and search.read[shard] > 0) {
-          kept[shard] = if is_broken { 0 } else { search.read[shard] }
-          if not unnoticed.has(shard) { expired.retain(other => other != shard) }
-        }
-      }
+      var expected = RunModel { search, conduct: conducts[i], expired: file.expired }
+      check_turns("plan queries --progress kept", turns, edit expected)
+      file.record(expected)
     }
   })
 }

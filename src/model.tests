@@ -141,12 +141,3 @@ pub fn Search.certain(self) -> Int {
 
   certain.size
 }
-
-// ## From one run to the next
-
-// How many of a shard's `kept` pages a search uses: those up to the one that reaches the limit.
-pub fn usable_pages(pages: [ShardPage], kept: Int, read_limit: Int) -> Int {
-  var used = 0
-  while used < kept and pages[..used].sum(page => page.bytes) < read_limit { used += 1 }
-  used
-}
