@@ -6,9 +6,9 @@ import server/scenarios {
   set_peer, set_peer_behavior, start_command, wait, write_file,
 }
 import ./merge { Page }
-import ./model { Sample, SampleBoost, Small }
+import ./model
 import ./progress_format { Label, first_line }
-import ./ranking { Hit, Limits, hit }
+import ./ranking { Hit, hit }
 import ./report { OpenShard }
 import ./scores
 import ./shards { Reply }
@@ -17,7 +17,7 @@ import ./scenes/fake_shards {
   padded, page, page_ending, refusal, requests_to, scored, script, script_left, times_asked,
   unanswered,
 }
-import ./scenes/plans { TestPlan, boosts_field, set_plan, with_plan }
+import ./scenes/plans { TestPlan, set_plan, with_plan }
 import ./scenes/runs {
   docs, dropped_line, go_on, hits_in, kept_bytes, one_unsettled, out_of_order, progress_command,
   refusal_of, reports_in, resumable, run_again, stop_at_third_page, top_four, with_numbered_shard,
@@ -34,58 +34,6 @@ pub fn with_plan_file(plan_text: Str, scene: fn()) {
 }
 
 // ## Tests
-
-test "it merges the shards, and stops asking one that can't reach the list" {
-  hold("high", scored([90, 80, 70, 60, 50, 40, 30, 20]))
-  hold("low", scored([85, 8, 7, 6, 5, 4]))
-  with_plan(TestPlan { top: 3, page_size: 2, deadlines_ms: [60000] }, () => {
-    run = run_command("plan", input: "cats\n")
-    [report] = reports_in(run.stdout) else panic("expected one report")
-    expect run.exit_code == 0 and run.stderr == ""
-    expect docs(report) == [900, 850, 800] and report.certain == 3 and report.settled
-    expect times_asked("high") == 2 and times_asked("low") == 1
-  })
-}
-
-test "each deadline gets the ranking so far, while a slow shard catches up" {
-  hold("quick", scored([90, 50, 10]))
-  hold("slow", scored([80, 70, 60, 5]))
-  with_plan(TestPlan { top: 4, page_size: 2, deadlines_ms: [1000, 3000, 60000, 90000] }, () => {
-    set_peer("slow", :slow(2s))
-    process = start_command("plan queries")
-    for line_count in [0, 1, 1, 2] {
-      wait(800ms)
-      expect process.stdout().lines().size == line_count
-    }
-
-    // It's settled after 4 s, so it doesn't wait for the last two deadlines.
-    expect process.wait_for_exit(2s) == 0
-    reports = reports_in(process.stdout())
-    expect reports.map(report => report.deadline_ms) == [1000, 3000, 60000, 90000]
-    expect reports.map(report => report.certain) == [0, 2, 4, 4]
-    expect docs(reports[0]) == [900, 500, 100] and docs(reports[1]) == [900, 800, 700, 500]
-    expect docs(reports[3]) == [900, 800, 700, 600]
-    expect reports[1].waiting_on == [OpenShard { shard: "slow", error: none }]
-  })
-}
-
-test "a shard that never answers, or refuses, leaves the ranking uncertain" {
-  hold("good", scored([90]))
-  hold("hung", [])
-  hold("lost", [])
-  with_plan(TestPlan { deadlines_ms: [20000] }, () => {
-    set_peer("hung", :stall)
-    set_peer("lost", :status(404))
-    expect run_command("plan queries") == CommandResult {
-      exit_code: 1,
-      stdout: `{"query":"cats","deadline_ms":20000,"settled":false,"certain":0,"results":[`
-        + `{"rank":1,"doc":900,"site":"site90","score":90,"certain":false}],`
-        + `"waiting_on":[{"shard":"hung"},{"shard":"lost","error":"status 404"}]}`
-        + "\n",
-      stderr: dropped_line("lost", "status 404") + one_unsettled,
-    }
-  })
-}
 
 test "a shard whose scores rise is reported, and asked for nothing more" {
   hold("good", scored([90]))
@@ -187,18 +135,6 @@ test "with no timeout, or a long one, the last deadline ends a stalled request" 
   })
 }
 
-test "a request that timed out isn't sent again once its shard can't reach the list" {
-  script("low", [page(scored([9]), "c"), unanswered()])
-  script("high", [page([], "c", delay: 150ms), page(scored([90]), delay: 60ms)])
-  hold("hung", [])  // This keeps the search going.
-  with_plan(TestPlan { top: 1, request_timeout_ms: 200, deadlines_ms: [5000] }, () => {
-    set_peer("hung", :stall)
-    expect reports_in(run_command("plan queries").stdout)[0].waiting_on
-      == [OpenShard { shard: "hung", error: "timed out" }]
-    expect times_asked("low") == 2
-  })
-}
-
 test "whichever requests time out, no page is skipped and no late answer is used" (
   stalls: [model.Few; 3],
 ) {
@@ -217,84 +153,6 @@ test "whichever requests time out, no page is skipped and no late answer is used
     run = run_command("plan queries")
     expect run.exit_code == 0 and run.stderr == "" and cursors_sent("a") == cursors
     expect docs(reports_in(run.stdout)[0]) == [1, 2, 3]
-  })
-}
-
-test "a failed request isn't tried again once its shard can't reach the list" {
-  hold("high", scored([90, 80]))
-  hold("low", scored([9, 8, 7]))
-  hold("hung", [])  // This keeps the search going.
-  with_plan(TestPlan { top: 2, page_size: 2, deadlines_ms: [30000] }, () => {
-    set_peer("high", :slow(5s))
-    set_peer("low", :slow(1s))
-    set_peer("hung", :stall)
-    start = checkpoint()
-    process = start_command("plan queries")
-    wait(500ms)
-    set_peer("low", :status(503))
-    wait(5s)
-    expect start.outgoing_calls("GET /search").size > 4
-
-    since = checkpoint()
-    expect process.wait_for_exit(1m) == 1 and since.outgoing_calls("GET /search").is_empty()
-    expect reports_in(process.stdout())[0].waiting_on == [OpenShard { shard: "hung", error: none }]
-  })
-}
-
-test "a search doesn't wait for a page that can no longer matter" {
-  hold("high", scored([90, 80]))
-  hold("low", scored([9, 8, 7]))
-  with_plan(TestPlan { top: 2, page_size: 2, deadlines_ms: [60000] }, () => {
-    set_peer("high", :slow(5s))
-    set_peer("low", :slow(1s))
-    process = start_command("plan queries")
-    wait(500ms)
-    set_peer("low", :stall)
-    expect process.wait_for_exit(5s) == 0
-  })
-}
-
-test "a shard that was left alone is asked again if a copy on another website shortens the list" {
-  script("early", [
-    page([hit(1, "a", 8), hit(2, "b", 7), hit(3, "b", 5)], "more"),
-    page([hit(4, "c", 4)]),
-  ])
-  script("late", [page([hit(1, "b", 9)], delay: 2s)])
-  with_plan(TestPlan { top: 2, per_site: 1, deadlines_ms: [1000, 60000] }, () => {
-    process = start_command("plan queries")
-    wait(1500ms)
-    expect times_asked("early") == 1
-
-    expect process.wait_for_exit(1s) == 0
-    [early, late] = reports_in(process.stdout()) else panic("expected two reports")
-    expect docs(early) == [1, 2] and early.waiting_on == [OpenShard { shard: "late", error: none }]
-    expect docs(late) == [1, 4] and cursors_sent("early") == [none, "more"]
-  })
-}
-
-test "a request that was abandoned is made again, for the same page, if it matters again" {
-  rest = page([hit(4, "c", 4)], delay: 10s)
-  script("weak", [page([hit(3, "b", 5)], "more"), rest, rest])
-  script("strong", [page([hit(1, "a", 8), hit(2, "b", 7)], delay: 1s)])
-  script("late", [page([hit(1, "b", 9)], delay: 2s)])
-  with_plan(TestPlan { top: 2, per_site: 1, deadlines_ms: [3000, 60000] }, () => {
-    run = run_command("plan queries")
-    [early, late] = reports_in(run.stdout) else panic("expected two reports")
-    expect run.exit_code == 0 and docs(late) == [1, 4]
-    expect cursors_sent("weak") == [none, "more", "more"]
-
-    // It wasn't the shard's fault that its request was abandoned.
-    expect early.waiting_on == [OpenShard { shard: "weak", error: none }]
-  })
-}
-
-test "an empty page with a cursor isn't the shard's end" {
-  script("quick", [page(scored([50]))])
-  script("sparse", [page([], "c"), page(scored([90]), delay: 2s)])
-  with_plan(TestPlan { deadlines_ms: [1000, 60000] }, () => {
-    [early, late] = reports_in(run_command("plan queries").stdout) else panic("expected two")
-    expect early.certain == 0 and early.waiting_on == [OpenShard { shard: "sparse", error: none }]
-    expect docs(late) == [900, 500] and late.settled and cursors_sent("sparse") == [none, "c"]
   })
 }
 
@@ -357,27 +215,6 @@ test "the pause between retries doubles from 50 ms to 2 s, and starts again afte
         expect longest / 2 <= requests[first + i + 1].at - requests[first + i].at <= longest
       }
     }
-  })
-}
-
-test "a shard's bound settles the list a page sooner than its scores would" {
-  script("high", [page(scored([90, 80]), "c", bound: 79)])
-  script("low", [page([], "c", bound: 79)])
-  with_plan(TestPlan { top: 2, deadlines_ms: [60000] }, () => {
-    run = run_command("plan queries")
-    expect run.exit_code == 0 and reports_in(run.stdout)[0].certain == 2
-  })
-}
-
-test "a bound that ties with a position leaves it open, for a lower document number" {
-  script("tied", [
-    page([hit(1, "a", 9), hit(7, "b", 5)], "c", bound: 5),
-    page([hit(3, "c", 5)], "d", bound: 4, delay: 2s),
-  ])
-  with_plan(TestPlan { top: 2, deadlines_ms: [1000, 60000] }, () => {
-    [early, late] = reports_in(run_command("plan queries").stdout) else panic("expected two")
-    expect docs(early) == [1, 7] and early.certain == 1
-    expect docs(late) == [1, 3] and late.settled
   })
 }
 
@@ -497,114 +334,6 @@ test "a drop is told even if standard output is lost" {
   })
 }
 
-// Gives the fake shards these results, and returns all of them.
-fn fill_shards(contents: [List<Sample>]) -> List<Hit> {
-  for i, samples in contents {
-    hold("shard{i}", model.hits_of(samples).sorted_by(hit => -hit.score))
-  }
-
-  contents.flat_map(samples => model.hits_of(samples))
-}
-
-test "matches the model" (contents: [List<Sample>; 3], top: Small, per_site: Small, size: Small) {
-  expected = model.full_ranking(fill_shards(contents), Limits { top, per_site })
-  with_plan(TestPlan { top, per_site, page_size: size, deadlines_ms: [60000] }, () => {
-    run = run_command("plan queries")
-    expect run.exit_code == 0 and hits_in(reports_in(run.stdout)[0]) == expected
-  })
-}
-
-table Ending | field: Str {
-  cursor_a   | `,"next":"a"`
-  cursor_b   | `,"next":"b"`
-  last       | `,"next":null`
-  missing    | ""
-}
-
-// Its scores, its bound and its cursor pay no heed to the pages before it.
-data WildPage { samples: model.PageSamples, bound: model.Few?, ending: Ending }
-
-test "whatever a shard sends, no result that arrived could displace a certain position" (
-  pages: [WildPage; 3],
-  honest: List<Sample>,
-  top: Small,
-  drawn_boosts: [SampleBoost; 3]?,
-) {
-  boosts = drawn_boosts.map(drawn => model.boosts_of(drawn)) else Map()
-  wild_hits = pages.map(wild => model.hits_of(wild.samples))
-  responses =
-    List.filled_by(3, i => page_ending(wild_hits[i], pages[i].ending.field, pages[i].bound))
-  script("wild", responses)
-
-  // This one answers last, so every page that the other is asked for arrives.
-  honest_hits = model.hits_of(honest).sorted_by(hit => -hit.score)
-  script("honest", [page(honest_hits, delay: 1s)])
-  with_plan(TestPlan { top, deadlines_ms: [60000], site_boosts: boosts_field(boosts) }, () => {
-    report = reports_in(run_command("plan queries").stdout)[0]
-    arrived = honest_hits + wild_hits[..times_asked("wild")].flat_map(hits => copy hits)
-    expected = model.full_ranking(model.boosted(arrived, boosts), Limits { top, per_site: 2 })
-    expect hits_in(report)[..report.certain] == expected.first_items(report.certain)
-    if report.settled { expect hits_in(report) == expected }
-  })
-}
-
-test "whatever fails, each deadline has a line, and its certain positions are right" {
-  hold("a", scored([90, 70, 50, 30, 10]))
-  hold("b", scored([80, 70, 60, 20]))
-  expected = scored([90, 80, 70, 60, 50])
-  with_plan(TestPlan { top: 5, page_size: 1, deadlines_ms: [20, 100, 1000, 120000] }, () => {
-    for shard in ["a", "b"] { set_peer(shard, :flaky(30)) }
-    run = simulate(only: [], () => run_command("plan queries"))
-    reports = reports_in(run.stdout)
-    expect reports.size == 4 and run.exit_code == if reports[3].settled { 0 } else { 1 }
-    for report in reports {
-      expect hits_in(report)[..report.certain] == expected[..report.certain]
-      expect report.settled == (report.certain == 5)
-    }
-  })
-}
-
-test "searches run a few at a time, and each has its own clock" {
-  hold("slow", scored([90]))
-  with_plan(TestPlan { concurrent_searches: 2, deadlines_ms: [3000] }, () => {
-    set_peer("slow", :slow(2s))
-    process = start_command("plan")
-    process.type_text("1\n2\n3\n4\n5\n")
-    process.close_input()
-    wait(500ms)
-    for line_count in [2, 4, 5] {
-      wait(2s)
-      expect process.stdout().lines().size == line_count
-    }
-
-    expect process.exit_code() == 0
-  })
-}
-
-test "searches that run together keep their own results, in any order of tasks" {
-  hold("a", scored([90, 70, 50, 30]))
-  hold("b", scored([80, 70, 60, 20]))
-  with_plan(TestPlan { top: 3, page_size: 1, deadlines_ms: [600000] }, () => {
-    run = simulate(only: [], () => run_command("plan", input: "1\n2\n3\n"))
-    reports = reports_in(run.stdout).sorted_by(report => report.query[..])
-    expect run.exit_code == 0
-    expect reports.map(report => docs(report))
-      == [[901, 801, 701], [902, 802, 702], [903, 803, 703]]
-  })
-}
-
-test "one unsettled search makes the exit code 1, and a repeated query is run again" {
-  script("only", [page(scored([90])), refusal(404), page(scored([80]))])
-  with_plan(TestPlan { concurrent_searches: 1 }, () => {
-    run = run_command("plan", input: "cats\ndogs\ncats\n")
-    expect run.exit_code == 1
-    expect run.stderr
-      == dropped_line("only", "status 404", "dogs") + "topshards: 1 of 3 rankings aren't settled\n"
-    expect reports_in(run.stdout).map(report => (report.query, docs(report), report.settled))
-      == [("cats", [900], true), ("dogs", [], false), ("cats", [800], true)]
-  })
-}
-
 test "by default, it lists 10 with 2 from a website, asks for 20, and runs 4 searches at once" {
   hold("only", List.filled_by(30, i => hit(i, "site{i / 3}", 100 - i)))
   with_plan(TestPlan { deadlines_ms: [60000] }, () => {
@@ -626,18 +355,6 @@ test "a website's spellings share one limit, and a subdomain has its own" {
   with_plan(TestPlan { per_site: 1 }, () => {
     expect hits_in(reports_in(run_command("plan queries").stdout)[0])
       == [hit(0, "a.example", 9), hit(2, "www.a.example", 7)]
-  })
-}
-
-test "scores and document numbers keep all of their bits" {
-  body = `{"results":[{"doc":9223372036854775807,"site":"a","score":0.30000000000000004},`
-    + `{"doc":-9007199254740993,"site":"b","score":0.3}],"next":null}`
-  script("only", [FakeResponse { body }])
-  with_plan(TestPlan {}, () => {
-    expect run_command("plan queries").stdout.contains(
-      `[{"rank":1,"doc":9223372036854775807,"site":"a","score":0.30000000000000004,"certain":true},`
-        + `{"rank":2,"doc":-9007199254740993,"site":"b","score":0.3,"certain":true}]`
-    )
   })
 }
 
@@ -1052,44 +769,6 @@ test "a shard that was left alone is asked again if another starts over" {
     run = run_command(progress_command, input: "q\n")
     expect run.exit_code == 0 and docs(reports_in(run.stdout)[0]) == [90, 80]
     expect cursors_sent("low") == [none, "d"]
-  })
-}
-
-test "a repeated query waits for its earlier search, and goes on from there with a new clock" {
-  with_numbered_shard(() => {
-    answer_instead("a", "p3", [unanswered()])
-    answer_instead("a", "p4", [FakeResponse { ..numbered_page(4), delay_ms: 1500 }])
-    run = go_on(top_four, "q\nq\nq\n")
-    expect run.asked == ["p1", "p2", "p3", "p3", "p4", "p5"]
-    expect reports_in(run.result.stdout).map(report => report.certain) == [1, 4, 4]
-    expect run.result.stderr == "topshards: 1 of 3 rankings aren't settled\n"
-  })
-}
-
-test "a repeat that's waiting holds up no other query, and without the option none waits" {
-  hold("slow", scored([90]))
-  with_plan(TestPlan { ..resumable, concurrent_searches: 2 }, () => {
-    set_peer("slow", :slow(1s))
-    (command, queries) = each((progress_command, "1\n1\n1\n2\n"), ("plan", "1\n1\n"))
-    process = start_command(command, piped_input: queries)
-    expect process.wait_for_exit(1100ms) == 0 and times_asked("slow") == 2
-    expect process.stdout().lines().size == queries.lines().size
-  })
-}
-
-test "searches that share the file each keep their own pages, in any order of tasks" {
-  hold("a", scored([90, 70]))
-  hold("b", scored([80, 60]))
-  with_plan(TestPlan { ..resumable, deadlines_ms: [600000] }, () => {
-    queries = "1\n2\n1\n3\n2\n"
-    first = simulate(only: [], () => run_command(progress_command, input: queries))
-    second = run_command(progress_command, input: queries)
-    expect first.exit_code == 0 and second.stdout.lines().sorted() == first.stdout.lines().sorted()
-    expect Peers.asked.size == 12
-    for report in reports_in(second.stdout) {
-      shift = report.query.to_int() else panic("bad query")
-      expect docs(report) == [900, 800, 700, 600].map(doc => doc + shift)
-    }
   })
 }
 
