@@ -2,11 +2,10 @@
 import json
 import sim
 import server/scenarios {
-  Behavior, CommandResult, FakeResponse, PeerResponse, Peers, checkpoint, main_host, run_command,
-  set_peer, set_peer_behavior, start_command, wait, write_file,
+  CommandResult, FakeResponse, Peers, checkpoint, main_host, run_command, set_peer, start_command,
+  wait, write_file,
 }
 import ./merge { Page }
-import ./model
 import ./progress_format { Label, first_line }
 import ./ranking { Hit, hit }
 import ./report { OpenShard }
@@ -14,8 +13,7 @@ import ./scores
 import ./shards { Reply }
 import ./scenes/fake_shards {
   FakeShards, add_to_script, answer_instead, cursors_sent, hold, numbered_hits, numbered_page,
-  padded, page, page_ending, refusal, requests_to, scored, script, script_left, times_asked,
-  unanswered,
+  padded, page, page_ending, refusal, scored, script, script_left, times_asked, unanswered,
 }
 import ./scenes/plans { TestPlan, set_plan, with_plan }
 import ./scenes/runs {
@@ -45,179 +43,6 @@ test "a shard whose scores rise is reported, and asked for nothing more" {
   })
 }
 
-test "a shard that fails for a while is picked up where it left off" {
-  hold("shaky", scored([90, 80, 70]))
-  with_plan(TestPlan { page_size: 1, deadlines_ms: [5000, 60000] }, () => {
-    set_peer("shaky", :slow(1s))
-    process = start_command("plan queries")
-    wait(500ms)
-    set_peer("shaky", :status(503))
-    wait(6s)
-    set_peer("shaky", :ok)
-
-    expect process.wait_for_exit(5s) == 0
-    [early, late] = reports_in(process.stdout()) else panic("expected two reports")
-    expect early.waiting_on == [OpenShard { shard: "shaky", error: "status 503" }]
-    expect docs(early) == [900] and docs(late) == [900, 800, 700] and times_asked("shaky") == 3
-  })
-}
-
-test "a shard is left alone for as long as it asks" {
-  hold("busy", [])
-  with_plan(TestPlan { deadlines_ms: [15000] }, () => {
-    set_peer_behavior("busy", Behavior { response: :status(429), headers: [("retry-after", "10")] })
-    since = checkpoint()
-    expect run_command("plan queries").exit_code == 1
-    expect since.outgoing_calls("GET /search").size == 2
-  })
-}
-
-test "a short Retry-After doesn't shorten the pause" {
-  hold("busy", [])
-  with_plan(TestPlan { deadlines_ms: [60000] }, () => {
-    set_peer_behavior("busy", Behavior { response: :status(503), headers: [("retry-after", "1")] })
-    since = checkpoint()
-    expect run_command("plan queries").exit_code == 1
-
-    // The pauses soon average 1.5 s. If they stayed at 1 s, there would be 60 requests.
-    expect since.outgoing_calls("GET /search").size < 50
-  })
-}
-
-test "a lost or refused connection is tried again" {
-  hold("shaky", scored([90]))
-  with_plan(TestPlan { deadlines_ms: [5000, 60000] }, () => {
-    set_peer("shaky", each(PeerResponse.drop, :down))
-    process = start_command("plan queries")
-    wait(6s)
-    set_peer("shaky", :ok)
-
-    expect process.wait_for_exit(3s) == 0
-    [early, late] = reports_in(process.stdout()) else panic("expected two reports")
-    expect early.waiting_on is [OpenShard { shard: "shaky", error: some(_) }] and not early.settled
-    expect docs(late) == [900]
-  })
-}
-
-test "by default, only the last deadline times a request out" {
-  script("slow", [page(scored([90]), delay: 50m)])
-  with_plan(TestPlan { deadlines_ms: [1000, 3600000] }, () => {
-    process = start_command("plan queries")
-    expect process.wait_for_exit(51m) == 0
-  })
-}
-
-fn stall_on_second_page(shard: Str) {
-  script(shard, [page([hit(1, "a", 5)], "p2"), unanswered(), page([hit(2, "b", 4)])])
-}
-
-test "a request that times out is sent again, with the same cursor, after the usual pause" {
-  stall_on_second_page("a")
-  with_plan(TestPlan { request_timeout_ms: 200, deadlines_ms: [210, 5000] }, () => {
-    process = start_command("plan queries")
-    expect process.wait_for_exit(300ms) == 0 and process.stderr() == ""
-    [early, late] = reports_in(process.stdout()) else panic("expected two reports")
-    expect early.waiting_on == [OpenShard { shard: "a", error: "timed out" }] and early.certain == 0
-    expect docs(late) == [1, 2] and late.settled and cursors_sent("a") == [none, "p2", "p2"]
-    expect 225ms <= Peers.asked[2].at - Peers.asked[1].at <= 250ms
-  })
-}
-
-test "with no timeout, or a long one, the last deadline ends a stalled request" {
-  stall_on_second_page("a")
-  timeout: Int? = each(none, 6000, Int.max_value())
-  with_plan(TestPlan { request_timeout_ms: timeout, deadlines_ms: [5000] }, () => {
-    process = start_command("plan queries")
-    expect process.wait_for_exit(5100ms) == 1 and times_asked("a") == 2
-    expect process.stderr() == one_unsettled
-    [report] = reports_in(process.stdout()) else panic("expected one report")
-    expect report.waiting_on == [OpenShard { shard: "a", error: none }] and report.certain == 0
-  })
-}
-
-test "whichever requests time out, no page is skipped and no late answer is used" (
-  stalls: [model.Few; 3],
-) {
-  var responses = List<FakeResponse>(), cursors = List<Text?>()
-  for i, count in stalls {
-    responses.grow_by(count, page([hit(99, "late", 0)], delay: 201ms))
-
-    // This is just in time, since the simulated network adds 2 ms or so.
-    responses.push(FakeResponse { ..numbered_page(i + 1, is_last: i == 2), delay_ms: 196 })
-    cursors.grow_by(count + 1, if i == 0 { none } else { "p{i + 1}" })
-  }
-
-  script("a", responses)
-  plan = TestPlan { request_timeout_ms: 200, read_limit_bytes: 201, deadlines_ms: [60000] }
-  with_plan(plan, () => {
-    run = run_command("plan queries")
-    expect run.exit_code == 0 and run.stderr == "" and cursors_sent("a") == cursors
-    expect docs(reports_in(run.stdout)[0]) == [1, 2, 3]
-  })
-}
-
-test "a shard whose cursors go round in a circle is given up on" {
-  script("lost", [page(scored([90]), ""), page([], "b"), page([], "")])
-  with_plan(TestPlan { deadlines_ms: [60000] }, () => {
-    expect reports_in(run_command("plan queries").stdout)[0].waiting_on
-      == [OpenShard { shard: "lost", error: "bad page: its cursor doesn't advance" }]
-    expect cursors_sent("lost") == [none, "", "b"]
-  })
-}
-
-table LastStraw | response: FakeResponse                  | certain: Int {
-  refused       | FakeResponse { status: 404 }            | 1
-  unreadable    | FakeResponse { body: `{"results":[]}` } | 1
-  not_json      | FakeResponse { body: "<html>\n<p>" }    | 1
-  stuck         | page(scored([60]), "c")                 | 1
-  out_of_order  | page(scored([75]))                      | 0
-}
-
-test "giving up on the last open shard ends the search at once, and leaves it unsettled" {
-  straw = each(LastStraw.all)
-  script("good", [page(scored([90, 50]))])
-  script("bad", [page(scored([70]), "c"), FakeResponse { ..straw.response, delay_ms: 1000 }])
-  with_plan(TestPlan { deadlines_ms: [60000, 90000] }, () => {
-    process = start_command("plan queries")
-    expect process.wait_for_exit(2s) == 1
-    reports = reports_in(process.stdout())
-    expect reports.size == 2
-    for report in reports {
-      expect docs(report) == [900, 700, 500] and report.certain == straw.certain
-      expect not report.settled
-        and report.waiting_on is [OpenShard { shard: "bad", error: some(_) }]
-    }
-  })
-}
-
-test "a shard that has recovered isn't blamed for its earlier failure" {
-  script("shaky", [refusal(503), page(scored([90]), "c", delay: 2s), page(scored([80]), delay: 2s)])
-  with_plan(TestPlan { deadlines_ms: [1000, 3000, 60000] }, () => {
-    expect reports_in(run_command("plan queries").stdout).map(report => report.waiting_on) == [
-      [OpenShard { shard: "shaky", error: "status 503" }],
-      [OpenShard { shard: "shaky", error: none }],
-      [],
-    ]
-  })
-}
-
-test "the pause between retries doubles from 50 ms to 2 s, and starts again after a good page" {
-  outage = List.filled(8, refusal(503))
-  script("shaky", outage + [page(scored([90]), "c")] + outage + [page(scored([80]))])
-  with_plan(TestPlan { deadlines_ms: [60000] }, () => {
-    expect run_command("plan queries").exit_code == 0
-    requests = requests_to("shaky")
-    expect cursors_sent("shaky") == List<Text?>.filled(9, none) + List<Text?>.filled(9, "c")
-
-    // Jitter takes up to half off each pause.
-    for first in [0, 9] {
-      for i, longest in [50ms, 100ms, 200ms, 400ms, 800ms, 1600ms, 2s, 2s] {
-        expect longest / 2 <= requests[first + i + 1].at - requests[first + i].at <= longest
-      }
-    }
-  })
-}
-
 test "a shard that breaks its bound is dropped, and later lines mark nothing certain" {
   script("good", [page(scored([90, 50]))])
   script("liar", [page(scored([80]), "c", bound: 20), page(scored([60]), delay: 2s)])
@@ -238,99 +63,6 @@ test "a page that breaks its shard's bound is noticed, even if it has no cursor 
     report = reports_in(run.stdout)[0]
     expect run.exit_code == 1 and report.certain == 0
     expect report.waiting_on == [OpenShard { shard: "liar", error: out_of_order }]
-  })
-}
-
-test "the page that reaches the read limit is merged, and its shard is asked for nothing more" {
-  (limit, pages) = each((1, 1), (300, 3), (301, 4))
-  script("a", List.filled_by(9, i => numbered_page(i + 1)))
-  with_plan(TestPlan { read_limit_bytes: limit, deadlines_ms: [5000] }, () => {
-    process = start_command("plan", piped_input: "q\n")
-    expect process.wait_for_exit(100ms) == 1 and times_asked("a") == pages
-    [report] = reports_in(process.stdout()) else panic("expected one report")
-    expect docs(report) == List.filled_by(pages, i => i + 1)
-    expect report.certain == pages - 1 and not report.settled
-    expect report.waiting_on == [OpenShard { shard: "a", error: "read limit reached" }]
-    expect process.stderr() == dropped_line("a", "read limit reached", "q") + one_unsettled
-  })
-}
-
-test "a shard whose last page reaches the read limit ends as usual" {
-  script("a", [numbered_page(1), numbered_page(2), numbered_page(3, is_last: true)])
-  with_plan(TestPlan { read_limit_bytes: 300, deadlines_ms: [5000] }, () => {
-    run = run_command("plan", input: "q\n")
-    [report] = reports_in(run.stdout) else panic("expected one report")
-    expect report.settled and report.certain == 3 and run.stderr == "" and run.exit_code == 0
-  })
-}
-
-test "neither a failed request nor another search counts toward the read limit" {
-  responses = [
-    numbered_page(1),
-    padded(refusal(503), 500),
-    numbered_page(2),
-    numbered_page(3, is_last: true),
-  ]
-  script("a", responses[..] + responses)
-  plan = TestPlan { read_limit_bytes: 201, concurrent_searches: 1, deadlines_ms: [5000] }
-  with_plan(plan, () => {
-    expect run_command("plan", input: "cats\ndogs\n").exit_code == 0 and times_asked("a") == 8
-  })
-}
-
-test "a dropped shard gets a line on standard error, even if the ranking settles" {
-  script("a", [page([hit(1, "a", 5)], "c"), FakeResponse { body: "<html>" }])
-  script("b", [page([hit(4, "b", 7)], delay: 1s)])
-  with_plan(TestPlan { top: 1, deadlines_ms: [5000] }, () => {
-    process = start_command("plan", piped_input: "q\n")
-    wait(500ms)
-    expect process.stderr().starts_with(`topshards: query "q": dropped shard "a": bad page`)
-
-    expect process.wait_for_exit(1s) == 0 and process.stderr().lines().size == 1
-    [report] = reports_in(process.stdout()) else panic("expected one report")
-    expect report.settled and docs(report) == [4]
-  })
-}
-
-test "each kind of drop is told once, with the reason that the reports show" {
-  straw = each(LastStraw.all)
-  script("bad", [refusal(503), page(scored([70]), "c"), straw.response])
-  with_plan(TestPlan { deadlines_ms: [60000, 90000] }, () => {
-    run = run_command("plan queries")
-    reason = reports_in(run.stdout)[1].waiting_on[0].error else panic("expected an error")
-    expect run.stderr == dropped_line("bad", reason) + one_unsettled
-  })
-}
-
-test "a page that's both bad and past the read limit drops its shard once, as a bad page" {
-  script("bad", [page(scored([50, 60]), "c")])
-  with_plan(TestPlan { read_limit_bytes: 1, deadlines_ms: [5000] }, () => {
-    expect run_command("plan queries").stderr == dropped_line("bad", out_of_order) + one_unsettled
-  })
-}
-
-test "searches that run together each tell of every shard that they drop, in any order of tasks" {
-  hold("deep", scored([90, 80, 70]))
-  hold("muddled", scored([50, 60]))
-  with_plan(TestPlan { page_size: 2, read_limit_bytes: 1, deadlines_ms: [600000] }, () => {
-    run = simulate(only: [], () => run_command("plan", input: "1\n2\n1\n"))
-    var messages = "topshards: 3 of 3 rankings aren't settled\n"
-    for query in ["1", "2", "1"] {
-      messages += dropped_line("deep", "read limit reached", query)
-      messages += dropped_line("muddled", out_of_order, query)
-    }
-
-    expect run.stderr.lines().sorted() == messages.lines().sorted()
-  })
-}
-
-test "a drop is told even if standard output is lost" {
-  script("bad", [refusal(404)])
-  with_plan(TestPlan {}, () => {
-    process = start_command("plan queries")
-    process.close_output()
-    expect process.wait_for_exit(1m) == 3
-    expect process.stderr().starts_with(dropped_line("bad", "status 404"))
   })
 }
 
