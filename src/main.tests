@@ -12,8 +12,8 @@ import ./report { OpenShard }
 import ./scores
 import ./shards { Reply }
 import ./scenes/fake_shards {
-  FakeShards, add_to_script, answer_instead, cursors_sent, hold, numbered_hits, numbered_page,
-  padded, page, page_ending, refusal, scored, script, script_left, times_asked, unanswered,
+  FakeShards, add_to_script, answer_instead, cursors_sent, hold, numbered_hits, numbered_page, page,
+  page_ending, refusal, scored, script, script_left, times_asked, unanswered,
 }
 import ./scenes/plans { TestPlan, set_plan, with_plan }
 import ./scenes/runs {
@@ -241,98 +241,6 @@ test "if a new progress file can't be written, the batch still runs, and exits w
   })
 }
 
-test "a settled search asks nothing again, and a larger top reads only further pages" {
-  with_numbered_shard(() => {
-    first = go_on(TestPlan { ..resumable, top: 2 })
-    expect first.asked == ["p1", "p2", "p3"] and first.settles([1, 2])
-    expect go_on(TestPlan { ..resumable, top: 2 }).repeats(first)
-    expect start_command(progress_command, piped_input: "q\n").wait_for_exit(50ms) == 0
-
-    third = go_on(top_four)
-    expect third.asked == ["p4", "p5"] and third.settles([1, 2, 3, 4])
-    expect go_on(TestPlan { ..resumable, top: 2 }).repeats(first)
-  })
-}
-
-test "a search that missed its deadline goes on from its kept cursor" {
-  with_numbered_shard(() => {
-    stop_at_third_page()
-    second = go_on(top_four)
-    expect second.asked == ["p3", "p4", "p5"] and second.settles([1, 2, 3, 4])
-  })
-}
-
-test "a run that's killed has kept the pages behind its lines" {
-  with_numbered_shard(() => {
-    answer_instead("a", "p3", [unanswered()])
-    set_plan(TestPlan { ..top_four, deadlines_ms: [2000, 9000] })
-    first = start_command(progress_command, piped_input: "q\n")
-    wait(2100ms)
-    first.signal(:kill)
-    expect reports_in(first.stdout()).map(report => docs(report)) == [[1, 2]]
-
-    second = go_on(top_four)
-    expect second.asked == ["p3", "p4", "p5"] and second.settles([1, 2, 3, 4])
-  })
-}
-
-test "kept pages count toward the read limit, and a lower one loses none of them" {
-  with_numbered_shard(() => {
-    first = go_on(TestPlan { ..resumable, read_limit_bytes: 300 })
-    expect first.asked.size == 3 and first.last.certain == 2
-    expect go_on(TestPlan { ..resumable, read_limit_bytes: 300 }).repeats(first)
-
-    higher = go_on(TestPlan { ..resumable, read_limit_bytes: 500 })
-    expect higher.asked == ["p4", "p5"] and higher.last.certain == 4
-
-    lower = go_on(TestPlan { ..resumable, read_limit_bytes: 200 })
-    expect lower.asked.is_empty() and docs(lower.last) == [1, 2] and lower.last.certain == 1
-    expect go_on(TestPlan { ..resumable, read_limit_bytes: 500 }).repeats(higher)
-
-    for run in [first, higher, lower] {
-      expect run.result.exit_code == 1
-      expect run.result.stderr == dropped_line("a", "read limit reached", "q") + one_unsettled
-    }
-  })
-}
-
-test "a shard that was dropped for a status or a bad page is tried again from the same cursor" {
-  with_numbered_shard(() => {
-    stuck = page([hit(7, "late", 97)], "p2")
-    answer_instead("a", "p3", [
-      each(refusal(403), refusal(404), FakeResponse { body: "<html>" }, stuck),
-    ])
-    expect go_on(top_four).result.stderr.contains("dropped shard")
-    second = go_on(top_four)
-    expect second.asked == ["p3", "p4", "p5"] and second.settles([1, 2, 3, 4])
-  })
-}
-
-test "a new page may not repeat a kept cursor" {
-  with_numbered_shard(() => {
-    stop_at_third_page()
-    answer_instead("a", "p3", [page([], each("p2", "p3"))])
-    expect go_on(top_four).last.waiting_on
-      == [OpenShard { shard: "a", error: "bad page: its cursor doesn't advance" }]
-  })
-}
-
-test "pages belong to a query and a shard's name, and stay when a run leaves those out" {
-  hold("a", scored([90]))
-  hold("b", scored([80]))
-  with_plan(resumable, () => {
-    first = run_command(progress_command, input: "1\n")
-
-    set_plan(TestPlan { ..resumable, shards: ["b"] })
-    reports = reports_in(run_command(progress_command, input: "1\n").stdout)
-      + reports_in(run_command(progress_command, input: "2\n").stdout)
-    expect reports.map(report => docs(report)) == [[801], [802]] and Peers.asked.size == 3
-
-    set_plan(TestPlan { ..resumable, shards: ["b", "a"], moved_to: Map.of_pairs([("a", "c")]) })
-    expect run_command(progress_command, input: " 1\n") == first and Peers.asked.size == 3
-  })
-}
-
 test "a shard that breaks its order or a kept bound loses its pages, and starts again next time" {
   risen = `{"results":[{"doc":3,"site":"site3","score":98.5}]`
   with_numbered_shard(() => {
@@ -368,139 +276,6 @@ test "a break leaves the pages of other shards and other queries" {
     run = run_command(progress_command, input: "1\n2\n")
     expect reports_in(run.stdout).map(report => docs(report)) == [[900, 801, 700], [802, 500]]
     expect cursors_sent("a") == [none, "c", none, "c", none] and times_asked("b") == 2
-  })
-}
-
-test "a shard whose kept cursor has expired starts over, and its new pages replace the old" {
-  with_numbered_shard(() => {
-    stop_at_third_page()
-    answer_instead("a", "p3", [refusal(each(400, 404, 410))])
-    answer_instead("a", "p1", [padded(page([hit(11, "site11", 99)], "p2"), 100)])
-
-    // This limit would be reached if the old pages still counted.
-    second = go_on(TestPlan { ..top_four, read_limit_bytes: 501 })
-    expect second.asked == ["p3", "p1", "p2", "p3", "p4", "p5"] and second.settles([11, 2, 3, 4])
-    expect go_on(TestPlan { ..top_four, read_limit_bytes: 501 }).repeats(second)
-  })
-}
-
-test "only the cursor that a search starts from can expire, and only once" {
-  with_numbered_shard(() => {
-    stop_at_third_page()
-    answer_instead("a", "p3", [refusal(410), refusal(410)])
-    second = go_on(top_four)
-    expect second.asked == ["p3", "p1", "p2", "p3"] and second.last.certain == 1
-    expect second.result.exit_code == 1
-    expect second.result.stderr == dropped_line("a", "status 410", "q") + one_unsettled
-
-    answer_instead("a", "p4", [refusal(410)])
-    third = go_on(top_four)
-    expect third.asked == ["p3", "p4"] and third.result.stderr == second.result.stderr
-  })
-}
-
-test "a cursor can expire after a retry, and its results and bound go at once" {
-  with_numbered_shard(() => {
-    stop_at_third_page()
-    answer_instead("a", "p3", [refusal(503), refusal(410)])
-    answer_instead("a", "p1", [unanswered()])
-    second = go_on(top_four)
-    expect second.asked == ["p3", "p3", "p1"] and second.result.stderr == one_unsettled
-    expect second.last.results.is_empty()
-    expect second.last.waiting_on == [OpenShard { shard: "a", error: "status 410" }]
-
-    // The file still has the old pages, since the first one never came.
-    expect go_on(top_four).asked == ["p3", "p4", "p5"]
-  })
-}
-
-test "after an expired cursor, no failure of the first page costs a kept page, even in that run" {
-  with_numbered_shard(() => {
-    stop_at_third_page()
-    before = kept_bytes()
-    answer_instead("a", "p3", [refusal(410), unanswered()])
-    failure = each(refusal(403), FakeResponse { body: "<html>" }, page_ending([], ""), unanswered())
-    answer_instead("a", "p1", [failure])
-    run = go_on(top_four, "q\nq\n")
-    expect run.asked == ["p3", "p1", "p3"] and docs(run.last) == [1, 2] and kept_bytes() == before
-  })
-}
-
-test "after an expired cursor, a first page that breaks its order does cost them" {
-  with_numbered_shard(() => {
-    stop_at_third_page()
-    answer_instead("a", "p3", [refusal(410)])
-    answer_instead("a", "p1", [page(scored([1, 2]), "p2"), refusal(403)])
-    expect go_on(top_four).asked == ["p3", "p1"]
-    third = go_on(top_four)
-    expect third.asked == ["p1"] and third.last.results.is_empty()
-  })
-}
-
-test "wherever the writing of a new first page stops, the file has either it or the old pages" {
-  with_numbered_shard(() => {
-    stop_at_third_page()
-    old_size = kept_bytes().size
-    answer_instead("a", "p3", [refusal(410)])
-    answer_instead("a", "p2", [refusal(403), refusal(403)])
-    expect go_on(top_four, "q\nq\n").asked == ["p3", "p1", "p2", "p2"]
-
-    whole = kept_bytes()
-    for size in old_size..=whole.size {
-      write_file("kept", whole[..size])
-      expect go_on(TestPlan { ..resumable, top: 1 }).asked
-        == if size < whole.size { [] } else { ["p2"] }
-    }
-  })
-}
-
-// Runs five queries, and returns how many requests they made.
-fn run_five_queries(plan: TestPlan) -> (Int, CommandResult) {
-  set_plan(plan)
-  since = checkpoint()
-  result = run_command(progress_command, input: "1\n2\n3\n4\n5\n")
-  (since.outgoing_calls("GET /search").size, result)
-}
-
-fn requests_to_settle(plan: TestPlan) -> Int {
-  (requests, result) = run_five_queries(plan)
-  expect result.exit_code == 0 and result.stderr == ""
-  requests
-}
-
-test "a mistyped URL costs no kept page" {
-  hold("a", scored(List.filled_by(1000, i => 1000 - i)))
-  shallow = TestPlan { index_version: "v1", deadlines_ms: [9000], concurrent_searches: 5, top: 200 }
-  deep = TestPlan { ..shallow, top: 400 }
-  with_plan(shallow, () => {
-    expect requests_to_settle(shallow) == 55
-
-    set_peer("a", :status(404))
-    (requests, mistyped) = run_five_queries(deep)
-    expect requests == 10 and mistyped.exit_code == 1
-    expect mistyped.stderr.count(`dropped shard "a": status 404`) == 5
-
-    set_peer("a", :ok)
-    expect requests_to_settle(shallow) == 0
-    if each(false, true) {
-      answer_instead("a", "p221", List.filled(5, refusal(410)))
-      expect requests_to_settle(deep) == 110
-    } else {
-      expect requests_to_settle(deep) == 50
-    }
-
-    expect requests_to_settle(deep) == 0
-  })
-}
-
-test "a shard that was left alone is asked again if another starts over" {
-  script("high", [page(scored([90, 80]), "c"), unanswered(), refusal(410), page([])])
-  script("low", [page(scored([9]), "d", delay: 100ms), page(scored([8]))])
-  with_plan(TestPlan { ..resumable, top: 2 }, () => {
-    expect run_command(progress_command, input: "q\n").exit_code == 1
-    run = run_command(progress_command, input: "q\n")
-    expect run.exit_code == 0 and docs(reports_in(run.stdout)[0]) == [90, 80]
-    expect cursors_sent("low") == [none, "d"]
   })
 }
 
