@@ -1,9 +1,8 @@
 // These tests run the real main against fake shards, on a simulated network and clock.
 import json
-import sim
 import server/scenarios {
-  CommandResult, FakeResponse, Peers, checkpoint, main_host, run_command, set_peer, start_command,
-  wait, write_file,
+  CommandResult, FakeResponse, Peers, checkpoint, run_command, set_peer, start_command, wait,
+  write_file,
 }
 import ./merge { Page }
 import ./progress_format { Label, first_line }
@@ -11,14 +10,11 @@ import ./ranking { Hit, hit }
 import ./report { OpenShard }
 import ./scores
 import ./shards { Reply }
-import ./scenes/fake_shards {
-  FakeShards, add_to_script, answer_instead, cursors_sent, hold, numbered_hits, numbered_page, page,
-  page_ending, refusal, scored, script, script_left, times_asked, unanswered,
-}
-import ./scenes/plans { TestPlan, set_plan, with_plan }
+import ./scenes/fake_shards { FakeShards, hold, numbered_hits, page, script, times_asked }
+import ./scenes/plans { TestPlan, with_plan }
 import ./scenes/runs {
-  docs, dropped_line, go_on, hits_in, kept_bytes, one_unsettled, out_of_order, progress_command,
-  refusal_of, reports_in, resumable, run_again, stop_at_third_page, top_four, with_numbered_shard,
+  docs, dropped_line, go_on, hits_in, one_unsettled, progress_command, refusal_of, reports_in,
+  resumable, run_again, with_numbered_shard,
 }
 
 with scenarios
@@ -32,39 +28,6 @@ pub fn with_plan_file(plan_text: Str, scene: fn()) {
 }
 
 // ## Tests
-
-test "a shard whose scores rise is reported, and asked for nothing more" {
-  hold("good", scored([90]))
-  hold("muddled", scored([50, 95, 40]))
-  with_plan(TestPlan { page_size: 1, deadlines_ms: [5000] }, () => {
-    report = reports_in(run_command("plan queries").stdout)[0]
-    expect report.certain == 0 and times_asked("muddled") == 2
-    expect report.waiting_on == [OpenShard { shard: "muddled", error: out_of_order }]
-  })
-}
-
-test "a shard that breaks its bound is dropped, and later lines mark nothing certain" {
-  script("good", [page(scored([90, 50]))])
-  script("liar", [page(scored([80]), "c", bound: 20), page(scored([60]), delay: 2s)])
-  with_plan(TestPlan { deadlines_ms: [1000, 60000] }, () => {
-    [early, late] = reports_in(run_command("plan queries").stdout) else panic("expected two")
-    expect early.certain == 3 and late.certain == 0 and docs(late) == [900, 800, 500]
-    expect late.waiting_on == [OpenShard { shard: "liar", error: out_of_order }]
-  })
-}
-
-test "a page that breaks its shard's bound is noticed, even if it has no cursor to follow" {
-  stuck = page(scored([99]), "c")
-  without_next = page_ending(scored([99]), "")
-  script("liar", [page(scored([50]), "c"), each(stuck, without_next)])
-  script("good", [page(scored([90, 80]), delay: 1s)])
-  with_plan(TestPlan { top: 2, deadlines_ms: [60000] }, () => {
-    run = run_command("plan queries")
-    report = reports_in(run.stdout)[0]
-    expect run.exit_code == 1 and report.certain == 0
-    expect report.waiting_on == [OpenShard { shard: "liar", error: out_of_order }]
-  })
-}
 
 test "by default, it lists 10 with 2 from a website, asks for 20, and runs 4 searches at once" {
   hold("only", List.filled_by(30, i => hit(i, "site{i / 3}", 100 - i)))
@@ -163,215 +126,7 @@ test "a reader that goes away ends the batch" {
   })
 }
 
-// ## Going on from the last run
-
-test "the option needs an index version, and no plan may have an empty one" {
-  with_plan(TestPlan { shards: ["a"] }, () => {
-    expect refusal_of(progress_command).contains("index_version")
-    for value in [`""`, "1"] {
-      set_plan(TestPlan { shards: ["a"], raw_field: "\"index_version\":{value}" })
-      expect refusal_of("plan").contains("index_version")
-    }
-  })
-}
-
-test "a run that's refused for its queries makes no progress file" {
-  with_numbered_shard(() => {
-    expect refusal_of("plan missing --progress kept").contains("missing")
-  })
-}
-
-test "even an empty batch fixes the index version and the page size, and nothing else" {
-  with_numbered_shard(() => {
-    if each(false, true) { write_file("kept", "") }
-    expect run_command(progress_command) == CommandResult {}
-    for (version, size, fields) in [
-      ("v2", 1, "index_version"),
-      ("v1", 50, "page_size"),
-      ("v2", 50, "index_version and page_size"),
-    ] {
-      set_plan(TestPlan { index_version: version, page_size: size, deadlines_ms: [1] })
-      expect refusal_of(progress_command)
-        == "topshards: \"kept\": it was made with another {fields}\n"
-    }
-
-    set_plan(TestPlan {
-      ..resumable,
-      shards: ["b"],
-      deadlines_ms: [500, 5000],
-      top: 100,
-      per_site: 1,
-    })
-
-    expect run_command(progress_command) == CommandResult {}
-  })
-}
-
-test "a file that isn't a progress file, or can't be opened, is refused by name" {
-  with_numbered_shard(() => {
-    write_file("kept", each("red panda\ngiant panda\n", "x", "\n"))
-    expect refusal_of(progress_command) == "topshards: \"kept\": it isn't a progress file\n"
-    expect refusal_of("plan --progress plan").contains(`"plan"`)
-    expect refusal_of("plan --progress /dev/null").contains("/dev/null")
-    expect refusal_of("plan --progress nowhere/kept").contains("nowhere/kept")
-  })
-}
-
-test "a progress file is refused while another run is using it" {
-  script("a", [page([], delay: 1s)])
-  with_plan(resumable, () => {
-    first = start_command(progress_command, piped_input: "q\n")
-    wait(500ms)
-    expect refusal_of(progress_command) == "topshards: \"kept\": another run is using it\n"
-    expect first.wait_for_exit(1s) == 0 and run_command(progress_command) == CommandResult {}
-  })
-}
-
-test "if a new progress file can't be written, the batch still runs, and exits with 3" {
-  script("a", [page(scored([90]))])
-  with_plan(resumable, () => {
-    write_file("kept", "")
-    set_free_bytes(each(0, 5, 30))
-    run = run_command(progress_command, input: "q\n")
-    expect run.exit_code == 3 and reports_in(run.stdout)[0].settled
-    expect run.stderr == disk_is_full
-
-    set_free_bytes(1000)
-    expect run_command(progress_command) == CommandResult {}
-  })
-}
-
-test "a shard that breaks its order or a kept bound loses its pages, and starts again next time" {
-  risen = `{"results":[{"doc":3,"site":"site3","score":98.5}]`
-  with_numbered_shard(() => {
-    stop_at_third_page()
-    ending = each(`,"next":"p4"}`, `,"next":"p2"}`, "}")
-    answer_instead("a", "p3", [FakeResponse { body: risen + ending }])
-    second = go_on(top_four)
-    expect second.asked == ["p3"] and second.last.certain == 0 and docs(second.last) == [1, 2]
-    expect second.result.stderr == dropped_line("a", out_of_order, "q") + one_unsettled
-
-    answer_instead("a", "p6", [numbered_page(6, is_last: true)])
-    third = go_on(top_four)
-    expect third.asked == ["p1", "p2", "p3", "p4", "p5", "p6"] and third.settles([1, 2, 3, 4])
-    expect go_on(top_four).repeats(third)
-  })
-}
-
-test "a bound that a kept page gave still counts" {
-  with_numbered_shard(() => {
-    answer_instead("a", "p1", [page([hit(1, "a", 99)], "p2", bound: 50)])
-    expect go_on(TestPlan { ..resumable, top: 1 }).settles([1])
-    expect go_on(TestPlan { ..resumable, top: 2 }).last.waiting_on
-      == [OpenShard { shard: "a", error: out_of_order }]
-  })
-}
-
-test "a break leaves the pages of other shards and other queries" {
-  script("a", [page(scored([90]), "c"), page(scored([70])), page(scored([50]), "c")])
-  add_to_script("a", [page(scored([60])), page(scored([50]))])
-  hold("b", scored([80]))
-  with_plan(TestPlan { ..resumable, concurrent_searches: 1 }, () => {
-    expect run_command(progress_command, input: "1\n2\n").exit_code == 1
-    run = run_command(progress_command, input: "1\n2\n")
-    expect reports_in(run.stdout).map(report => docs(report)) == [[900, 801, 700], [802, 500]]
-    expect cursors_sent("a") == [none, "c", none, "c", none] and times_asked("b") == 2
-  })
-}
-
 // ## A shard that was caught breaking its order
-
-fn rising_pages() -> List<FakeResponse> { [page([hit(1, "a", 5)], "p2"), page([hit(2, "a", 9)])] }
-
-fn falling_pages() -> List<FakeResponse> {
-  [page([hit(1, "a", 5)], "p2"), page([hit(2, "a", 4)], "p3"), page([hit(4, "a", 3)])]
-}
-
-// Shard "b" answers just once, and late, with a result that beats the first page of "a".
-fn with_late_rival(scene: fn()) {
-  script("a", rising_pages())
-  script("b", [page([hit(3, "b", 7)], delay: 300ms)])
-  with_plan(TestPlan { ..resumable, top: 1 }, scene)
-}
-
-test "running again doesn't hide a shard that broke its order" {
-  with_late_rival(() => {
-    first = run_again()
-    expect first.result.exit_code == 1 and docs(first.last) == [3] and first.last.certain == 0
-    expect first.result.stderr == dropped_line("a", out_of_order, "q") + one_unsettled
-    for _ in 0..2 {
-      script("a", rising_pages())
-      later = run_again()
-      expect later.asked == ["p1", "p2"] and later.result == first.result
-    }
-  })
-}
-
-test "nor does repeating the query in one run" {
-  with_late_rival(() => {
-    add_to_script("a", rising_pages())
-    expect reports_in(run_again("q\nq\n").result.stdout).map(report => report.certain) == [0, 0]
-  })
-}
-
-test "a shard that broke its order is read to its end, and then the ranking settles" {
-  with_late_rival(() => {
-    _ = run_again()
-    script("a", falling_pages())
-    second = run_again()
-    expect second.asked == ["p1", "p2", "p3"] and second.settles([3]) and second.last.certain == 1
-    expect run_again().repeats(second)
-  })
-}
-
-test "until then nothing is certain, though its new pages are kept" {
-  with_late_rival(() => {
-    _ = run_again()
-    pages = falling_pages()
-    script("a", [pages[0], pages[1], refusal(403), pages[2]])
-    second = run_again()
-    expect second.last.certain == 0 and second.result.exit_code == 1
-
-    third = run_again()
-    expect third.asked == ["p3"] and third.settles([3])
-  })
-}
-
-test "a break is remembered after a kill, and after an expired cursor" {
-  with_late_rival(() => {
-    first = start_command(progress_command, piped_input: "q\n")
-    wait(100ms)
-    first.signal(:kill)
-    expect first.stderr() == dropped_line("a", out_of_order, "q") and first.stdout() == ""
-
-    pages = falling_pages()
-    script("b", [page([hit(3, "b", 7)])])
-    scripts: List<List<FakeResponse>> = [
-      [pages[0], refusal(403)],
-      [refusal(410), pages[0], pages[1], refusal(403)],
-      [unanswered()],
-    ]
-
-    for responses in scripts {
-      script("a", responses)
-      run = run_again()
-      expect script_left("a").is_empty() and docs(run.last) == [3] and run.last.certain == 0
-    }
-  })
-}
-
-test "a break counts for just its own query and shard" {
-  script("a", rising_pages() + rising_pages() + [page([hit(1, "a", 5)], "p2"), unanswered()])
-  hold("b", scored([7, 6, 5]))
-  with_plan(TestPlan { ..resumable, top: 1, concurrent_searches: 1 }, () => {
-    set_peer("b", :slow(100ms))
-    reports = reports_in(run_again("q\nq\nr\n").result.stdout)
-    expect reports.map(report => report.settled) == [false, false, true]
-
-    // Each query takes two of its three pages.
-    expect times_asked("b") == 4
-  })
-}
 
 // An earlier version wrote this, when it didn't say why pages were discarded.
 const file_with_discard: [u8] = embed "samples/discard.progress"
@@ -458,154 +213,6 @@ test "a file with one name changed is refused" {
   with_numbered_shard(() => {
     write_file("kept", file_of_four_pages.replace("w2.example", "w9.example"))
     expect refusal_of(progress_command).contains("damaged")
-  })
-}
-
-// ## A progress file that's cut short, damaged or can't be written
-
-test "wherever the file was cut short, the next run uses its whole lines, and mends its end" {
-  set_time_limit(120s)
-  with_numbered_shard(() => {
-    first = go_on(TestPlan { ..resumable, top: 1 })
-    whole = kept_bytes()
-    for size in 0..whole.size {
-      write_file("kept", whole[..size])
-      pages = max(whole[..size].count(byte => byte == '\n') - 2, 0)
-      run = go_on(TestPlan { ..resumable, top: 1 })
-      expect run.asked == first.asked[pages..] and run.result == first.result
-      expect kept_bytes() == whole
-    }
-  })
-}
-
-test "a file that's damaged anywhere before its end is refused, even in pages that aren't used" {
-  set_time_limit(120s)
-  with_numbered_shard(() => {
-    _ = go_on(TestPlan { ..resumable, top: 1 }, "other\n")
-    whole = kept_bytes()
-    for at in 0..whole.size - 1 {
-      var damaged = copy whole
-      damaged[at] ^= 1
-      write_file("kept", damaged)
-      expect refusal_of(progress_command).starts_with(`topshards: "kept": it`)
-    }
-
-    var lines = whole.split('\n').map(line => copy line)
-    _ = lines.remove(2)
-    write_file("kept", lines.join("\n"))
-    expect refusal_of(progress_command).contains("it's damaged")
-  })
-}
-
-test "a refusal leaves even a half-written end alone" {
-  with_numbered_shard(() => {
-    stop_at_third_page()
-    write_file("kept", concat([kept_bytes(), "half"]))
-    set_plan(TestPlan { ..resumable, index_version: "v2" })
-    expect refusal_of(progress_command).contains("index_version")
-  })
-}
-
-const disk_is_full = "topshards: progress can't be kept: \"kept\": the disk is full\n"
-
-fn set_free_bytes(bytes: Int) {
-  main_host().edit_disk(disk => { disk.free_bytes = bytes })
-}
-
-test "if the disk fills, that's said once, the batch is finished, and no page follows the gap" {
-  with_numbered_shard(() => {
-    stop_at_third_page()
-    answer_instead("a", "p4", [FakeResponse { ..numbered_page(4), delay_ms: 1000 }])
-    set_free_bytes(20)
-    process = start_command(progress_command, piped_input: "q\nr\nq\n")
-    wait(500ms)
-    expect process.stderr() == disk_is_full
-    set_free_bytes(100_000)
-
-    expect process.wait_for_exit(2s) == 3 and process.stderr() == disk_is_full
-    expect reports_in(process.stdout()).map(report => docs(report)) == List.filled(3, [1, 2, 3, 4])
-    next = go_on(top_four)
-    expect next.asked == ["p3", "p4", "p5"] and next.settles([1, 2, 3, 4])
-  })
-}
-
-test "a break is recorded if there's room for it, even after a page couldn't be" {
-  with_numbered_shard(() => {
-    stop_at_third_page()
-    answer_instead("a", "p4", [page([hit(4, "risen", 99)])])
-    set_free_bytes(100)
-    second = go_on(top_four).result
-    risen = dropped_line("a", out_of_order, "q")
-    expect second.exit_code == 3 and second.stderr == disk_is_full + risen + one_unsettled
-
-    set_free_bytes(100_000)
-    answer_instead("a", "p6", [numbered_page(6, is_last: true)])
-    expect go_on(top_four).asked == ["p1", "p2", "p3", "p4", "p5", "p6"]
-  })
-}
-
-test "a break is recorded even in a file whose first lines couldn't be written at first" {
-  script("a", [page(scored([1, 2]), delay: 1s)] + falling_pages())
-  with_plan(TestPlan { ..resumable, top: 1 }, () => {
-    write_file("kept", "")
-    set_free_bytes(5)
-    process = start_command(progress_command, piped_input: "q\n")
-    wait(500ms)
-    set_free_bytes(100_000)
-    expect process.wait_for_exit(1s) == 3
-
-    next = run_again()
-    expect next.asked == ["p1", "p2", "p3"] and next.settles([1])
-  })
-}
-
-test "a break that can't be recorded still holds for the rest of its run" {
-  with_late_rival(() => {
-    _ = run_command(progress_command)
-    set_free_bytes(0)
-    add_to_script("a", rising_pages())
-    add_to_script("b", [page([hit(3, "b", 7)])])
-    run = run_again("q\nq\n")
-    expect run.result.exit_code == 3 and run.last.certain == 0
-  })
-}
-
-test "a kept page that's spoiled during a run is asked for again, and none is skipped" {
-  with_numbered_shard(() => {
-    _ = go_on(top_four)
-    answer_instead("a", "p1", [FakeResponse { ..numbered_page(1), delay_ms: 1000 }])
-    set_plan(TestPlan { ..top_four, concurrent_searches: 1 })
-    process = start_command(progress_command, piped_input: "other\nq\n")
-    wait(500ms)
-    spoiled = kept_bytes().replace("site3", "site9")
-    main_host().edit_disk(disk => { disk.files["kept"] = spoiled })
-
-    expect process.wait_for_exit(1s) == 3 and process.stderr().lines().size == 1
-    expect docs(reports_in(process.stdout())[1]) == [1, 2, 3, 4]
-    expect cursors_sent("a")[10..] == ["p3", "p4", "p5"]
-  })
-}
-
-test "after a kill or a disk fault at any moment, the next run has what was reported" {
-  hold("a", scored([90, 70, 50]))
-  hold("b", scored([80, 60]))
-  with_plan(TestPlan { ..resumable, deadlines_ms: [150, 250, 3600000] }, () => {
-    for shard in ["a", "b"] { set_peer(shard, :slow(100ms)) }
-    fault = each(sim.FaultKind.crash, :error)
-    first = simulate(only: [fault], () => run_command(progress_command, input: "q\n"))
-
-    // With no shard to ask, the line shows just what was kept.
-    for shard in ["a", "b"] { set_peer(shard, :status(403), optional: true) }
-    kept = docs(reports_in(run_command(progress_command, input: "q\n").stdout)[0])
-    if first.exit_code != 3 {
-      expect reports_in(first.stdout).all(report => docs(report).all(doc => kept.has(doc)))
-    }
-
-    for shard in ["a", "b"] { set_peer(shard, :ok, optional: true) }
-    earlier = Peers.asked.size
-    last = run_command(progress_command, input: "q\n")
-    expect last.exit_code == 0 and docs(reports_in(last.stdout)[2]) == [900, 800, 700, 600, 500]
-    expect Peers.asked.size - earlier == 5 - kept.size
   })
 }
 

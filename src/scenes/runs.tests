@@ -1,6 +1,6 @@
 // Runs the program in a scene, and reads what it wrote.
 import json
-import server/scenarios { CommandResult, Peers, read_file_bytes, run_command }
+import server/scenarios { CommandResult, Peers, main_host, read_file_bytes, run_command }
 import /src/ranking { Hit }
 import /src/report { Report }
 import ./fake_shards { FakeShards, answer_instead, first_cursor, hold, numbered_hits, unanswered }
@@ -85,4 +85,10 @@ pub fn stop_at_third_page() {
   answer_instead("a", "p3", [unanswered()])
   first = go_on(top_four)
   expect docs(first.last) == [1, 2] and first.last.certain == 1 and first.result.exit_code == 1
+}
+
+pub const disk_is_full = "topshards: progress can't be kept: \"kept\": the disk is full\n"
+
+pub fn set_free_bytes(bytes: Int) {
+  main_host().edit_disk(disk => { disk.free_bytes = bytes })
 }
