@@ -1,22 +1,37 @@
 // The file that keeps merged pages from one run to the next.
 import io
-import unicode
-import ./progress_format { Header, Label, first_line }
+import ./progress_format { Entry, Header, Label, first_line }
 import ./shards { Reply }
 import ./warnings
 
 // Where a kept page's line is, without its newline. `shard` is a position in the plan.
 pub data Place { shard: Size, at: Size, size: Size }
 
-// `file` is none if the run keeps nothing, and `end` is where its last whole line ends. The pages
-// stay on disk. `places` lists those that this batch can use, by query, in the order they were
-// merged. `broken` has each query's shards that were caught breaking their order or their bound.
+// What the file's lines come to for one query. The pages stay on disk, and `places` lists them in
+// the order they were merged. `broken` has the shards that were caught breaking their order or
+// their bound. There's a method for each kind of line, whether it's being read or written.
+type KeptPages { places: List<Place> = [], broken: Set<Size> = Set() }
+
+fn KeptPages.add_page(edit self, place: Place) { @places.push(place) }
+fn KeptPages.discard(edit self, shard: Size) { @places.retain(place => place.shard != shard) }
+
+fn KeptPages.start_over(edit self, first_page: Place) {
+  @discard(first_page.shard)
+  @add_page(first_page)
+}
+
+fn KeptPages.add_break(edit self, shard: Size) {
+  @discard(shard)
+  @broken.add(shard)
+}
+
+// `file` is none if the run keeps nothing, and `end` is where its last whole line ends. `kept` has
+// each of this batch's queries.
 pub type ProgressFile {
   file: io.File? = none,
   header: Header? = none,
   shard_names: List<Text> = [],
-  places: Map<Text, List<Place>> = Map(),
-  broken: Map<Text, Set<Size>> = Map(),
+  kept: Map<Text, KeptPages> = Map(),
   end: Size = 0,
   is_failing: Bool = false,
 }
@@ -53,35 +68,56 @@ pub fn without_file() -> ProgressFile { ProgressFile {} }
 pub fn open(path: Path, header: Header, queries: [Text], shard_names: [Text]) -> ProgressFile {
   claim never uses files except [files.read, io.open_to_write, io.File.lock]
 
+  file = open_and_lock(path)
+  var kept = Map.of(queries, query => (query, KeptPages {}))
+  end = each_entry(file, header, (entry, at, size) => {
+    (:page(label) | :afresh(label) | :broken(label) | :discard(label)) = entry
+    edit pages = kept.get(label.query) else return
+    shard = shard_names.find(label.shard) else return
+    match entry {
+      :page(_) => pages.add_page(Place { shard, at, size })
+      :afresh(_) => pages.start_over(Place { shard, at, size })
+      :broken(_) => pages.add_break(shard)
+      :discard(_) => pages.discard(shard)
+    }
+  })
+
+  ProgressFile { file, header, shard_names, kept, end }
+}
+
+fn open_and_lock(path: Path) -> io.File {
   file = io.open_to_write(path, durable: false)
   if file.stat().kind is not :file { fail refusal(file, :not_progress) }
   file.lock(wait: 0s) catch io.Error { reason: :busy, .. } { fail refusal(file, :in_use) }
+  file
+}
 
+// Checks every line, and passes on each entry with its offset and its size. Returns where the last
+// whole line ends, or 0 if the file has no header yet.
+fn each_entry(file: io.File, header: Header, handle: fn(Entry, Size, Size)) -> Size {
   // Some other file may be huge, and have no newline to stop at.
   opening = file.reader(max_bytes: first_line.size).read_all()
   if not first_line.bytes.starts_with(opening) { fail refusal(file, :not_progress) }
 
-  var end: Size = 0, places = Map.of(queries, query => (query, List<Place>()))
-  var broken = Map<Text, Set<Size>>()
+  var end: Size = 0
   each_whole_line(file, opening.size, (at, line) => {
     if at == first_line.size {
-      saved = progress_format.header_in(at, line) else fail refusal(file, :damaged(at))
-      if saved != header { fail refusal(file, :other_plan(differences(saved, header))) }
+      check_header(file, line, header)
     } else {
       entry = progress_format.entry_in(at, line) else fail refusal(file, :damaged(at))
-      (:page(label) | :afresh(label) | :broken(label) | :discard(label)) = entry
-      if edit places.get(label.query) is some(of_query)
-          and shard_names.find(label.shard) is some(shard) {
-        if entry is not :page(_) { of_query.retain(place => place.shard != shard) }
-        if entry is :page(_) | :afresh(_) { of_query.push(Place { shard, at, size: line.size }) }
-        if entry is :broken(_) { broken.get_or_insert(label.query, Set()).add(shard) }
-      }
+      handle(entry, at, line.size)
     }
 
     end = at + line.size + 1
   })
 
-  ProgressFile { file, header, shard_names, places, broken, end }
+  end
+}
+
+fn check_header(file: io.File, line: [u8], header: Header) {
+  at = first_line.size
+  saved = progress_format.header_in(at, line) else fail refusal(file, :damaged(at))
+  if saved != header { fail refusal(file, :other_plan(differences(saved, header))) }
 }
 
 fn refusal(file: io.File, reason: RefusalReason) -> Refusal { Refusal { file: file.name, reason } }
@@ -119,8 +155,8 @@ fn ProgressFile.add_missing_header(edit self) {
   }
 }
 
-fn ProgressFile.places_of(self, query: Str) -> List<Place> { @places.get(query) else [] }
-fn ProgressFile.broken_shards(self, query: Str) -> Set<Size> { @broken.get(query) else Set() }
+fn ProgressFile.places_of(self, query: Str) -> List<Place> { @kept.get(query)?.places else [] }
+fn ProgressFile.broken_shards(self, query: Str) -> Set<Size> { @kept.get(query)?.broken else Set() }
 
 // Returns none if the page can't be read back, since the disk or another program has spoiled it.
 fn ProgressFile.read_page(edit self, place: Place) -> Reply? {
@@ -128,9 +164,7 @@ fn ProgressFile.read_page(edit self, place: Place) -> Reply? {
   {
     line = file.read_exact(place.at, place.size) else fail file.error(:changed)
     var reply = progress_format.page_in(place.at, line) else fail file.error(:changed)
-
-    // Earlier versions dropped a name's final dot too, but only put ASCII in lower case.
-    for edit hit in reply.page.hits { hit.site = unicode.lower_simple(hit.site) }
+    for edit hit in reply.page.hits { hit.site = shards.key_of_kept_site(hit.site) }
     reply
   } catch e {
     @note_failure(e)
@@ -147,8 +181,7 @@ fn ProgressFile.keep(edit self, query: Str, shard: Size, reply: Reply, is_afresh
   line = progress_format.page_line(@end, label, reply, is_afresh)
   place = Place { shard, at: @end, size: line.size - 1 }
   @append(line) catch e { return @note_failure(e) }
-  if is_afresh { @places[query].retain(earlier => earlier.shard != shard) }
-  @places[query].push(place)
+  if is_afresh { @kept[query].start_over(place) } else { @kept[query].add_page(place) }
 }
 
 // Also discards the shard's pages. This is tried even after a failure, or the next run would
@@ -156,8 +189,7 @@ fn ProgressFile.keep(edit self, query: Str, shard: Size, reply: Reply, is_afresh
 fn ProgressFile.note_break(edit self, query: Str, shard: Size) {
   if @file is none { return }
 
-  @places[query].retain(place => place.shard != shard)
-  @broken.get_or_insert(query, Set()).add(shard)
+  @kept[query].add_break(shard)
   {
     @add_missing_header()
     @append(progress_format.broken_line(@end, Label { query, shard: @shard_names[shard] }))

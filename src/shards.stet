@@ -56,7 +56,13 @@ data WireHit is Json { doc: Int, site: Site, score: Score }
 data WirePage is Json { results: List<WireHit>, next: Text??, bound: Score? }
 
 // Website names are host names, so case and a final dot make no difference.
-pub fn site_key(site: Str) -> Text { unicode.lower_simple(site.trim_suffix(".")) }
+pub fn site_key(site: Str) -> Text { without_case(site.trim_suffix(".")) }
+
+// A name in a progress file has lost its final dot already, and mustn't lose a second. But earlier
+// versions only put ASCII in lower case.
+pub fn key_of_kept_site(kept: Str) -> Text { without_case(kept) }
+
+fn without_case(site: Str) -> Text { unicode.lower_simple(site) }
 
 // Whether a page leaves it open that a later result of its shard has this score.
 spec fn leaves_room_for(wire: WirePage, score: F64) -> Bool {
