@@ -4,7 +4,7 @@ import io
 import queue
 import tasks
 import ./plan { Plan }
-import ./progress { Progress, ProgressFile }
+import ./progress { NoProgress, Progress, ProgressFile }
 import ./report { Report }
 import ./search { MergeTurn }
 import ./warnings { Warnings }
@@ -31,32 +31,43 @@ fn RunningQueries.finish_or_repeat(edit self, query: Str) -> Bool {
   is_finished
 }
 
-pub fn run(plan: Plan, queries: [Text], take progress_file: ProgressFile) -> Outcome {
+pub fn run(plan: Plan, queries: [Text], take progress_file: ProgressFile?) -> Outcome {
   // The reports say which shards failed, so the client needn't log that too.
   with Http = client.new_pool(quiet: true),
       MergeTurn = search.new_merge_turn(),
-      Warnings = warnings.new_queue(),
-      Progress = take progress_file,
-      Running = RunningQueries {} {
-    warnings.write_during(() => {
-      Progress.begin()
-      unsettled = tasks
-        .map(queries, max_tasks: plan.concurrent_searches, query => search_in_order(plan, query))
-        .sum()
-
-      Outcome { unsettled, is_progress_lost: Progress.has_failed() }
+      Warnings = warnings.new_queue() {
+    warnings.write_during(() => match edit progress_file {
+      some(file) => run_with_file(plan, queries, edit file)
+      none => run_without_file(plan, queries)
     })
   }
+}
+
+fn run_without_file(plan: Plan, queries: [Text]) -> Outcome {
+  with Progress = NoProgress {} {
+    unsettled = tasks
+      .map(queries, max_tasks: plan.concurrent_searches, query => search_and_print(plan, query))
+      .count(is_settled => not is_settled)
+
+    Outcome { unsettled, is_progress_lost: false }
+  }
+}
+
+fn run_with_file(plan: Plan, queries: [Text], edit file: ProgressFile) -> Outcome {
+  file.begin()
+  unsettled = with Progress = edit file, Running = RunningQueries {} {
+    tasks
+      .map(queries, max_tasks: plan.concurrent_searches, query => search_in_order(plan, query))
+      .sum()
+  }
+
+  Outcome { unsettled, is_progress_lost: file.has_failed() }
 }
 
 // Two searches mustn't add to the same kept pages at once. So a repeat is left to the task that's
 // running its query, and takes no place from another query while it waits. Returns how many of this
 // task's searches weren't settled.
 fn search_in_order(plan: Plan, query: Str) -> Int {
-  if not Progress.has_file() {
-    return if search_and_print(plan, query) { 0 } else { 1 }
-  }
-
   if not Running.start_or_wait(query) { return 0 }
 
   var unsettled = 0

@@ -41,8 +41,8 @@ fn read_queries(file: cli.File?) -> List<Text> {
   queries
 }
 
-fn open_progress(file: cli.File?, plan: Plan, queries: [Text]) -> ProgressFile {
-  path = file?.path() else return progress.without_file()
+fn open_progress(file: cli.File?, plan: Plan, queries: [Text]) -> ProgressFile? {
+  path = try file?.path()
   index_version = plan.index_version else fail InvalidPlan.no_index_version
   header = Header { index_version, page_size: plan.page_size }
   progress.open(path, header, queries, plan.shards.map(shard => shard.name))

@@ -1,4 +1,4 @@
-// The file that keeps merged pages from one run to the next.
+// Keeps merged pages from one run to the next, in a file.
 import io
 import ./progress_format { Entry, Header, Label, first_line }
 import ./shards { Reply }
@@ -6,6 +6,33 @@ import ./warnings
 
 // Where a kept page's line is, without its newline. `shard` is a position in the plan.
 pub data Place { shard: Size, at: Size, size: Size }
+
+// What a search asks of the progress file. No operation waits, so a page can be merged and kept in
+// one step.
+pub port Progress {
+  places_of(query: Str) readonly -> List<Place>
+  broken_shards(query: Str) readonly -> Set<Size>
+
+  // Returns none if the page can't be read back, since the disk or another program has spoiled it.
+  read_page(place: Place) -> Reply?
+
+  // A page that `is_afresh` replaces its shard's earlier ones.
+  keep(query: Str, shard: Size, reply: Reply, is_afresh: Bool)
+
+  // Also discards the shard's pages.
+  note_break(query: Str, shard: Size)
+}
+
+// For a run without --progress, which remembers nothing from one search to the next.
+pub data NoProgress {}
+
+pub NoProgress is Progress {
+  fn places_of(self, _query: Str) -> List<Place> { [] }
+  fn broken_shards(self, _query: Str) -> Set<Size> { Set() }
+  fn read_page(self, _place: Place) -> Reply? { none }
+  fn keep(self, _query: Str, _shard: Size, _reply: Reply, _is_afresh: Bool) {}
+  fn note_break(self, _query: Str, _shard: Size) {}
+}
 
 // What the file's lines come to for one query. The pages stay on disk, and `places` lists them in
 // the order they were merged. `broken` has the shards that were caught breaking their order or
@@ -25,26 +52,14 @@ fn KeptPages.add_break(edit self, shard: Size) {
   @broken.add(shard)
 }
 
-// `file` is none if the run keeps nothing, and `end` is where its last whole line ends. `kept` has
-// each of this batch's queries.
-pub type ProgressFile {
-  file: io.File? = none,
-  header: Header? = none,
-  shard_names: List<Text> = [],
-  kept: Map<Text, KeptPages> = Map(),
-  end: Size = 0,
+// `end` is where the file's last whole line ends, and `kept` has each of this batch's queries.
+pub shared type ProgressFile {
+  file: io.File,
+  header: Header,
+  shard_names: List<Text>,
+  kept: Map<Text, KeptPages>,
+  end: Size,
   is_failing: Bool = false,
-}
-
-pub shared port Progress = ProgressFile {
-  begin,
-  places_of,
-  broken_shards,
-  read_page,
-  keep,
-  note_break,
-  has_file,
-  has_failed,
 }
 
 pub data Refusal { file: Text, reason: RefusalReason }
@@ -61,8 +76,6 @@ pub Refusal is Shown {
     }
   }
 }
-
-pub fn without_file() -> ProgressFile { ProgressFile {} }
 
 // Locks the file and checks all of it. It writes nothing, so a file that's refused is as it was.
 pub fn open(path: Path, header: Header, queries: [Text], shard_names: [Text]) -> ProgressFile {
@@ -139,70 +152,66 @@ fn each_whole_line<E>(file: io.File, start: Size, handle: fn(Size, [u8]) fails E
 }
 
 // Cuts off a half-written end, and starts a file that has no header yet.
-fn ProgressFile.begin(edit self) {
-  file = @file else return
+pub fn ProgressFile.begin(edit self) {
   {
-    if file.size() > @end { file.resize(@end) }
+    if @file.size() > @end { @file.resize(@end) }
     @add_missing_header()
   } catch e {
     @note_failure(e)
   }
 }
 
-fn ProgressFile.add_missing_header(edit self) {
-  if @end == 0 and @header is some(header) {
-    @append(first_line + progress_format.header_line(first_line.size, header))
+pub fn ProgressFile.has_failed(self) -> Bool { @is_failing }
+
+pub ProgressFile is Progress {
+  fn places_of(self, query: Str) -> List<Place> { @kept[query].places }
+  fn broken_shards(self, query: Str) -> Set<Size> { @kept[query].broken }
+
+  fn read_page(edit self, place: Place) -> Reply? {
+    {
+      line = @file.read_exact(place.at, place.size) else fail @file.error(:changed)
+      var reply = progress_format.page_in(place.at, line) else fail @file.error(:changed)
+      for edit hit in reply.page.hits { hit.site = shards.key_of_kept_site(hit.site) }
+      reply
+    } catch e {
+      @note_failure(e)
+      none
+    }
+  }
+
+  // No page is kept after a failure, since it could follow a gap.
+  fn keep(edit self, query: Str, shard: Size, reply: Reply, is_afresh: Bool) {
+    if @is_failing { return }
+
+    label = Label { query, shard: @shard_names[shard] }
+    line = progress_format.page_line(@end, label, reply, is_afresh)
+    place = Place { shard, at: @end, size: line.size - 1 }
+    @append(line) catch e { return @note_failure(e) }
+    if is_afresh { @kept[query].start_over(place) } else { @kept[query].add_page(place) }
+  }
+
+  // This is tried even after a failure, or the next run would believe a bound that was broken.
+  fn note_break(edit self, query: Str, shard: Size) {
+    @kept[query].add_break(shard)
+    {
+      @add_missing_header()
+      @append(progress_format.broken_line(@end, Label { query, shard: @shard_names[shard] }))
+    } catch e {
+      @note_failure(e)
+    }
   }
 }
 
-fn ProgressFile.places_of(self, query: Str) -> List<Place> { @kept.get(query)?.places else [] }
-fn ProgressFile.broken_shards(self, query: Str) -> Set<Size> { @kept.get(query)?.broken else Set() }
-
-// Returns none if the page can't be read back, since the disk or another program has spoiled it.
-fn ProgressFile.read_page(edit self, place: Place) -> Reply? {
-  file = @file else panic("only a file has places")
-  {
-    line = file.read_exact(place.at, place.size) else fail file.error(:changed)
-    var reply = progress_format.page_in(place.at, line) else fail file.error(:changed)
-    for edit hit in reply.page.hits { hit.site = shards.key_of_kept_site(hit.site) }
-    reply
-  } catch e {
-    @note_failure(e)
-    none
-  }
-}
-
-// A page that `is_afresh` replaces its shard's earlier ones. No page is kept after a failure, since
-// it could follow a gap.
-fn ProgressFile.keep(edit self, query: Str, shard: Size, reply: Reply, is_afresh: Bool) {
-  if @file is none or @is_failing { return }
-
-  label = Label { query, shard: @shard_names[shard] }
-  line = progress_format.page_line(@end, label, reply, is_afresh)
-  place = Place { shard, at: @end, size: line.size - 1 }
-  @append(line) catch e { return @note_failure(e) }
-  if is_afresh { @kept[query].start_over(place) } else { @kept[query].add_page(place) }
-}
-
-// Also discards the shard's pages. This is tried even after a failure, or the next run would
-// believe a bound that was broken.
-fn ProgressFile.note_break(edit self, query: Str, shard: Size) {
-  if @file is none { return }
-
-  @kept[query].add_break(shard)
-  {
-    @add_missing_header()
-    @append(progress_format.broken_line(@end, Label { query, shard: @shard_names[shard] }))
-  } catch e {
-    @note_failure(e)
+fn ProgressFile.add_missing_header(edit self) fails io.Error {
+  if @end == 0 {
+    @append(first_line + progress_format.header_line(first_line.size, @header))
   }
 }
 
 // This doesn't wait or buffer, so once it returns, the line survives a kill.
-fn ProgressFile.append(edit self, line: Str) {
-  file = @file else panic("there's no file to add to")
-  if @is_failing { file.resize(@end) }  // The write that failed may have left part of its line.
-  file.write_at(@end, line)
+fn ProgressFile.append(edit self, line: Str) fails io.Error {
+  if @is_failing { @file.resize(@end) }  // The write that failed may have left part of its line.
+  @file.write_at(@end, line)
   @end += line.size
 }
 
@@ -210,6 +219,3 @@ fn ProgressFile.note_failure(edit self, error: io.Error) {
   if not @is_failing { warnings.progress_lost(error) }
   @is_failing = true
 }
-
-fn ProgressFile.has_file(self) -> Bool { @file is not none }
-fn ProgressFile.has_failed(self) -> Bool { @is_failing }

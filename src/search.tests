@@ -15,7 +15,7 @@ test "when many pages arrive together, a report can get in between any two" {
   }
 
   with Warnings = warnings.new_queue(),
-      Progress = progress.without_file(),
+      Progress = progress.NoProgress {},
       Search = take state,
       MergeTurn = new_merge_turn() {
     (sizes, _) = tasks.all(
