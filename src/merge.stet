@@ -31,11 +31,11 @@ fn Bound.tightened(self, other: Bound) -> Bound {
 pub data Page { hits: List<Hit>, rest: Bound }
 
 // A page's scores rise, or are above a bound that its shard gave earlier.
-pub data OutOfOrder {}
+pub data Break {}
 
 // Shards are known by their positions in `bounds`. `senders` has the shard of each result in
 // `seen`. The scores in `seen` and `list` include their boosts, while pages and `bounds` have the
-// shards' own. A shard that `is_distrusted` broke its order in an earlier search. It's still held
+// shards' own. A shard that `broke_earlier` had a Break in an earlier search. It's still held
 // to its bound, but nothing relies on that.
 pub type Merge {
   pub readonly limits: Limits,
@@ -44,11 +44,11 @@ pub type Merge {
   pub readonly senders: List<Size>,
   pub readonly list: List<Hit>,
   pub readonly bounds: List<Bound>,
-  pub readonly is_distrusted: List<Bool>,
+  pub readonly broke_earlier: List<Bool>,
   index: ListIndex,
 }
-  claim @senders.size == @seen.size and @is_distrusted.size == @bounds.size
-  claim every method { @is_distrusted == old @is_distrusted }
+  claim @senders.size == @seen.size and @broke_earlier.size == @bounds.size
+  claim every method { @broke_earlier == old @broke_earlier }
   claim ranking.is_ranking(@list, @seen, @limits)
   claim @index.describes(@list) and @index.has_reserves(@list, @seen, @limits)
 
@@ -56,16 +56,16 @@ pub fn Merge.new(
   shard_count: Size,
   limits: Limits,
   boosts: Frozen<Boosts> = Frozen.of(Boosts.new(Map())),
-  distrusted: Set<Size> = Set(),
+  broken: Set<Size> = Set(),
 ) -> Merge {
   claim result.limits == limits and identical(result.boosts, boosts) and result.seen.is_empty()
   claim result.bounds.size == shard_count and every bound in result.bounds { bound is :unknown }
-  claim every shard in 0..shard_count { result.is_distrusted[shard] == distrusted.has(shard) }
+  claim every shard in 0..shard_count { result.broke_earlier[shard] == broken.has(shard) }
 
   bounds = List.filled(shard_count, Bound.unknown)
-  is_distrusted = List.filled_by(shard_count, shard => distrusted.has(shard))
+  broke_earlier = List.filled_by(shard_count, shard => broken.has(shard))
   index = ListIndex.new()
-  Merge { limits, boosts, seen: [], senders: [], list: [], bounds, is_distrusted, index }
+  Merge { limits, boosts, seen: [], senders: [], list: [], bounds, broke_earlier, index }
 }
 
 // What can be relied on about a shard's unread results.
@@ -73,9 +73,9 @@ pub fn Merge.believed(self, shard: Size) -> Bound {
   require shard < @bounds.size
 
   // One shard's break costs no other its bound, and every shard is believed about its end.
-  claim if not @is_distrusted[shard] or @bounds[shard] is :exhausted { result == @bounds[shard] }
+  claim if not @broke_earlier[shard] or @bounds[shard] is :exhausted { result == @bounds[shard] }
 
-  if @is_distrusted[shard] and @bounds[shard] is not :exhausted { :unknown } else { @bounds[shard] }
+  if @broke_earlier[shard] and @bounds[shard] is not :exhausted { :unknown } else { @bounds[shard] }
 }
 
 fn is_in_order(hits: [Hit], bound: Bound) -> Bool {
@@ -90,7 +90,7 @@ fn is_in_order(hits: [Hit], bound: Bound) -> Bool {
   hits.all(hit => bound.reaches(hit.score))
 }
 
-// A shard that breaks its order has shown that its bounds mean nothing, so they're forgotten.
+// A shard that breaks its order has shown that its bounds mean nothing, so they no longer count.
 pub fn Merge.check_order(edit self, shard: Size, hits: [Hit]) {
   require shard < @bounds.size
   claim fails == not is_in_order(hits, old @bounds[shard])
@@ -101,7 +101,7 @@ pub fn Merge.check_order(edit self, shard: Size, hits: [Hit]) {
 
   if not is_in_order(hits, @bounds[shard]) {
     @bounds[shard] = :unknown
-    fail OutOfOrder {}
+    fail Break {}
   }
 }
 
@@ -135,7 +135,7 @@ pub fn Merge.add_page(edit self, shard: Size, page: Page) {
 }
 
 // Takes back a shard's results and its bound, as if it had sent nothing.
-pub fn Merge.forget(edit self, shard: Size) {
+pub fn Merge.start_over(edit self, shard: Size) {
   require shard < @bounds.size
   claim @limits == old @limits and identical(@boosts, old @boosts)
   claim @bounds == (old @bounds).with_item_at(shard, :unknown)
@@ -271,8 +271,8 @@ proof fn bound_covers_boosts(merge: Merge, bound: Bound, hit: Hit, score: Int) {
 }
 
 // A shard that once broke its order leaves everything in doubt until its last page.
-pub proof fn distrusted_shard_is_read_to_its_end(merge: Merge, shard: Size) {
-  require shard < merge.bounds.size, merge.is_distrusted[shard]
+pub proof fn broken_shard_is_read_to_its_end(merge: Merge, shard: Size) {
+  require shard < merge.bounds.size, merge.broke_earlier[shard]
   require merge.bounds[shard] is not :exhausted
   claim merge.needs(shard) and merge.certain_count() == 0 and not merge.is_settled()
 }

@@ -47,7 +47,7 @@ test "a shard that breaks its order is no longer believed" {
   expect merge.certain_count() == 1
 
   page = more(each([hit(3, "c", 6)], [hit(3, "c", 2), hit(4, "d", 3)]))
-  expect merge.add_page(1, page) fails OutOfOrder {}
+  expect merge.add_page(1, page) fails Break {}
   expect merge.certain_count() == 0 and merge.seen.size == 2
 }
 
@@ -98,20 +98,20 @@ test "in any order of pages, what's certain is final, and just the useful shards
   expect merge.list == expected and merge.certain_count() == expected.size
 }
 
-test "a shard that's forgotten takes its results with it, but not another shard's copies" {
+test "a shard that starts over takes its results with it, but not another shard's copies" {
   var merge = two_shards()
   merge.add_page(0, more([hit(1, "a", 9), hit(2, "b", 8)]))
   merge.add_page(1, more([hit(2, "b", 8), hit(3, "a", 7)]))
   expect not merge.needs(1)
 
-  merge.forget(0)
+  merge.start_over(0)
   expect merge.list == [hit(2, "b", 8), hit(3, "a", 7)]
   expect merge.certain_count() == 0 and merge.needs(0) and merge.needs(1)
 }
 
-data Step { shard: model.Few, forgets: Bool }
+data Step { shard: model.Few, starts_over: Bool }
 
-test "whenever shards are forgotten, the list is that of the pages that are left" (
+test "whenever shards start over, the list is that of the pages that are left" (
   contents: [List<Sample>; 3],
   steps: List<Step>,
   top: Small,
@@ -124,8 +124,8 @@ test "whenever shards are forgotten, the list is that of the pages that are left
   var merge = Merge.new(3, limits), sent = List.filled(3, List<Hit>())
   for step in steps {
     shard = step.shard % 3
-    if step.forgets {
-      merge.forget(shard)
+    if step.starts_over {
+      merge.start_over(shard)
       sent[shard].clear()
     } else {
       unread = held[shard][sent[shard].size..]
@@ -139,11 +139,11 @@ test "whenever shards are forgotten, the list is that of the pages that are left
   }
 }
 
-test "a result that a forgetting passed over is listed if a later copy makes room for it" {
+test "a result that starting over left out is listed if a later copy makes room for it" {
   var merge = Merge.new(3, Limits { top: 2, per_site: 1 })
   merge.add_page(0, last([hit(1, "a", 8), hit(2, "a", 7)]))
   merge.add_page(1, last([hit(1, "b", 9)]))
-  merge.forget(2)
+  merge.start_over(2)
   expect merge.list == [hit(1, "b", 9), hit(2, "a", 7)]
 }
 
@@ -161,7 +161,7 @@ test "a shard's order and bound go by its own scores, and the list by the sums" 
   merge.add_page(0, up_to(5.0, [scored(1, "down", 9.0), scored(2, "a", 8.0)]))
   merge.add_page(0, more([scored(3, "up", 5.0)]))
   expect merge.list == [scored(3, "up", 15.0), scored(2, "a", 8.0), scored(1, "down", -1.0)]
-  expect merge.add_page(0, last([scored(4, "down", 6.0)])) fails OutOfOrder {}
+  expect merge.add_page(0, last([scored(4, "down", 6.0)])) fails Break {}
 }
 
 test "a position isn't certain while a boost could lift an unread result to it" {
@@ -202,9 +202,9 @@ test "a lower score that rounds to the same sum can still displace a result" {
   expect merge.list == [scored(3, "up", 1_000_000.0)]
 }
 
-test "a forgetting doesn't boost the remaining results again" {
+test "starting over doesn't boost the remaining results again" {
   var merge = with_boosts(2, [("up", 1.5)])
   merge.add_page(0, last([scored(1, "up", 2.0)]))
-  merge.forget(1)
+  merge.start_over(1)
   expect merge.list == [scored(1, "up", 3.5)]
 }

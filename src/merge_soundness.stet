@@ -13,9 +13,9 @@ spec fn is_under(hit: Hit, bound: Bound) -> Bool {
   }
 }
 
-// A shard that's distrusted is only relied on to say where it ends.
-spec fn is_allowed(hit: Hit, bound: Bound, is_distrusted: Bool) -> Bool {
-  if is_distrusted { bound is not :exhausted } else { is_under(hit, bound) }
+// A shard that broke its order earlier is only relied on to say where it ends.
+spec fn is_allowed(hit: Hit, bound: Bound, broke_earlier: Bool) -> Bool {
+  if broke_earlier { bound is not :exhausted } else { is_under(hit, bound) }
 }
 
 spec fn was_sent(hit: Hit, shard: Int, seen: [Hit], senders: [Size]) -> Bool {
@@ -32,25 +32,26 @@ spec fn comes_from(hit: Hit, shards: [List<Hit>], boosts: Frozen<Boosts>) -> Boo
 }
 
 // Nothing was made up, and each result has either been read from its shard or is under its bound.
-// Another shard's copy wouldn't do, since that shard may be forgotten.
+// Another shard's copy wouldn't do, since that shard may start over.
 spec fn accounts_for(merge: Merge, shards: [List<Hit>]) -> Bool {
   merge.bounds.size == shards.size
     and (every hit in merge.seen { comes_from(hit, shards, merge.boosts) })
     and every shard in 0..shards.size {
       every hit in shards[shard] {
         was_sent(merge.boosts.added_to(hit), shard, merge.seen, merge.senders)
-          or is_allowed(hit, merge.bounds[shard], merge.is_distrusted[shard])
+          or is_allowed(hit, merge.bounds[shard], merge.broke_earlier[shard])
       }
     }
 }
 
-// The page comes from `held`, and whatever the shard has yet to send keeps the page's promises. A
-// distrusted shard's page may promise anything, so long as it doesn't pass for the last.
+// The page comes from `held`, and whatever the shard has yet to send keeps the page's promises. If
+// the shard broke its order earlier, the page may promise anything, so long as it doesn't pass for
+// the last.
 spec fn is_honest(page: Page, held: [Hit], shard: Size, merge: Merge) -> Bool {
   (every hit in page.hits { held.has(hit) }) and every hit in held {
     was_sent(merge.boosts.added_to(hit), shard, merge.seen, merge.senders)
       or page.hits.has(hit)
-      or (merge.is_distrusted[shard] and page.rest is not :exhausted)
+      or (merge.broke_earlier[shard] and page.rest is not :exhausted)
       or (is_under(hit, page.rest) and every sent in page.hits { hit.score <= sent.score })
   }
 }
@@ -60,8 +61,8 @@ fn after_page(take merge: Merge, shard: Size, page: Page) -> Merge {
   merge
 }
 
-fn after_forgetting(take merge: Merge, shard: Size) -> Merge {
-  merge.forget(shard)
+fn after_starting_over(take merge: Merge, shard: Size) -> Merge {
+  merge.start_over(shard)
   merge
 }
 
@@ -70,10 +71,10 @@ pub proof fn a_new_merge_accounts_for_everything(
   count: Size,
   limits: Limits,
   boosts: Frozen<Boosts>,
-  distrusted: Set<Size>,
+  broken: Set<Size>,
 ) {
   require count == shards.size
-  claim accounts_for(Merge.new(count, limits, boosts, distrusted), shards)
+  claim accounts_for(Merge.new(count, limits, boosts, broken), shards)
 }
 
 // This holds even for a page that's refused.
@@ -88,9 +89,9 @@ pub proof fn each_page_keeps_the_account(
   claim if after_page(merge, shard, page) returns later { accounts_for(later, shards) }
 }
 
-pub proof fn forgetting_keeps_the_account(merge: Merge, shards: [List<Hit>], shard: Size) {
+pub proof fn starting_over_keeps_the_account(merge: Merge, shards: [List<Hit>], shard: Size) {
   require accounts_for(merge, shards), shard < shards.size
-  claim if after_forgetting(merge, shard) returns later { accounts_for(later, shards) }
+  claim if after_starting_over(merge, shard) returns later { accounts_for(later, shards) }
 }
 
 pub proof fn each_score_is_boosted_once(merge: Merge, shards: [List<Hit>]) {
@@ -122,7 +123,7 @@ pub proof fn what_is_certain_is_true(
     prove not merge.is_within_reach(score)
     prove every shard in 0..shards.size {
       every own in shards[shard] {
-        if is_allowed(own, merge.bounds[shard], merge.is_distrusted[shard]) {
+        if is_allowed(own, merge.bounds[shard], merge.broke_earlier[shard]) {
           merge.stays_below(own, score)
         }
       }

@@ -16,8 +16,8 @@ pub port Progress {
   // Returns none if the page can't be read back, since the disk or another program has spoiled it.
   read_page(place: Place) -> Reply?
 
-  // A page that `is_afresh` replaces its shard's earlier ones.
-  keep(query: Str, shard: Size, reply: Reply, is_afresh: Bool)
+  // A page that `is_starting_over` replaces its shard's earlier ones.
+  keep(query: Str, shard: Size, reply: Reply, is_starting_over: Bool)
 
   // Also discards the shard's pages.
   note_break(query: Str, shard: Size)
@@ -30,7 +30,7 @@ pub NoProgress is Progress {
   fn places_of(self, _query: Str) -> List<Place> { [] }
   fn broken_shards(self, _query: Str) -> Set<Size> { Set() }
   fn read_page(self, _place: Place) -> Reply? { none }
-  fn keep(self, _query: Str, _shard: Size, _reply: Reply, _is_afresh: Bool) {}
+  fn keep(self, _query: Str, _shard: Size, _reply: Reply, _is_starting_over: Bool) {}
   fn note_break(self, _query: Str, _shard: Size) {}
 }
 
@@ -84,12 +84,12 @@ pub fn open(path: Path, header: Header, queries: [Text], shard_names: [Text]) ->
   file = open_and_lock(path)
   var kept = Map.of(queries, query => (query, KeptPages {}))
   end = each_entry(file, header, (entry, at, size) => {
-    (:page(label) | :afresh(label) | :broken(label) | :discard(label)) = entry
+    (:page(label) | :start_over(label) | :broken(label) | :discard(label)) = entry
     edit pages = kept.get(label.query) else return
     shard = shard_names.find(label.shard) else return
     match entry {
       :page(_) => pages.add_page(Place { shard, at, size })
-      :afresh(_) => pages.start_over(Place { shard, at, size })
+      :start_over(_) => pages.start_over(Place { shard, at, size })
       :broken(_) => pages.add_break(shard)
       :discard(_) => pages.discard(shard)
     }
@@ -180,14 +180,14 @@ pub ProgressFile is Progress {
   }
 
   // No page is kept after a failure, since it could follow a gap.
-  fn keep(edit self, query: Str, shard: Size, reply: Reply, is_afresh: Bool) {
+  fn keep(edit self, query: Str, shard: Size, reply: Reply, is_starting_over: Bool) {
     if @is_failing { return }
 
     label = Label { query, shard: @shard_names[shard] }
-    line = progress_format.page_line(@end, label, reply, is_afresh)
+    line = progress_format.page_line(@end, label, reply, is_starting_over)
     place = Place { shard, at: @end, size: line.size - 1 }
     @append(line) catch e { return @note_failure(e) }
-    if is_afresh { @kept[query].start_over(place) } else { @kept[query].add_page(place) }
+    if is_starting_over { @kept[query].start_over(place) } else { @kept[query].add_page(place) }
   }
 
   // This is tried even after a failure, or the next run would believe a bound that was broken.

@@ -7,9 +7,9 @@
 //     CHECKSUM  LABEL  broken
 //     CHECKSUM  LABEL  discard
 //
-// The last three discard the label's earlier pages. `afresh` has the first page that replaces them,
-// so that a kill leaves one or the other. `broken` says, for good, that the shard broke its order
-// or its bound. Only earlier versions wrote `discard`.
+// The last three discard the label's earlier pages. `afresh` is for a shard that started over, and
+// has the first page that replaces them, so that a kill leaves one or the other. `broken` says, for
+// good, that the shard broke its order or its bound. Only earlier versions wrote `discard`.
 //
 // The fields in capitals after the checksum are JSON, which never has a raw tab or newline. So a
 // line that was cut short is one without its newline, and a label can be read without its page.
@@ -31,9 +31,9 @@ Header is Json { is_saved = true }
 Label is Json { is_saved = true }
 SavedPage is Json { is_saved = true }
 
-pub type Entry = page(Label) | afresh(Label) | broken(Label) | discard(Label)
+pub type Entry = page(Label) | start_over(Label) | broken(Label) | discard(Label)
 
-const afresh_mark = "afresh\t"
+const start_over_mark = "afresh\t"
 const broken_mark = "broken"
 const discard_mark = "discard"
 
@@ -54,8 +54,8 @@ fn fields_in(at: Size, line: [u8]) -> Str? {
 
 pub fn header_line(at: Size, header: Header) -> Text { line_of(at, json.encode(header)) }
 
-pub fn page_line(at: Size, label: Label, reply: Reply, is_afresh: Bool = false) -> Text {
-  mark = if is_afresh { afresh_mark } else { "" }
+pub fn page_line(at: Size, label: Label, reply: Reply, is_starting_over: Bool) -> Text {
+  mark = if is_starting_over { start_over_mark } else { "" }
   line_of(at, "{json.encode(label)}\t{mark}{json.encode(SavedPage { reply })}")
 }
 
@@ -76,10 +76,10 @@ pub fn entry_in(at: Size, line: [u8]) -> Entry? {
   contents = try rest
   if contents == broken_mark { return :broken(label) }
   if contents == discard_mark { return :discard(label) }
-  if contents.starts_with(afresh_mark) { :afresh(label) } else { :page(label) }
+  if contents.starts_with(start_over_mark) { :start_over(label) } else { :page(label) }
 }
 
 pub fn page_in(at: Size, line: [u8]) -> Reply? {
   (_, rest) = (try fields_in(at, line)).cut('\t')
-  (try json.try_decode<SavedPage>((try rest).trim_prefix(afresh_mark))).reply
+  (try json.try_decode<SavedPage>((try rest).trim_prefix(start_over_mark))).reply
 }

@@ -18,17 +18,18 @@ test "every line reads back as it was written" (
   expect entry_in(at, without_newline(line_of(at, json.encode(label) + "\tdiscard")))
     == :discard(label)
 
-  line = without_newline(page_line(at, label, reply))
+  line = without_newline(page_line(at, label, reply, is_starting_over: false))
   expect entry_in(at, line) == :page(label) and page_in(at, line) == reply
 
-  afresh = without_newline(page_line(at, label, reply, is_afresh: true))
-  expect entry_in(at, afresh) == :afresh(label) and page_in(at, afresh) == reply
+  first = without_newline(page_line(at, label, reply, is_starting_over: true))
+  expect entry_in(at, first) == :start_over(label) and page_in(at, first) == reply
 }
 
 fn awkward_line() -> List<u8> {
   page = Page { hits: [Hit { doc: -1, site: "a\tb", score: 7 }], rest: :at_most(5) }
   reply = Reply { page, next: "\r\n", body_bytes: 100 }
-  without_newline(page_line(50, Label { query: "red\tdiscard", shard: "é\n" }, reply))
+  label = Label { query: "red\tdiscard", shard: "é\n" }
+  without_newline(page_line(50, label, reply, is_starting_over: false))
 }
 
 test "tabs and newlines in a query, a name or a cursor don't end a field" {

@@ -10,13 +10,13 @@ import ./report { OpenShard, Report }
 import ./shards { Bookmark, Fault, Reply, Shard }
 import ./warnings
 
-// `error` is why the latest request failed. A shard that's given up on keeps its last bound.
+// `error` is why the latest request failed. A shard that's dropped keeps its last bound.
 // `bytes_read` adds up the bodies of the pages that were merged. A shard `is_starting_over` from
 // when its kept cursor expires until its first page is merged again.
 type Contact {
   name: Text,
   error: Text? = none,
-  is_given_up: Bool = false,
+  is_dropped: Bool = false,
   bytes_read: Int = 0,
   is_starting_over: Bool = false,
 }
@@ -31,14 +31,14 @@ type SearchState {
   claim @contacts.size == @merge.bounds.size
   claim every shard, contact in @contacts {
     if contact.bytes_read >= @read_limit_bytes {
-      contact.is_given_up or @merge.bounds[shard] is :exhausted
+      contact.is_dropped or @merge.bounds[shard] is :exhausted
     }
   }
 
   // No shard is dropped without the user being told, and the reason is the one that reports show.
   claim every method {
     every shard, contact in @contacts {
-      if contact.is_given_up and not (old @contacts)[shard].is_given_up {
+      if contact.is_dropped and not (old @contacts)[shard].is_dropped {
         contact.error is some(reason)
           and warnings.shard_dropped(@query, contact.name, reason) called
       }
@@ -49,7 +49,7 @@ type SearchState {
   claim every method {
     every shard, contact in @contacts {
       if contact.is_starting_over and not (old @contacts)[shard].is_starting_over {
-        Merge.forget(_, shard) called
+        Merge.start_over(_, shard) called
       }
     }
   }
@@ -64,7 +64,7 @@ shared port Search = SearchState {
   refuse_page,
   start_over,
   note_error,
-  give_up,
+  drop_shard,
   report,
 }
 
@@ -81,23 +81,23 @@ spec fn changes_only(shard: Size, now: [Contact], earlier: [Contact]) -> Bool {
 }
 
 fn SearchState.wants(self, shard: Size) -> Bool {
-  claim result == (@merge.needs(shard) and not @contacts[shard].is_given_up)
+  claim result == (@merge.needs(shard) and not @contacts[shard].is_dropped)
 
   // A shard that has reached the read limit is asked for nothing more.
   claim if result { @contacts[shard].bytes_read < @read_limit_bytes }
 
-  @merge.needs(shard) and not @contacts[shard].is_given_up
+  @merge.needs(shard) and not @contacts[shard].is_dropped
 }
 
 // Whether the shard could be given another page, needed or not.
 fn SearchState.is_open(self, shard: Size) -> Bool {
-  @merge.bounds[shard] is not :exhausted and not @contacts[shard].is_given_up
+  @merge.bounds[shard] is not :exhausted and not @contacts[shard].is_dropped
 }
 
 fn SearchState.is_over(self) -> Bool {
-  // A search stops early only if it's settled, or has given up on every shard that it still needs.
+  // A search stops early only if it's settled, or has dropped every shard that it still needs.
   claim result
-    == every shard, contact in @contacts { contact.is_given_up or not @merge.needs(shard) }
+    == every shard, contact in @contacts { contact.is_dropped or not @merge.needs(shard) }
 
   for shard in 0..@contacts.size {
     if @wants(shard) { return false }
@@ -106,7 +106,7 @@ fn SearchState.is_over(self) -> Bool {
   true
 }
 
-const out_of_order = "bad page: its scores are out of order"
+const order_broken = "bad page: its scores are out of order"
 const limit_reached = "read limit reached"
 
 // Returns whether the page was merged.
@@ -121,8 +121,8 @@ fn SearchState.add_page(edit self, shard: Size, page: Page, body_bytes: Size) ->
   // A bad page ends its shard's part, and so does one that reaches the limit with more to come. Any
   // other clears its error.
   claim (@contacts[shard].error is none) == not @is_dropped_by(shard, page)
-  claim @contacts[shard].is_given_up
-    == (old @contacts[shard].is_given_up or @is_dropped_by(shard, page))
+  claim @contacts[shard].is_dropped
+    == (old @contacts[shard].is_dropped or @is_dropped_by(shard, page))
   claim changes_only(shard, @contacts, old @contacts)
 
   // The progress file is told of a shard that breaks its order.
@@ -134,14 +134,14 @@ fn SearchState.add_page(edit self, shard: Size, page: Page, body_bytes: Size) ->
 
   @contacts[shard].error = none
   @merge.add_page(shard, page) catch _ {
-    @distrust(shard)
+    @drop_for_break(shard)
     return false
   }
 
   // The total is stored last, so that a shard is never both at its limit and open to requests.
   bytes_read = @contacts[shard].bytes_read + body_bytes
   if bytes_read >= @read_limit_bytes and page.rest is not :exhausted {
-    @give_up(shard, limit_reached)
+    @drop_shard(shard, limit_reached)
   }
 
   @contacts[shard].bytes_read = bytes_read
@@ -163,8 +163,8 @@ fn SearchState.add_new_page(edit self, shard: Size, reply: Reply) {
   }
 
   // Just the first page that's merged after starting over replaces the kept ones.
-  claim before Progress.keep(_, _, _, is_afresh) {
-    is_afresh == old @contacts[shard].is_starting_over
+  claim before Progress.keep(_, _, _, is_starting_over) {
+    is_starting_over == old @contacts[shard].is_starting_over
   }
 
   claim if Merge.add_page returned _ { not @contacts[shard].is_starting_over }
@@ -187,28 +187,28 @@ fn SearchState.refuse_page(edit self, shard: Size, hits: [Hit], reason: Str) {
   claim before Merge.check_order(_, of, given) { of == shard and given == hits }
   claim after Merge.check_order failed _ { Progress.note_break(old @query, shard) called }
   claim before Progress.note_break(_, of) { of == shard and Merge.check_order failed }
-  claim @contacts[shard].is_given_up and changes_only(shard, @contacts, old @contacts)
+  claim @contacts[shard].is_dropped and changes_only(shard, @contacts, old @contacts)
   claim if Merge.check_order failed {
     @merge.bounds == (old @merge.bounds).with_item_at(shard, :unknown)
   } else {
     @merge == old @merge
   }
 
-  @merge.check_order(shard, hits) catch _ { return @distrust(shard) }
-  @give_up(shard, reason)
+  @merge.check_order(shard, hits) catch _ { return @drop_for_break(shard) }
+  @drop_shard(shard, reason)
 }
 
-// A shard's bounds mean nothing once it has broken its order, in later searches too.
-fn SearchState.distrust(edit self, shard: Size) {
+// The merge has let go of the shard's bound already. The progress file tells later searches.
+fn SearchState.drop_for_break(edit self, shard: Size) {
   Progress.note_break(@query, shard)
-  @give_up(shard, out_of_order)
+  @drop_shard(shard, order_broken)
 }
 
 // Takes back all that the shard has sent, but doesn't drop it. The progress file holds on to its
 // pages for now, since a mistyped URL looks just like an expired cursor.
 fn SearchState.start_over(edit self, shard: Size, reason: Str) {
   claim never uses Progress
-  claim Merge.forget.calls.size == 1 and Merge.forget(_, shard) called
+  claim Merge.start_over.calls.size == 1 and Merge.start_over(_, shard) called
   claim @contacts[shard]
     == Contact { ..old @contacts[shard], error: reason, bytes_read: 0, is_starting_over: true }
   claim changes_only(shard, @contacts, old @contacts) and warnings.shard_dropped never called
@@ -216,7 +216,7 @@ fn SearchState.start_over(edit self, shard: Size, reason: Str) {
   @contacts[shard].error = reason
   @contacts[shard].bytes_read = 0
   @contacts[shard].is_starting_over = true
-  @merge.forget(shard)
+  @merge.start_over(shard)
   @changed.wake_all()
 }
 
@@ -227,18 +227,18 @@ fn SearchState.note_error(edit self, shard: Size, reason: Str) {
   @contacts[shard].error = reason
 }
 
-fn SearchState.give_up(edit self, shard: Size, reason: Str) {
+fn SearchState.drop_shard(edit self, shard: Size, reason: Str) {
   // A shard that fails isn't taken for one that has ended: its bound stays as it was.
   claim @merge == old @merge and changes_only(shard, @contacts, old @contacts)
-  claim @contacts[shard] == Contact { ..old @contacts[shard], error: reason, is_given_up: true }
+  claim @contacts[shard] == Contact { ..old @contacts[shard], error: reason, is_dropped: true }
 
   @contacts[shard].error = reason
-  @contacts[shard].is_given_up = true
+  @contacts[shard].is_dropped = true
   warnings.shard_dropped(@query, @contacts[shard].name, reason)
   @changed.wake_all()
 }
 
-fn SearchState.report(self, query: Str, deadline_ms: Int) -> Report {
+fn SearchState.report(self, deadline_ms: Int) -> Report {
   claim result.waiting_on
     == range_list(0, @contacts.size)
       .filter(shard => @merge.needs(shard))
@@ -246,7 +246,7 @@ fn SearchState.report(self, query: Str, deadline_ms: Int) -> Report {
 
   // A report never leaves its reader in doubt without naming a shard.
   claim result.settled == result.waiting_on.is_empty()
-  claim identical(result, Report.new(query, deadline_ms, @merge, result.waiting_on))
+  claim identical(result, Report.new(@query, deadline_ms, @merge, result.waiting_on))
 
   var waiting_on = List<OpenShard>()
   for shard, contact in @contacts {
@@ -255,7 +255,7 @@ fn SearchState.report(self, query: Str, deadline_ms: Int) -> Report {
     }
   }
 
-  Report.new(query, deadline_ms, @merge, waiting_on)
+  Report.new(@query, deadline_ms, @merge, waiting_on)
 }
 
 // Other tasks may have changed the list since this one woke, so it looks again just before it asks.
@@ -330,24 +330,24 @@ fn read_shard(plan: Plan, query: Str, shard: Size, start: Bookmark, changed: tas
   // A page that leads nowhere is still checked against this shard's bound.
   claim after Shard.fetch failed :dead_end(_, hits) { Search.refuse_page(shard, hits, _) called }
 
-  // A failure is put down to this shard. `add_new_page` and `refuse_page` give up too, and have
+  // A failure is put down to this shard. `add_new_page` and `refuse_page` drop it too, and have
   // their own claims about that.
   claim before Search.refuse_page(blamed, _, _) { blamed == shard }
   claim before Search.note_error(blamed, _) { blamed == shard }
-  claim before Search.give_up(blamed, _) {
+  claim before Search.drop_shard(blamed, _) {
     blamed == shard and Shard.fetch failed :permanent(_)
   } except [Search.add_new_page, Search.refuse_page]
 
   var bookmark = start, retries = backoff.Backoff.new(first_delay: 50ms, max_delay: 2s)
   while changed.wait_until(() => Search.wants(shard)) and not tasks.is_canceled() {
-    // A request that no longer matters is dropped, since it may not even have been sent yet.
+    // A request that no longer matters is abandoned, since it may not even have been sent yet.
     reply = tasks.cancel_when(
       () => fetch_if_wanted(plan, query, shard, bookmark),
       () => { _ = changed.wait_until(() => not Search.wants(shard)) },
     ) catch fault {
       match fault {
         :canceled => {}
-        :permanent(reason) => Search.give_up(shard, reason)
+        :permanent(reason) => Search.drop_shard(shard, reason)
         :dead_end(reason, hits) => Search.refuse_page(shard, hits, reason)
         :expired(reason) => {
           in_turn(() => Search.start_over(shard, reason)) catch _ { return }
@@ -375,7 +375,7 @@ pub fn run<E>(plan: Plan, query: Str, publish: fn(Report) fails E) -> Bool {
   claim never uses network except [fetch_if_wanted, publish]
   claim never uses Merge.add_page except [merge_kept_pages, read_shard, publish]
   claim never uses Progress.keep except [SearchState.add_new_page, publish]
-  claim never uses Merge.forget except [read_shard, publish]
+  claim never uses Merge.start_over except [read_shard, publish]
 
   // Kept pages are lost only to a page that replaces them, or one that breaks its shard's order.
   claim never uses Progress.note_break except [
@@ -384,9 +384,9 @@ pub fn run<E>(plan: Plan, query: Str, publish: fn(Report) fails E) -> Bool {
     publish,
   ]
 
-  // The shards that it distrusts are those that the progress file says have broken their order.
-  claim before Merge.new(_, _, _, distrusted) {
-    last Progress.broken_shards(query) returned broken and distrusted == broken
+  // The shards that broke their order earlier are those that the progress file names.
+  claim before Merge.new(_, _, _, given) {
+    last Progress.broken_shards(query) returned broken and given == broken
   }
 
   claim if succeeds {
@@ -414,7 +414,7 @@ pub fn run<E>(plan: Plan, query: Str, publish: fn(Report) fails E) -> Bool {
         for deadline_ms in plan.deadlines_ms {
           time_left = Duration.from_ms(deadline_ms) - (Clock.monotonic() - started)
           _ = changed.wait_until(time_left, () => Search.is_over())
-          report = Search.report(query, deadline_ms)
+          report = Search.report(deadline_ms)
           is_settled = report.settled
           publish(report)
         }

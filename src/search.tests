@@ -22,7 +22,7 @@ test "when many pages arrive together, a report can get in between any two" {
       () => {
         var seen = List<Int>()
         while not seen.has(shard_count) {
-          _ = seen.push_unique(Search.report("cats", 1).results.size)
+          _ = seen.push_unique(Search.report(1).results.size)
           _ = tasks.sleep(0s)
         }
 

@@ -81,7 +81,8 @@ fn older_file(site: Str) -> Text {
   start = first_line + progress_format.header_line(first_line.size, header)
   hits: List<Hit> = [hit(1, site.trim_suffix(".").lower_ascii(), scores.to_key(9.0))]
   reply = Reply { page: Page { hits, rest: :exhausted }, next: none, body_bytes: 100 }
-  start + progress_format.page_line(start.size, Label { query: "q", shard: "a" }, reply)
+  label = Label { query: "q", shard: "a" }
+  start + progress_format.page_line(start.size, label, reply, is_starting_over: false)
 }
 
 test "any name is the same website in a result, a boost and a kept page, and is never empty" (
