@@ -1,3 +1,4 @@
+import ./merge { Page }
 import ./ranking { Hit, Limits }
 import ./warnings { Warnings }
 
@@ -5,14 +6,8 @@ import ./warnings { Warnings }
 test "when many pages arrive together, a report can get in between any two" {
   shard_count = 20
   merge = Merge.new(shard_count, Limits { top: shard_count, per_site: shard_count })
-  contacts = List.filled_by(shard_count, shard => Contact { name: "{shard}" })
-  state = SearchState {
-    query: "cats",
-    merge,
-    contacts,
-    read_limit_bytes: 1000,
-    changed: tasks.Notify.new(),
-  }
+  names = List.filled_by(shard_count, shard => "{shard}")
+  state = SearchState.new("cats", merge, names, 1000, tasks.Notify.new())
 
   with Warnings = warnings.new_queue(),
       Progress = progress.NoProgress {},
