@@ -1,9 +1,201 @@
-// Rule 1, from a search's first page to its last. The proofs in merge.stet suppose that the bounds
-// cover the unread results. These show that they always do, and judge that without `Bound.reaches`
-// or `Merge.is_within_reach`, so that a slip in those can't hide.
-//
-// `shards` has all that each shard holds, read or not, with its own scores.
+// Why what a Merge calls certain is final, and why the shards that it needs are the right ones.
 part of merge
+
+// ## At one moment
+//
+// These go by the bounds that are believed.
+
+// Whether the result's boost can't get it listed with this score.
+spec fn Merge.stays_below(self, hit: Hit, score: Int) -> Bool {
+  boosted = @boosts.added_to(hit).score
+  boosted < score or ranking.shuts_out(@list, hit.site, boosted, @limits)
+}
+
+// `could_list` only tries the highest score on the favored websites, and that covers every result.
+proof fn bound_covers_boosts(merge: Merge, bound: Bound, hit: Hit, score: Int) {
+  claim if bound.reaches(hit.score) and not merge.could_list(bound, score) {
+    merge.stays_below(hit, score)
+  }
+
+  if bound is :at_most(highest) and hit.score <= highest {
+    boost = merge.boosts.of(hit.site)
+    scores.adding_keeps_order(hit.score, boost, highest, if boost > 0.0 { boost } else { 0.0 })
+  }
+}
+
+// A shard that once broke its order leaves everything in doubt until its last page.
+pub proof fn broken_shard_is_read_to_its_end(merge: Merge, shard: Size) {
+  require shard < merge.bounds.size, merge.broke_earlier[shard]
+  require merge.bounds[shard] is not :exhausted
+  claim merge.needs(shard) and merge.certain_count() == 0 and not merge.is_settled()
+}
+
+// Whatever the shards still hold, reading all of it would leave the certain positions as they are.
+pub proof fn certain_positions_are_final(merge: Merge, unread: [Hit], final_list: [Hit]) {
+  require every hit in unread {
+    any shard in 0..merge.bounds.size { merge.believed(shard).reaches(hit.score) }
+  }
+
+  require ranking.is_ranking(
+    final_list,
+    merge.seen + merge.boosts.added_to_all(unread),
+    merge.limits,
+  )
+  claim merge.certain_count() <= final_list.size
+  claim final_list[..merge.certain_count()] == merge.list[..merge.certain_count()]
+
+  count = merge.certain_count()
+  if count > 0 {
+    prove not merge.is_within_reach(merge.list[count - 1].score)
+    prefix_is_final(
+      merge,
+      unread,
+      merge.seen + merge.boosts.added_to_all(unread),
+      final_list,
+      count,
+    )
+  }
+}
+
+// The first `count` positions are final, if no unread result's bound could list it at the last.
+proof fn prefix_is_final(
+  merge: Merge,
+  unread: [Hit],
+  everything: [Hit],
+  final_list: [Hit],
+  count: Int,
+) {
+  require 0 < count <= merge.list.size
+  require every hit in unread {
+    any shard in 0..merge.bounds.size {
+      merge.believed(shard).reaches(hit.score)
+        and not merge.could_list(merge.believed(shard), merge.list[count - 1].score)
+    }
+  }
+
+  require ranking.is_ranking(final_list, everything, merge.limits)
+  require every hit in merge.seen { everything.has(hit) }
+  require every hit in everything {
+    merge.seen.has(hit) or any sent in unread { hit == merge.boosts.added_to(sent) }
+  }
+
+  claim count <= final_list.size and final_list[..count] == merge.list[..count]
+
+  ranking.ranking_is_tidy(merge.list, merge.seen, merge.limits)
+  score = merge.list[count - 1].score
+  prove every hit in unread {
+    every shard in 0..merge.bounds.size {
+      if merge.believed(shard).reaches(hit.score)
+          and not merge.could_list(merge.believed(shard), score) {
+        merge.stays_below(hit, score)
+      }
+    }
+  } by {
+    bound_covers_boosts(merge, merge.believed(shard), hit, score)
+  }
+
+  ranking.lower_scores_keep_prefix(
+    merge.list, merge.seen, final_list, everything, merge.limits, count,
+  )
+}
+
+// Nothing is lost by leaving a shard alone: results from shards that aren't needed change nothing.
+pub proof fn unneeded_shards_change_nothing(merge: Merge, unread: [Hit], final_list: [Hit]) {
+  require every hit in unread {
+    any shard in 0..merge.bounds.size {
+      not merge.needs(shard) and merge.believed(shard).reaches(hit.score)
+    }
+  }
+
+  require ranking.is_ranking(
+    final_list,
+    merge.seen + merge.boosts.added_to_all(unread),
+    merge.limits,
+  )
+  claim final_list == merge.list
+
+  everything = merge.seen + merge.boosts.added_to_all(unread)
+  ranking.ranking_is_tidy(final_list, everything, merge.limits)
+  if merge.list.size < merge.limits.top {
+    // A short list needs every shard that has anything left.
+    prove unread.is_empty()
+
+    ranking.lower_scores_keep_prefix(
+      merge.list, merge.seen, final_list, everything, merge.limits, merge.list.size,
+    )
+  } else {
+    prefix_is_final(merge, unread, everything, final_list, merge.list.size)
+  }
+}
+
+pub proof fn settled_list_is_final(merge: Merge, unread: [Hit], final_list: [Hit]) {
+  require merge.is_settled()
+  require every hit in unread {
+    any shard in 0..merge.bounds.size { merge.believed(shard).reaches(hit.score) }
+  }
+
+  require ranking.is_ranking(
+    final_list,
+    merge.seen + merge.boosts.added_to_all(unread),
+    merge.limits,
+  )
+  claim final_list == merge.list and merge.certain_count() == merge.list.size
+
+  ranking.ranking_is_tidy(merge.list, merge.seen, merge.limits)
+  unneeded_shards_change_nothing(merge, unread, final_list)
+}
+
+spec fn Merge.is_changed_by(self, hit: Hit) -> Bool {
+  not ranking.is_ranking(@list, @seen + [@boosts.added_to(hit)], @limits)
+}
+
+// No request is pointless: a shard is needed only if its bound allows a result that would change
+// the list. `newcomer` is the best case, with the highest score allowed and a low document number,
+// on either a website of its own or one that's favored.
+pub proof fn needed_shard_could_matter(merge: Merge, shard: Size, newcomer: Hit) {
+  require shard < merge.bounds.size, merge.needs(shard), merge.boosts.of(newcomer.site) == 0.0
+  require every entry in merge.list { newcomer.doc < entry.doc and newcomer.site != entry.site }
+  require match merge.believed(shard) {
+    :unknown => every entry in merge.list { newcomer.score >= entry.score }
+    :at_most(highest) => newcomer.score == highest
+    :exhausted => true
+  }
+
+  claim merge.believed(shard).reaches(newcomer.score)
+  claim merge.is_changed_by(newcomer)
+    or any site in merge.boosts.favored { merge.is_changed_by(Hit { ..newcomer, site }) }
+
+  if merge.list.size >= merge.limits.top {
+    score = merge.list[merge.list.size - 1].score
+    prove every site in merge.boosts.favored {
+      if merge.could_lift(site, newcomer.score, score) {
+        merge.is_changed_by(Hit { ..newcomer, site })
+      }
+    } by {
+      if merge.could_lift(site, newcomer.score, score) {
+        list_index.deserving_result_changes_list(
+          merge.list,
+          merge.seen,
+          merge.boosts.added_to(Hit { ..newcomer, site }),
+          merge.limits,
+        )
+      }
+    }
+  }
+}
+
+// Boosts of 0 change no score, and leave what's certain and what's needed to the bounds alone.
+pub proof fn zero_boosts_change_nothing(merge: Merge, shard: Size, hit: Hit, score: Int) {
+  require shard < merge.bounds.size, every site: Text { merge.boosts.of(site) == 0.0 }
+  claim merge.boosts.added_to(hit) == hit
+  claim merge.shard_reaches(shard, score) == merge.believed(shard).reaches(score)
+}
+
+// ## From a search's first page to its last
+//
+// These show that the bounds always cover the unread results, and so that what's certain is true.
+// They judge that without `Bound.reaches` or `Merge.is_within_reach`, so that a slip in those can't
+// hide. `shards` has all that each shard holds, read or not, with its own scores.
 
 spec fn is_under(hit: Hit, bound: Bound) -> Bool {
   match bound {
