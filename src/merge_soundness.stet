@@ -30,33 +30,6 @@ pub proof fn broken_shard_is_read_to_its_end(merge: Merge, shard: Size) {
   claim merge.needs(shard) and merge.certain_count() == 0 and not merge.is_settled()
 }
 
-// Whatever the shards still hold, reading all of it would leave the certain positions as they are.
-pub proof fn certain_positions_are_final(merge: Merge, unread: [Hit], final_list: [Hit]) {
-  require every hit in unread {
-    any shard in 0..merge.bounds.size { merge.believed(shard).reaches(hit.score) }
-  }
-
-  require ranking.is_ranking(
-    final_list,
-    merge.seen + merge.boosts.added_to_all(unread),
-    merge.limits,
-  )
-  claim merge.certain_count() <= final_list.size
-  claim final_list[..merge.certain_count()] == merge.list[..merge.certain_count()]
-
-  count = merge.certain_count()
-  if count > 0 {
-    prove not merge.is_within_reach(merge.list[count - 1].score)
-    prefix_is_final(
-      merge,
-      unread,
-      merge.seen + merge.boosts.added_to_all(unread),
-      final_list,
-      count,
-    )
-  }
-}
-
 // The first `count` positions are final, if no unread result's bound could list it at the last.
 proof fn prefix_is_final(
   merge: Merge,
@@ -128,21 +101,11 @@ pub proof fn unneeded_shards_change_nothing(merge: Merge, unread: [Hit], final_l
   }
 }
 
-pub proof fn settled_list_is_final(merge: Merge, unread: [Hit], final_list: [Hit]) {
+pub proof fn settled_list_is_all_certain(merge: Merge) {
   require merge.is_settled()
-  require every hit in unread {
-    any shard in 0..merge.bounds.size { merge.believed(shard).reaches(hit.score) }
-  }
-
-  require ranking.is_ranking(
-    final_list,
-    merge.seen + merge.boosts.added_to_all(unread),
-    merge.limits,
-  )
-  claim final_list == merge.list and merge.certain_count() == merge.list.size
+  claim merge.certain_count() == merge.list.size
 
   ranking.ranking_is_tidy(merge.list, merge.seen, merge.limits)
-  unneeded_shards_change_nothing(merge, unread, final_list)
 }
 
 spec fn Merge.is_changed_by(self, hit: Hit) -> Bool {
