@@ -55,8 +55,8 @@ pub type Merge {
 pub fn Merge.new(
   shard_count: Size,
   limits: Limits,
-  boosts: Frozen<Boosts> = Frozen.of(Boosts.new(Map())),
-  broken: Set<Size> = Set(),
+  boosts: Frozen<Boosts>,
+  broken: Set<Size>,
 ) -> Merge {
   claim result.limits == limits and identical(result.boosts, boosts) and result.seen.is_empty()
   claim result.bounds.size == shard_count and every bound in result.bounds { bound is :unknown }
@@ -239,7 +239,7 @@ pub fn Merge.certain_count(self) -> Size {
 pub fn Merge.needs(self, shard: Size) -> Bool {
   require shard < @bounds.size
 
-  if @list.size < @limits.top { return @bounds[shard] is not :exhausted }
+  if @list.size < @limits.top { return @believed(shard) is not :exhausted }
   @shard_reaches(shard, @list[@list.size - 1].score)
 }
 

@@ -2,9 +2,14 @@ import sim
 import ./model { Sample, Small }
 import ./ranking { hit }
 
+// A merge with no boosts, whose shards have never broken their order.
+pub fn plain_merge(shard_count: Size, limits: Limits) -> Merge {
+  Merge.new(shard_count, limits, Frozen.of(Boosts.new(Map())), broken: Set())
+}
+
 fn more(hits: [Hit]) -> Page { Page { hits, rest: :unknown } }
 fn last(hits: [Hit]) -> Page { Page { hits, rest: :exhausted } }
-fn two_shards() -> Merge { Merge.new(2, Limits { top: 2, per_site: 1 }) }
+fn two_shards() -> Merge { plain_merge(2, Limits { top: 2, per_site: 1 }) }
 
 test "nothing is certain until every shard has answered" {
   var merge = two_shards()
@@ -82,7 +87,7 @@ test "in any order of pages, what's certain is final, and just the useful shards
   var unread = contents.map(samples => model.hits_of(samples).sorted_by(entry => -entry.score))
   expected = model.full_ranking(unread.flat_map(hits => copy hits), limits)
 
-  var merge = Merge.new(3, limits)
+  var merge = plain_merge(3, limits)
   while not merge.is_settled() {
     needed = List.filled_by(3, i => i).filter(i => merge.needs(i))
     shard = needed[Sim.below(needed.size)]
@@ -121,7 +126,7 @@ test "whenever shards start over, the list is that of the pages that are left" (
   held = contents.map(samples => model.hits_of(samples).sorted_by(entry => -entry.score))
   expected = model.full_ranking(held.flat_map(hits => copy hits), limits)
 
-  var merge = Merge.new(3, limits), sent = List.filled(3, List<Hit>())
+  var merge = plain_merge(3, limits), sent = List.filled(3, List<Hit>())
   for step in steps {
     shard = step.shard % 3
     if step.starts_over {
@@ -140,7 +145,7 @@ test "whenever shards start over, the list is that of the pages that are left" (
 }
 
 test "a result that starting over left out is listed if a later copy makes room for it" {
-  var merge = Merge.new(3, Limits { top: 2, per_site: 1 })
+  var merge = plain_merge(3, Limits { top: 2, per_site: 1 })
   merge.add_page(0, last([hit(1, "a", 8), hit(2, "a", 7)]))
   merge.add_page(1, last([hit(1, "b", 9)]))
   merge.start_over(2)
@@ -153,7 +158,8 @@ fn scored(doc: Int, site: Str, score: F64) -> Hit { hit(doc, site, scores.to_key
 fn up_to(bound: F64, hits: [Hit]) -> Page { Page { hits, rest: :at_most(scores.to_key(bound)) } }
 
 fn with_boosts(top: Int, boosts: [(Text, scores.Boost)]) -> Merge {
-  Merge.new(2, Limits { top, per_site: 1 }, Frozen.of(Boosts.new(Map.of_pairs(boosts))))
+  by_site = Map.of_pairs(boosts)
+  Merge.new(2, Limits { top, per_site: 1 }, Frozen.of(Boosts.new(by_site)), broken: Set())
 }
 
 test "a shard's order and bound go by its own scores, and the list by the sums" {

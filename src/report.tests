@@ -1,8 +1,8 @@
-import ./merge { Page }
+import ./merge { Page, plain_merge }
 import ./ranking { Hit, Limits }
 
 test "a report marks each position, and names the shards that it's waiting on" {
-  var merge = Merge.new(1, Limits { top: 2, per_site: 2 })
+  var merge = plain_merge(1, Limits { top: 2, per_site: 2 })
   hits = [
     Hit { doc: 4, site: "a.example", score: scores.to_key(2.5) },
     Hit { doc: 9, site: "b.example", score: scores.to_key(-0.1) },

@@ -1,11 +1,11 @@
-import ./merge { Page }
+import ./merge { Page, plain_merge }
 import ./ranking { Hit, Limits }
 import ./warnings { Warnings }
 
 // Merging takes no simulated time, so this counts the merges that a report would have to wait for.
 test "when many pages arrive together, a report can get in between any two" {
   shard_count = 20
-  merge = Merge.new(shard_count, Limits { top: shard_count, per_site: shard_count })
+  merge = plain_merge(shard_count, Limits { top: shard_count, per_site: shard_count })
   names = List.filled_by(shard_count, shard => "{shard}")
   state = SearchState.new("cats", merge, names, 1000, tasks.Notify.new())
 
