@@ -1,4 +1,11 @@
-// Keeps a ranking up to date as results arrive, without ranking all of them again.
+// Keeps a ranking up to date as results arrive, without ranking all of them again. There are three
+// ways to reach the ranking:
+// - `catch_up` changes the list an entry at a time. `update` uses it for a page that changes the
+//   list.
+// - `rank_again` sorts the results. `update` uses it instead if the page has so many newcomers that
+//   sorting is quicker, or if `catch_up` stops partway through a long chain of changes.
+// - `rank_remaining` is for when a shard starts over. Results have then been taken away, which the
+//   reserves can't follow, so it calls `rank_again` on as few of the others as it can.
 import ./ranking { Hit, Limits, outranks }
 import ./reserves { Group, Reserves }
 
@@ -38,7 +45,7 @@ pub fn ListIndex.update(
   newcomers = hits.count(hit => @deserves_place(list, hit, limits))
   seen.extend(hits)
   is_up_to_date = newcomers == 0
-    or (is_quicker_to_insert(newcomers, list.size, seen.size)
+    or (costs_less_than_sorting(newcomers, list.size, seen.size)
       and @catch_up(edit list, seen, limits))
 
   if is_up_to_date {
@@ -72,7 +79,8 @@ fn ListIndex.catch_up(edit self, edit list: List<Hit>, seen: [Hit], limits: Limi
     // up.
     invariant @describes(list) and is_tidy(list, limits) and @has_reserves(list, seen, limits)
 
-    if not is_quicker_to_insert(placed, size_before, seen.size) { return false }
+    // There's no telling how long the chain is, so it goes on until it has cost as much as a sort.
+    if not costs_less_than_sorting(placed, size_before, seen.size) { return false }
     if @try_best_candidate(edit list, limits) { placed += 1 }
   }
 
@@ -164,10 +172,11 @@ fn ListIndex.rank_again(edit self, edit list: List<Hit>, seen: [Hit], limits: Li
   (@reserves, @filed) = (Reserves.new(), 0)
 }
 
-// Each insertion shifts the rest of the list, so a very large page can be quicker to sort with all
-// the other results. By measurement, sorting one result takes about as long as 200 shifts.
-fn is_quicker_to_insert(newcomers: Int, list_size: Int, result_count: Int) -> Bool {
-  i128(newcomers) * (list_size + newcomers) <= i128(result_count) * 200
+// Whether this many insertions, planned or already made, cost less than sorting all the results.
+// Each shifts the rest of the list. By measurement, sorting one result takes about as long as 200
+// shifts.
+fn costs_less_than_sorting(insertions: Int, list_size: Int, result_count: Int) -> Bool {
+  i128(insertions) * (list_size + insertions) <= i128(result_count) * 200
 }
 
 fn ListIndex.index_again(edit self, list: [Hit]) {
@@ -200,24 +209,33 @@ fn is_past_end(list: [Hit], hit: Hit, limits: Limits) -> Bool {
   list.size >= limits.top and not outranks(hit, list[list.size - 1])
 }
 
+fn ListIndex.is_blocked_by_doc(self, doc: Int, hit: Hit) -> Bool {
+  @by_doc.get(doc) is some(listed) and not outranks(hit, listed)
+}
+
+fn ListIndex.is_blocked_by_site(self, site: Str, hit: Hit, limits: Limits) -> Bool {
+  @last_of_full_site(site, limits) is some(last) and not outranks(hit, last)
+}
+
 fn ListIndex.blocks(self, list: [Hit], group: Group, hit: Hit, limits: Limits) -> Bool {
   proved require @describes(list), is_in_order(list)
   claim result == has_no_room(list, group, hit, limits)
 
   match group {
-    :doc(doc) => @by_doc.get(doc) is some(listed) and not outranks(hit, listed)
-    :site(site) => @last_of_full_site(site, limits) is some(last) and not outranks(hit, last)
+    :doc(doc) => @is_blocked_by_doc(doc, hit)
+    :site(site) => @is_blocked_by_site(site, hit, limits)
   }
 }
 
+// This is asked of every result, so it doesn't go through `blocks`, whose Group would copy the
+// name.
 fn ListIndex.deserves_place(self, list: [Hit], hit: Hit, limits: Limits) -> Bool {
   proved require @describes(list), is_in_order(list)
   claim result == not keeps_out(list, hit, limits)
 
-  if is_past_end(list, hit, limits) { return false }
-  if @last_of_full_site(hit.site, limits) is some(last) and not outranks(hit, last) { return false }
-  if @by_doc.get(hit.doc) is some(listed) and not outranks(hit, listed) { return false }
-  true
+  not is_past_end(list, hit, limits)
+    and not @is_blocked_by_site(hit.site, hit, limits)
+    and not @is_blocked_by_doc(hit.doc, hit)
 }
 
 // Lists `hit`, in place of whichever entries are in its way.
