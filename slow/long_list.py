@@ -5,7 +5,7 @@ import random
 import sys
 
 sys.path.insert(0, str(pathlib.Path(__file__).resolve().parent.parent / "test"))
-from real_mirrors import search
+from rig import HonestShard, check_batch
 
 
 def check_long_list_with_twins():
@@ -18,15 +18,15 @@ def check_long_list_with_twins():
             prefix = "www." if rng.random() < twin_share else ""
             return {"doc": doc, "site": f"{prefix}site{doc % 60_000}.example", "score": rng.random()}
 
-        return {
-            f"{kind}{i}": sorted((draw() for _ in range(100_000)), key=lambda hit: -hit["score"])
-            for kind in ["s", "late"]
-            for i in range(8)
-        }
+        def draw_shard(is_late):
+            hits = sorted((draw() for _ in range(100_000)), key=lambda hit: -hit["score"])
+            return HonestShard({"q": hits}, is_late=is_late)
 
-    _, plain = search("a long list", listing(0), top=100_000)
-    _, twinned = search("a long list with twins", listing(0.1), top=100_000)
-    assert twinned < 3 * plain, (twinned, plain)
+        return {f"s{i}": draw_shard(is_late=i >= 8) for i in range(16)}
+
+    plain = check_batch("a long list", listing(0), top=100_000, deadline_ms=300_000)
+    twinned = check_batch("a long list with twins", listing(0.1), top=100_000, deadline_ms=300_000)
+    assert twinned.cpu < 3 * plain.cpu, (twinned.cpu, plain.cpu)
 
 
 check_long_list_with_twins()
