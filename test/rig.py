@@ -101,6 +101,22 @@ class HonestShard:
         request.send_page(page)
 
 
+def hung_shard(request):
+    request.server.finished.wait(120)
+
+
+def restless_shard(request):
+    """Never sends its last page, and its scores all tie, so a search can't settle on any machine."""
+    docs = random.Random(request.shard).sample(range(10**9), request.end - request.start)
+    hits = [{"doc": doc, "site": f"{doc}.{10**9 - request.end}", "score": 1} for doc in docs]
+    request.send_page({"results": hits, "next": str(request.end)})
+
+
+def by_query(shards):
+    """A shard that answers each query as the one that's given for it does."""
+    return lambda request: shards[request.query](request)
+
+
 def draw_hits(seed, size, site_count, shape):
     rng = random.Random(seed)
     docs = [rng.randrange(size * 20) for _ in range(size)]
