@@ -89,9 +89,12 @@ def check_progress_file_that_fills():
 
 
 def check_deadline_while_loading():
-    """One search's kept pages take seconds to merge. Another's lines still come on time."""
+    """One search's kept pages take seconds to merge. Another's lines still come on time.
+
+    There are some 500 pages. After the first 55, their results are inserted into a list of 10,000.
+    """
     shard = by_query({"busy": restless_shard, "unanswered": hung_shard})
-    plan = {"top": 50_000, "per_site": 1, "page_size": 1000, "read_limit_bytes": 1_000_000}
+    plan = {"top": 50_000, "per_site": 1, "page_size": 1000, "read_limit_bytes": 3_000_000}
     options = {"stderr": subprocess.DEVNULL, "progress": new_progress_file(), **plan}
     with Server({f"restless{i}": shard for i in range(10)}) as server:
         first = server.start_program(["busy"], deadlines_ms=[60_000], **options)
@@ -108,6 +111,10 @@ def check_deadline_while_loading():
     # If loading held the other search up, its lines would all be due, and come together.
     times = [at for report, at in reports if report["query"] == "unanswered"]
     assert 0.4 < times[-1] - times[0] < 2, times
+
+    # A search's clock starts once its kept pages are merged, so this shows that it was still at it.
+    loaded = min(at for report, at in reports if report["query"] == "busy")
+    assert loaded > times[-1], "loading was too quick, or held up the start of the other search"
 
 
 check_killed_runs()

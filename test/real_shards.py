@@ -9,7 +9,8 @@ import threading
 import time
 
 from rig import (
-    Server, by_query, check_batch, draw_shards, hung_shard, numbered_queries, restless_shard
+    Server, by_query, check_batch, cpu_until_exit, draw_shards, hung_shard, numbered_queries,
+    restless_shard,
 )
 
 
@@ -162,23 +163,28 @@ def check_dripping_bodies():
 
 
 def check_deadline_while_busy():
-    """Two hundred pages at a time, each of them slow to merge, mustn't hold up a deadline."""
+    """Two hundred pages at a time, each of them slow to merge, mustn't hold up a deadline.
+
+    The list is so long that each page is sorted with all the others, up to some 250 of them.
+    """
     shards, queries = {f"restless{i}": restless_shard for i in range(50)}, numbered_queries(4)
     deadlines = [2000, 4000]
     with Server(shards) as server:
-        began = time.monotonic()
+        began, own_cpu = time.monotonic(), time.process_time()
         process = server.start_program(
             queries, top=50_000, per_site=1, page_size=1000, deadlines_ms=deadlines
         )
         lines = [(line, time.monotonic() - began) for line in process.stdout]
-        assert process.wait(10) == 1
+        merging, serving = cpu_until_exit(process, timeout=10), time.process_time() - own_cpu
+    assert process.returncode == 1
+    assert merging > serving, f"pages no longer pile up: {merging} s against {serving} s"
 
     written = []
     for line, seconds in lines:
         report = json.loads(line)
         written.append((report["query"], report["deadline_ms"]))
         assert 0 <= seconds - report["deadline_ms"] / 1000 < 1.5, (written[-1], seconds)
-        # Every shard is still being read, so the search really was busy.
+        # Every shard is still being read, so the search didn't end early.
         assert report["waiting_on"] == [{"shard": shard} for shard in shards]
     assert sorted(written) == list(itertools.product(queries, deadlines))
 

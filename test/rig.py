@@ -106,7 +106,13 @@ def hung_shard(request):
 
 
 def restless_shard(request):
-    """Never sends its last page, and its scores all tie, so a search can't settle on any machine."""
+    """Never sends its last page, and its scores all tie, so a search can't settle on any machine.
+
+    Each page has the same documents again, on websites that rank earlier, so all of its results
+    change a long list. What makes it slow to merge is its size. A page of 1,000 is sorted with all
+    the results so far, until there are so many of those that inserting is quicker. Each result then
+    shifts the list twice, as its old copy leaves and it comes in.
+    """
     docs = random.Random(request.shard).sample(range(10**9), request.end - request.start)
     hits = [{"doc": doc, "site": f"{doc}.{10**9 - request.end}", "score": 1} for doc in docs]
     request.send_page({"results": hits, "next": str(request.end)})
@@ -161,10 +167,10 @@ def full_ranking(shards, query, top, per_site, boosts):
     return ranking[:top]
 
 
-def cpu_until_exit(process):
+def cpu_until_exit(process, timeout=None):
     """Waits for a process that hasn't been waited for, and returns its seconds of CPU."""
     before = resource.getrusage(resource.RUSAGE_CHILDREN)
-    process.wait()
+    process.wait(timeout)
     after = resource.getrusage(resource.RUSAGE_CHILDREN)
     return after.ru_utime + after.ru_stime - before.ru_utime - before.ru_stime
 
