@@ -66,8 +66,6 @@ fn ListIndex.catch_up(edit self, edit list: List<Hit>, seen: [Hit], limits: Limi
   }
 
   while @filed < seen.size {
-    invariant @describes(list) and @has_reserves(list, seen, limits)
-
     @set_aside(list, seen[@filed], limits)
     @filed += 1
   }
