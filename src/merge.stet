@@ -239,7 +239,8 @@ pub fn Merge.certain_count(self) -> Size {
 pub fn Merge.needs(self, shard: Size) -> Bool {
   require shard < @bounds.size
 
-  if @list.size < @limits.top { return @believed(shard) is not :exhausted }
+  // Every shard is believed about its end, so `believed` would only slow down this common case.
+  if @list.size < @limits.top { return @bounds[shard] is not :exhausted }
   @shard_reaches(shard, @list[@list.size - 1].score)
 }
 
