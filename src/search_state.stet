@@ -69,13 +69,14 @@ pub shared port Search = SearchState {
 pub fn SearchState.new(
   query: Str,
   take merge: Merge,
-  shard_names: [Text],
+  take shard_names: List<Text>,
   read_limit_bytes: Count,
   changed: tasks.Notify,
 ) -> SearchState {
   require shard_names.size == merge.bounds.size
 
-  contacts = shard_names.map(name => Contact { name })
+  var contacts = List<Contact>()
+  for name in take shard_names { contacts.push(Contact { name }) }
   SearchState { query, merge, contacts, read_limit_bytes, changed }
 }
 
